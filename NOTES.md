@@ -1,0 +1,18 @@
+# Notes
+
+## Open questions
+- The spec doesn't say what an interval that reaches outside the mask means. It's refused and not
+  trimmed, since it may have been counted from the wrong date. A caller who wants it trimmed, as for
+  the night that spans New Year, does that first.
+- Nor does it say how masks of different sizes combine. That's refused too, since padding would
+  guess at seconds that one of the masks knows nothing about.
+
+## Rules that must always hold
+1. A mask has exactly the seconds of the intervals that I built it from.
+2. Intersecting, merging, subtracting and counting give the answer that I'd get bit by bit on plain
+   arrays, right up to the last second, and no second past the end is ever set.
+3. The windows that I read back cover exactly the seconds that are set. I'm never sent to observe
+   in a second that isn't.
+4. A window comes back whole, wherever the words divide it. So I lose none that's long enough, and
+   get none that's too short.
+5. Time and memory follow the compressed size, and never the number of seconds.
