@@ -1,0 +1,90 @@
+import ./tests/plain
+import ./tests/samples { Piece, Position, intervals_of, span }
+
+const year = 365 * 86_400
+const largest_size = 1 << 56
+
+// The words that the encoding gives these seconds, worked out a bit at a time.
+fn plain_words(bits: [Bool]) -> List<u64> {
+  var words = List<u64>()
+  for group in bits.chunks(63) {
+    var literal = u64(0)
+    for at, is_set in group {
+      if is_set { literal += u64(1) << at }
+    }
+
+    if literal != 0 and literal.count_ones() != 63 {
+      words.push(literal)
+      continue
+    }
+
+    kind: u64 = if literal == 0 { 0b10 } else { 0b11 }
+    if not (words.last() is some(last) and last >> 62 == kind) { words.push(kind << 62) }
+    words[words.size - 1] += 1
+  }
+
+  words
+}
+
+// Comparing the words also shows that they're the fewest, and that nothing is set past the end.
+fn expect_same(mask: Mask, bits: [Bool]) {
+  expect mask.size == bits.size
+  expect mask.words == plain_words(bits)
+  expect mask.count() == plain.count(bits)
+}
+
+// Building
+
+test "a mask's words, worked by hand" {
+  mask = Mask.from_intervals(400, [span(1, 3), span(125, 320)])
+  expect mask.words == [0b110, 1 << 62, 0xc000_0000_0000_0003, 0b11111, 0x8000_0000_0000_0001]
+  expect mask.count() == 197 and mask.word_count() == 5
+}
+
+test "a mask has just the seconds of its intervals" (end: Position, pieces: List<Piece>) {
+  size = end.second()
+  intervals = intervals_of(pieces, size)
+  mask = Mask.from_intervals(size, intervals)
+  bits = plain.from_intervals(size, intervals)
+  expect_same(mask, bits)
+  for second in -1..=size { expect mask.has(second) == (bits.get(second) == true) }
+}
+
+test "every single interval, in masks that end around the edge of a word" {
+  size = each(0, 1, 62, 63, 64, 125, 126, 127)
+  for start in 0..=size {
+    for end in start..=size {
+      intervals = [span(start, end)]
+      expect_same(Mask.from_intervals(size, intervals), plain.from_intervals(size, intervals))
+    }
+  }
+}
+
+test "empty and full masks of every small size" {
+  for size in 0..200 {
+    expect_same(Mask.empty(size), List.filled(size, false))
+    expect_same(Mask.full(size), List.filled(size, true))
+  }
+}
+
+test "masks with the same seconds are equal, however the intervals were cut up" {
+  whole = Mask.from_intervals(year, [span(10, 500)])
+  expect Mask.from_intervals(year, [span(70, 500), span(9, 9), span(10, 70), span(80, 90)]) == whole
+  expect Mask.from_intervals(year + 1, [span(10, 500)]) != whole
+}
+
+test "an interval that's backward or outside the mask is refused" {
+  expect Mask.from_intervals(9, [span(0, 9), span(5, 4)]) fails :backward(Interval { start: 5, .. })
+  expect Mask.from_intervals(9, [span(-1, 4)]) fails :outside(_)
+  expect Mask.from_intervals(9, [span(4, 10)]) fails :outside(_)
+  expect Mask.from_intervals(9, [span(Int.min_value(), Int.max_value())]) fails :outside(_)
+  expect "{BadInterval.backward(span(5, 4))}" == "the interval 5..4 ends before it starts"
+  expect "{BadInterval.outside(span(4, 10))}" == "the interval 4..10 reaches outside the mask"
+}
+
+test "the largest mask takes a few words" {
+  mask = Mask.from_intervals(largest_size, [span(100, largest_size - 1)])
+  expect mask.word_count() == 4 and mask.count() == largest_size - 101
+  expect mask.has(largest_size - 2) and not mask.has(largest_size - 1)
+  expect not mask.has(Int.max_value()) and not mask.has(Int.min_value())
+}

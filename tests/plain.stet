@@ -1,0 +1,15 @@
+// The model that the package is tested against: a mask as a plain array, with a Bool for each
+// second. It's written from the spec, and shares no code with the package.
+
+import ../skymask { Interval }
+
+pub fn from_intervals(size: Size, intervals: [Interval]) -> List<Bool> {
+  var bits = List.filled(size, false)
+  for interval in intervals {
+    for second in interval.start..interval.end { bits[second] = true }
+  }
+
+  bits
+}
+
+pub fn count(bits: [Bool]) -> Int { bits.count(is_set => is_set) }

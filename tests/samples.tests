@@ -1,0 +1,42 @@
+// Generated input for the tests. Random numbers seldom land on the edge of a word, so a position is
+// drawn as a group and a place in it.
+
+import ../skymask { Interval }
+
+type GroupIndex = Int where 0 <= it <= 7
+type Inside = Int where 0 <= it < 63
+type Place = first | second | last | at(Inside)
+
+pub type Position { group: GroupIndex, place: Place }
+
+pub fn Position.second(self) -> Int {
+  63 * @group + match @place {
+    :first => 0
+    :second => 1
+    :last => 62
+    :at(offset) => offset
+  }
+}
+
+// Long intervals make runs, and short ones and stripes make literals.
+pub type Piece = long(Position, Position) | short(Position, Inside) | stripes(Position, Position)
+
+// The pieces' intervals, cut off at `size`, so that many of them end with the mask.
+pub fn intervals_of(pieces: [Piece], size: Size) -> List<Interval> {
+  uncut = pieces.flat_map(piece => uncut_intervals(piece))
+  uncut.map(whole => Interval { start: min(whole.start, size), end: min(whole.end, size) })
+}
+
+fn uncut_intervals(piece: Piece) -> List<Interval> {
+  match piece {
+    :long(a, b) => [span(min(a.second(), b.second()), max(a.second(), b.second()))]
+    :short(from, length) => [span(from.second(), from.second() + length)]
+    :stripes(from, to) => {
+      var stripes = List<Interval>()
+      for start in from.second()..to.second() by 6 { stripes.push(span(start, start + 3)) }
+      stripes
+    }
+  }
+}
+
+pub fn span(start: Int, end: Int) -> Interval { Interval { start, end } }
