@@ -119,5 +119,33 @@ pub fn Mask.count(self) -> Int {
   @words.sum(stored => word.group_of(stored).count_ones() * word.repeats_of(stored))
 }
 
+// Each unbroken stretch of set seconds that's at least `min_length` long, in order.
+pub fn Mask.windows(self, min_length: Int = 1) -> List<Interval> {
+  claim every window in result { window.end - window.start >= min_length }
+
+  // `start` is where the latest window began. It's still open if the second before `at` is set.
+  var found = List<Interval>(), at = 0, start = 0, is_open = false
+  for stored in @words {
+    // A run can only have an edge at its first second, so its first group stands for all of it.
+    var edges = word.edges(word.group_of(stored), is_open)
+    while edges != 0 {
+      edge = at + edges.trailing_zeros()
+      edges &= edges - 1
+      if not is_open {
+        start = edge
+      } else if edge - start >= min_length {
+        found.push(Interval { start, end: edge })
+      }
+
+      is_open = not is_open
+    }
+
+    at += word.repeats_of(stored) * group_size
+  }
+
+  if is_open and @size - start >= min_length { found.push(Interval { start, end: @size }) }
+  found
+}
+
 // The compressed size, in words of eight bytes.
 pub fn Mask.word_count(self) -> Size { @words.size }

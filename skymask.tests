@@ -31,6 +31,7 @@ fn expect_same(mask: Mask, bits: [Bool]) {
   expect mask.size == bits.size
   expect mask.words == plain_words(bits)
   expect mask.count() == plain.count(bits)
+  expect mask.windows() == plain.windows(bits, 1)
 }
 
 // Building
@@ -87,4 +88,49 @@ test "the largest mask takes a few words" {
   expect mask.word_count() == 4 and mask.count() == largest_size - 101
   expect mask.has(largest_size - 2) and not mask.has(largest_size - 1)
   expect not mask.has(Int.max_value()) and not mask.has(Int.min_value())
+}
+
+// Windows
+
+test "windows cover just the set seconds, and never touch" (end: Position, pieces: List<Piece>) {
+  size = end.second()
+  intervals = intervals_of(pieces, size)
+  windows = Mask.from_intervals(size, intervals).windows()
+  expect plain.from_intervals(size, windows) == plain.from_intervals(size, intervals)
+  expect windows.all(window => window.length() > 0)
+  for i in 1..windows.size { expect windows[i - 1].end < windows[i].start }
+}
+
+test "a minimum length keeps just the long windows" (end: Position, pieces: List<Piece>) {
+  size = end.second()
+  intervals = intervals_of(pieces, size)
+  mask = Mask.from_intervals(size, intervals)
+  bits = plain.from_intervals(size, intervals)
+
+  // Each window is tried at its own length, and at one second more.
+  for window in plain.windows(bits, 1) {
+    for min_length in [window.length(), window.length() + 1] {
+      expect mask.windows(min_length) == plain.windows(bits, min_length)
+    }
+  }
+}
+
+test "a window that crosses words comes back whole" {
+  size = each(252, 253, 260)
+  start = each(0, 1, 61, 62, 63, 64)
+  end = each(65, 125, 126, 127, 189, 190, 251, size)
+  mask = Mask.from_intervals(size, [span(start, end)])
+  expect mask.windows(end - start) == [span(start, end)]
+  expect mask.windows(end - start + 1) == []
+}
+
+test "no minimum length gives an empty window" {
+  min_length = each(Int.min_value(), -1, 0, 1)
+  expect Mask.from_intervals(200, [span(63, 64)]).windows(min_length) == [span(63, 64)]
+  expect Mask.empty(200).windows(min_length) == [] and Mask.full(0).windows(min_length) == []
+}
+
+test "the largest mask is read without expanding it" {
+  expect Mask.full(largest_size).windows(largest_size) == [span(0, largest_size)]
+  expect Mask.full(largest_size).windows(Int.max_value()) == []
 }

@@ -57,6 +57,17 @@ pub fn set_before(end: Offset) -> Group {
 
 pub fn is_set(group: Group, at: Offset) -> Bool { (group >> at) & 1 == 1 }
 
+// Marks each second that differs from the one before it. `follows_set` says whether the last second
+// of the previous group is set.
+pub fn edges(group: Group, follows_set: Bool) -> Group {
+  claim is_set(result, 0) == (is_set(group, 0) != follows_set) by bits
+  claim every at in 1..63 {
+    is_set(result, at) == (is_set(group, at) != is_set(group, at - 1))
+  } by bits
+
+  (group ^ ((group << 1) | u64(follows_set))) & all_set
+}
+
 // The number of groups that hold this many seconds. The last may be partly used.
 pub fn groups_for(seconds: Size) -> Size {
   claim seconds <= result * group_size < seconds + group_size

@@ -13,3 +13,17 @@ pub fn from_intervals(size: Size, intervals: [Interval]) -> List<Bool> {
 }
 
 pub fn count(bits: [Bool]) -> Int { bits.count(is_set => is_set) }
+
+pub fn windows(bits: [Bool], min_length: Int) -> List<Interval> {
+  var found = List<Interval>(), start = 0
+  for second in 0..=bits.size {
+    if second < bits.size and bits[second] { continue }
+    if second > start and second - start >= min_length {
+      found.push(Interval { start, end: second })
+    }
+
+    start = second + 1
+  }
+
+  found
+}
