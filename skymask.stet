@@ -5,6 +5,7 @@
 
 pub module
 
+import ./combine { combine }
 import ./word { Group, all_clear, all_set, group_size }
 import ./writer { Writer }
 
@@ -30,6 +31,15 @@ BadInterval is Shown {
       :backward(bad) => "the interval {bad.start}..{bad.end} ends before it starts"
       :outside(bad) => "the interval {bad.start}..{bad.end} reaches outside the mask"
     }
+  }
+}
+
+// Two masks can only be combined if they have the same size.
+pub data SizeMismatch { left: Size, right: Size }
+
+SizeMismatch is Shown {
+  fn text(self) -> Text {
+    "a mask of {@left} seconds can't be combined with one of {@right}"
   }
 }
 
@@ -97,6 +107,41 @@ fn from_sorted(size: Size, intervals: [Interval]) -> Mask {
   }
 
   Mask { size, words: output.finish() }
+}
+
+// The seconds that are set in both masks.
+pub fn Mask.intersect(self, other: Mask) -> Mask fails SizeMismatch {
+  claim if @size == other.size { succeeds and result.size == @size } else { fails }
+
+  check_sizes(self, other)
+  Mask { size: @size, words: combine(:intersect, @words, other.words) }
+}
+
+// The seconds that are set in either mask.
+pub fn Mask.merge(self, other: Mask) -> Mask fails SizeMismatch {
+  claim if @size == other.size { succeeds and result.size == @size } else { fails }
+
+  check_sizes(self, other)
+  Mask { size: @size, words: combine(:merge, @words, other.words) }
+}
+
+// The seconds that are set in this mask and not in the other.
+pub fn Mask.subtract(self, other: Mask) -> Mask fails SizeMismatch {
+  claim if @size == other.size { succeeds and result.size == @size } else { fails }
+
+  check_sizes(self, other)
+  Mask { size: @size, words: combine(:subtract, @words, other.words) }
+}
+
+// The seconds of 0..size that aren't set.
+pub fn Mask.complement(self) -> Mask {
+  claim result.size == @size
+
+  Mask { size: @size, words: combine(:subtract, Mask.full(@size).words, @words) }
+}
+
+fn check_sizes(left: Mask, right: Mask) fails SizeMismatch {
+  if left.size != right.size { fail SizeMismatch { left: left.size, right: right.size } }
 }
 
 // Whether a second is set. One outside the mask never is. This walks the words from the start, so

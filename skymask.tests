@@ -134,3 +134,87 @@ test "the largest mask is read without expanding it" {
   expect Mask.full(largest_size).windows(largest_size) == [span(0, largest_size)]
   expect Mask.full(largest_size).windows(Int.max_value()) == []
 }
+
+// Combining
+
+fn expect_operations_agree(size: Size, left: [Interval], right: [Interval]) {
+  a = Mask.from_intervals(size, left)
+  b = Mask.from_intervals(size, right)
+  a_bits = plain.from_intervals(size, left)
+  b_bits = plain.from_intervals(size, right)
+  expect_same(a.intersect(b), plain.intersect(a_bits, b_bits))
+  expect_same(a.merge(b), plain.merge(a_bits, b_bits))
+  expect_same(a.subtract(b), plain.subtract(a_bits, b_bits))
+  expect_same(a.complement(), plain.complement(a_bits))
+}
+
+test "each operation agrees with plain arrays" (end: Position, a: List<Piece>, b: List<Piece>) {
+  size = end.second()
+  expect_operations_agree(size, intervals_of(a, size), intervals_of(b, size))
+}
+
+// Gives each group one of four patterns, by a digit of `code` in base 4: clear, set, or one of two
+// literals that are each other's opposite, and so combine into runs.
+fn patterned(size: Size, code: Int) -> List<Interval> {
+  var intervals = List<Interval>()
+  for start in 0..size by 63 {
+    middle = min(start + 20, size)
+    end = min(start + 63, size)
+    choices = [span(start, start), span(start, end), span(start, middle), span(middle, end)]
+    intervals.push(choices[(code >> (2 * (start / 63))) & 3])
+  }
+
+  intervals
+}
+
+test "every way that runs and literals can meet in three groups" {
+  size = each(127, 188, 189)
+  for left in 0..64 {
+    for right in 0..64 {
+      expect_operations_agree(size, patterned(size, left), patterned(size, right))
+    }
+  }
+}
+
+type Step = intersect(List<Piece>) | merge(List<Piece>) | subtract(List<Piece>) | complement
+
+test "results can be combined again" (end: Position, steps: List<Step>) {
+  size = end.second()
+  var mask = Mask.full(size), bits = List.filled(size, true)
+  for step in steps {
+    intervals = match step {
+      :intersect(pieces) | :merge(pieces) | :subtract(pieces) => intervals_of(pieces, size)
+      :complement => []
+    }
+
+    other = Mask.from_intervals(size, intervals)
+    other_bits = plain.from_intervals(size, intervals)
+    (mask, bits) = match step {
+      :intersect(_) => (mask.intersect(other), plain.intersect(bits, other_bits))
+      :merge(_) => (mask.merge(other), plain.merge(bits, other_bits))
+      :subtract(_) => (mask.subtract(other), plain.subtract(bits, other_bits))
+      :complement => (mask.complement(), plain.complement(bits))
+    }
+
+    expect_same(mask, bits)
+  }
+}
+
+test "masks of different sizes are refused, even if their words would line up" {
+  expect Mask.full(10).intersect(Mask.full(11)) fails SizeMismatch { left: 10, right: 11 }
+  expect Mask.full(11).merge(Mask.full(10)) fails SizeMismatch { left: 11, right: 10 }
+  expect Mask.full(0).subtract(Mask.full(year)) fails SizeMismatch { .. }
+  message = "{SizeMismatch { left: 10, right: 11 }}"
+  expect message == "a mask of 10 seconds can't be combined with one of 11"
+}
+
+// Expanding even one of these runs would take weeks.
+test "the largest masks are combined without expanding them" {
+  third = largest_size / 3
+  a = Mask.from_intervals(largest_size, [span(0, 2 * third)])
+  b = Mask.from_intervals(largest_size, [span(third, largest_size)])
+  expect a.intersect(b).windows() == [span(third, 2 * third)]
+  expect a.merge(b) == Mask.full(largest_size)
+  expect a.subtract(b).windows() == [span(0, third)]
+  expect a.complement().windows() == [span(2 * third, largest_size)]
+}

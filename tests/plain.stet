@@ -12,6 +12,16 @@ pub fn from_intervals(size: Size, intervals: [Interval]) -> List<Bool> {
   bits
 }
 
+pub fn intersect(a: [Bool], b: [Bool]) -> List<Bool> { List.filled_by(a.size, i => a[i] and b[i]) }
+
+pub fn merge(a: [Bool], b: [Bool]) -> List<Bool> { List.filled_by(a.size, i => a[i] or b[i]) }
+
+pub fn subtract(a: [Bool], b: [Bool]) -> List<Bool> {
+  List.filled_by(a.size, i => a[i] and not b[i])
+}
+
+pub fn complement(bits: [Bool]) -> List<Bool> { bits.map(is_set => not is_set) }
+
 pub fn count(bits: [Bool]) -> Int { bits.count(is_set => is_set) }
 
 pub fn windows(bits: [Bool], min_length: Int) -> List<Interval> {
