@@ -6,13 +6,17 @@ import ./word { Group, Repeats }
 
 pub type Writer { words: List<u64> }
 
-pub fn Writer.new() -> Writer { Writer { words: [] } }
+pub fn Writer.new(expected_words: Int = 0) -> Writer {
+  var words = List<u64>()
+  words.reserve(expected_words)
+  Writer { words }
+}
 
-pub fn Writer.add_group(edit self, group: Group) {
+pub inline fn Writer.add_group(edit self, group: Group) {
   if word.is_uniform(group) { @add_run(group, 1) } else { @words.push(group) }
 }
 
-pub fn Writer.add_run(edit self, group: Group, repeats: Repeats) {
+pub inline fn Writer.add_run(edit self, group: Group, repeats: Repeats) {
   require word.is_uniform(group)
 
   if repeats == 0 { return }
@@ -25,6 +29,7 @@ pub fn Writer.add_run(edit self, group: Group, repeats: Repeats) {
   }
 }
 
+// Gives back the room that wasn't needed, since a mask may be kept for a long time.
 pub fn Writer.finish(take self) -> List<u64> {
   var words = take @words
   words.shrink_to_fit()
