@@ -218,3 +218,15 @@ test "the largest masks are combined without expanding them" {
   expect a.subtract(b).windows() == [span(0, third)]
   expect a.complement().windows() == [span(2 * third, largest_size)]
 }
+
+// Size
+
+test "a mask's words follow its edges" (end: Position, left: List<Piece>, right: List<Piece>) {
+  size = end.second()
+  a = Mask.from_intervals(size, intervals_of(left, size))
+  b = Mask.from_intervals(size, intervals_of(right, size))
+  expect a.word_count() <= 4 * a.windows().size + 1
+  for combined in [a.intersect(b), a.merge(b), a.subtract(b)] {
+    expect combined.word_count() <= a.word_count() + b.word_count()
+  }
+}
