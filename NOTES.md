@@ -16,3 +16,8 @@
 4. A window comes back whole, wherever the words divide it. So I lose none that's long enough, and
    get none that's too short.
 5. Time and memory follow the compressed size, and never the number of seconds.
+
+## Other rules
+- A second outside a mask is never set, so `has` returns false for it.
+- A window is never empty, so a minimum length below 1 is the same as 1.
+- An empty interval sets nothing, but is still refused if it lies outside the mask.
