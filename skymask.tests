@@ -1,5 +1,7 @@
+import random
+
 import ./tests/plain
-import ./tests/samples { Piece, Position, intervals_of, span }
+import ./tests/samples { Piece, Position, intervals_of, shifted, span, spells }
 
 const year = 365 * 86_400
 const largest_size = 1 << 56
@@ -217,6 +219,63 @@ test "the largest masks are combined without expanding them" {
   expect a.merge(b) == Mask.full(largest_size)
   expect a.subtract(b).windows() == [span(0, third)]
   expect a.complement().windows() == [span(2 * third, largest_size)]
+}
+
+// Many words
+
+test "masks of hundreds of words agree with plain arrays" (seed: Int) {
+  var rng = random.new(seed)
+  size = rng.below(12_000)
+  left = spells(edit rng, size)
+  expect_operations_agree(size, left, spells(edit rng, size))
+
+  mask = Mask.from_intervals(size, left)
+  bits = plain.from_intervals(size, left)
+  for min_length in [30, 31, 32, 33, 64, rng.below(3000)] {
+    expect mask.windows(min_length) == plain.windows(bits, min_length)
+  }
+}
+
+test "masks that have most of their edges in common agree with plain arrays" (seed: Int) {
+  var rng = random.new(seed)
+  size = rng.below(12_000)
+  whole = spells(edit rng, size)
+  var part = whole.filter(_ => rng.below(10) > 0)
+  if rng.below(2) == 0 and size > 0 {
+    second = rng.below(size)
+    part.push(span(second, second + 1))
+  }
+
+  expect_operations_agree(size, whole, part)
+  expect_operations_agree(size, part, whole)
+}
+
+// The seconds are moved to lie across a power of two, where a narrow number would run out.
+test "far into a mask, the answers are the same as at its start" (seed: Int) {
+  var rng = random.new(seed)
+  length = 2 + rng.below(4000)
+  offset = (1 << (30 + rng.below(8))) - length - 1 + rng.below(2) * rng.below(length)
+  size = if rng.below(4) == 0 { largest_size } else { offset + length + rng.below(2) }
+  left = spells(edit rng, length)
+  right = spells(edit rng, length)
+  a = Mask.from_intervals(size, shifted(left, offset))
+  b = Mask.from_intervals(size, shifted(right, offset))
+  a_bits = plain.from_intervals(length, left)
+  b_bits = plain.from_intervals(length, right)
+  expect_same_at(offset, a, a_bits)
+  expect_same_at(offset, a.intersect(b), plain.intersect(a_bits, b_bits))
+  expect_same_at(offset, a.merge(b), plain.merge(a_bits, b_bits))
+  expect_same_at(offset, a.subtract(b), plain.subtract(a_bits, b_bits))
+  expect a.complement().count() == size - plain.count(a_bits)
+}
+
+fn expect_same_at(offset: Int, mask: Mask, bits: [Bool]) {
+  expect mask == Mask.from_intervals(mask.size, shifted(plain.windows(bits, 1), offset))
+  expect mask.count() == plain.count(bits)
+  for second in 0..bits.size by 37 { expect mask.has(offset + second) == bits[second] }
+  for min_length in [1, 100] {
+    expect mask.windows(min_length) == shifted(plain.windows(bits, min_length), offset)
+  }
 }
 
 // Size

@@ -1,6 +1,8 @@
 // Generated input for the tests. Random numbers seldom land on the edge of a word, so a position is
 // drawn as a group and a place in it.
 
+import random
+
 import ../skymask { Interval }
 
 type GroupIndex = Int where 0 <= it <= 7
@@ -40,3 +42,25 @@ fn uncut_intervals(piece: Piece) -> List<Interval> {
 }
 
 pub fn span(start: Int, end: Int) -> Interval { Interval { start, end } }
+
+// Sorted intervals in spells of different kinds, so that a mask has hundreds of words, which are
+// crowded in some places and far apart in others.
+pub fn spells(edit rng: random.Rng, size: Size) -> List<Interval> {
+  scales = [3, 20, 70, 200, 3000]
+  var intervals = List<Interval>(), start = rng.below(2) * rng.below(100)
+  while start < size {
+    longest = scales[rng.below(scales.size)]
+    longest_gap = scales[rng.below(scales.size)]
+    for _ in 0..rng.below(6000 / (longest + longest_gap) + 2) {
+      end = min(start + rng.below(longest), size)
+      if start <= end { intervals.push(span(start, end)) }
+      start = end + rng.below(longest_gap) + Int(end == size)
+    }
+  }
+
+  intervals
+}
+
+pub fn shifted(intervals: [Interval], offset: Int) -> List<Interval> {
+  intervals.map(interval => span(interval.start + offset, interval.end + offset))
+}
