@@ -6,42 +6,43 @@ import ./tests/samples { Piece, Position, intervals_of, shifted, span, spells }
 const year = 365 * 86_400
 const largest_size = 1 << 56
 
-// The words that the encoding gives these seconds, worked out a bit at a time.
-fn plain_words(bits: [Bool]) -> List<u64> {
-  var words = List<u64>()
-  for group in bits.chunks(63) {
-    var literal = u64(0)
-    for at, is_set in group {
-      if is_set { literal += u64(1) << at }
+// The runs and literals that the encoding gives these seconds, worked out a bit at a time.
+fn plain_words(bits: [Bool]) -> List<(u32, u32)> {
+  var words = List<(u32, u32)>()
+  for group in 0..=bits.size / 32 {
+    follows_set = bits.get(32 * group - 1) == true
+    var literal = u32(0), has_edge = false
+    for at in 0..32 {
+      is_set = bits.get(32 * group + at) == true
+      if is_set { literal += u32(1) << at }
+      if is_set != follows_set { has_edge = true }
     }
 
-    if literal != 0 and literal.count_ones() != 63 {
-      words.push(literal)
-      continue
-    }
-
-    kind: u64 = if literal == 0 { 0b10 } else { 0b11 }
-    if not (words.last() is some(last) and last >> 62 == kind) { words.push(kind << 62) }
-    words[words.size - 1] += 1
+    if has_edge { words.push((u32(2 * group + Int(follows_set)), literal)) }
   }
 
   words
 }
 
+fn Mask.words(self) -> List<(u32, u32)> {
+  List.filled_by(@pairs.count, at => (@pairs.runs()[at], @pairs.literals()[at]))
+}
+
 // Comparing the words also shows that they're the fewest, and that nothing is set past the end.
 fn expect_same(mask: Mask, bits: [Bool]) {
   expect mask.size == bits.size
-  expect mask.words == plain_words(bits)
+  expect mask.words() == plain_words(bits)
   expect mask.count() == plain.count(bits)
   expect mask.windows() == plain.windows(bits, 1)
+  expect mask == Mask.from_intervals(mask.size, mask.windows())
 }
 
 // Building
 
 test "a mask's words, worked by hand" {
   mask = Mask.from_intervals(400, [span(1, 3), span(125, 320)])
-  expect mask.words == [0b110, 1 << 62, 0xc000_0000_0000_0003, 0b11111, 0x8000_0000_0000_0001]
-  expect mask.count() == 197 and mask.word_count() == 5
+  expect mask.words() == [(2 * 0, 0b110), (2 * 3, 0b111 << 29), (2 * 10 + 1, 0)]
+  expect mask.count() == 197 and mask.word_count() == 3
 }
 
 test "a mask has just the seconds of its intervals" (end: Position, pieces: List<Piece>) {
@@ -54,7 +55,7 @@ test "a mask has just the seconds of its intervals" (end: Position, pieces: List
 }
 
 test "every single interval, in masks that end around the edge of a word" {
-  size = each(0, 1, 62, 63, 64, 125, 126, 127)
+  size = each(0, 1, 31, 32, 33, 63, 64, 65, 127)
   for start in 0..=size {
     for end in start..=size {
       intervals = [span(start, end)]
@@ -87,7 +88,7 @@ test "an interval that's backward or outside the mask is refused" {
 
 test "the largest mask takes a few words" {
   mask = Mask.from_intervals(largest_size, [span(100, largest_size - 1)])
-  expect mask.word_count() == 4 and mask.count() == largest_size - 101
+  expect mask.word_count() == 3 and mask.count() == largest_size - 101
   expect mask.has(largest_size - 2) and not mask.has(largest_size - 1)
   expect not mask.has(Int.max_value()) and not mask.has(Int.min_value())
 }
@@ -118,9 +119,9 @@ test "a minimum length keeps just the long windows" (end: Position, pieces: List
 }
 
 test "a window that crosses words comes back whole" {
-  size = each(252, 253, 260)
-  start = each(0, 1, 61, 62, 63, 64)
-  end = each(65, 125, 126, 127, 189, 190, 251, size)
+  size = each(256, 257, 260)
+  start = each(0, 1, 30, 31, 32, 33)
+  end = each(34, 63, 64, 65, 96, 97, 255, size)
   mask = Mask.from_intervals(size, [span(start, end)])
   expect mask.windows(end - start) == [span(start, end)]
   expect mask.windows(end - start + 1) == []
@@ -159,18 +160,18 @@ test "each operation agrees with plain arrays" (end: Position, a: List<Piece>, b
 // literals that are each other's opposite, and so combine into runs.
 fn patterned(size: Size, code: Int) -> List<Interval> {
   var intervals = List<Interval>()
-  for start in 0..size by 63 {
+  for start in 0..size by 32 {
     middle = min(start + 20, size)
-    end = min(start + 63, size)
+    end = min(start + 32, size)
     choices = [span(start, start), span(start, end), span(start, middle), span(middle, end)]
-    intervals.push(choices[(code >> (2 * (start / 63))) & 3])
+    intervals.push(choices[(code >> (2 * (start / 32))) & 3])
   }
 
   intervals
 }
 
 test "every way that runs and literals can meet in three groups" {
-  size = each(127, 188, 189)
+  size = each(65, 95, 96)
   for left in 0..64 {
     for right in 0..64 {
       expect_operations_agree(size, patterned(size, left), patterned(size, right))

@@ -1,76 +1,64 @@
-// The encoding. Seconds are taken in groups of 63, and each 64-bit word stands for one or more
-// whole groups:
+// The encoding. Seconds are taken in groups of 32, and a mask is a series of 32-bit words, in which
+// runs and literals take turns:
 //
-//   literal   0, then 63 bits      one group, with its earliest second in the lowest bit
-//   run       1, v, then 62 bits   that many groups, in which every second is v
+//   run       31 bits, then v   every second is v, up to the group that those bits number
+//   literal   32 bits           that group, with its earliest second in the lowest bit
 //
-// Both kinds are read the same way, as a group's bits and the number of times that they repeat.
+// A run and the literal after it are a *pair*. A run says where it ends and not how long it is, so
+// words can be searched, and copied to another mask, without reading the ones before them.
 
 must not panic
 
-pub const group_size = 63
-pub const all_clear: u64 = 0
-pub const all_set: u64 = (1 << group_size) - 1
+pub const group_size = 32
+pub const all_clear: u32 = 0
+pub const all_set: u32 = 0xffff_ffff
 
-const run_flag: u64 = 1 << 63
-const set_flag: u64 = 1 << 62
-const max_repeats = (1 << 62) - 1
+// A run numbers its group within an *era* of this many groups, which is 544 years. The spare bits
+// leave room for padding (pairs.stet) and for a place (rows.stet).
+pub const era_groups = 1 << 29
 
-// The seconds of one group. As a word, it's a literal.
-pub type Group = u64 where it <= all_set
+// Where a run ends. Only padding ends at `era_groups`.
+pub type End = Int where 0 <= it <= era_groups
 
-// A number of groups. The longest mask has fewer than the limit, so no run is ever split.
-pub type Repeats = Int where 0 <= it <= max_repeats
+// A position in a group.
+pub type Offset = Int where 0 <= it < group_size
 
-// A position in a group, or the one just after it.
-pub type Offset = Int where 0 <= it <= group_size
+// A run of the seconds in `fill`, which is all clear or all set.
+pub fn run(fill: u32, end: End) -> u32 {
+  claim end_of(result) == end by bits
+  claim if fill == all_clear or fill == all_set { fill_of(result) == fill } by bits
 
-pub fn run(group: Group, repeats: Repeats) -> u64 {
-  require is_uniform(group)
-  claim is_run(result) and group_of(result) == group and repeats_of(result) == repeats by bits
-
-  run_flag | (group & set_flag) | u64(repeats)
+  (u32(end) << 1) | (fill & 1)
 }
 
-pub fn is_run(word: u64) -> Bool { word >= run_flag }
+pub fn end_of(run: u32) -> u32 { run >> 1 }
 
-pub fn is_uniform(group: Group) -> Bool { group == all_clear or group == all_set }
+// What each of a run's groups holds. Negating the bit spreads it over the word.
+pub fn fill_of(run: u32) -> u32 {
+  claim result == if run & 1 == 1 { all_set } else { all_clear } by bits
 
-pub fn group_of(word: u64) -> Group {
-  claim if word <= all_set { result == word } else { is_uniform(result) }
-
-  if not is_run(word) { word } else if word & set_flag == 0 { all_clear } else { all_set }
+  0 -% (run & 1)
 }
 
-pub fn repeats_of(word: u64) -> Repeats {
-  claim if word <= all_set { result == 1 }
+// The fill of the run after a literal, which carries on from its last second.
+pub fn fill_after(literal: u32) -> u32 { fill_of(literal >> 31) }
 
-  if is_run(word) { Int(word & max_repeats) } else { 1 }
+// The group in which just the seconds from `start` on are set.
+pub fn set_from(start: Offset) -> u32 {
+  claim every at in 0..32 { is_set(result, at) == (at >= start) } by bits
+
+  all_set <<% start
 }
 
-// The group in which just the seconds before `end` are set.
-pub fn set_before(end: Offset) -> Group {
-  claim every at in 0..63 { is_set(result, at) == (at < end) } by bits
-
-  (u64(1) << end) - 1
-}
-
-pub fn is_set(group: Group, at: Offset) -> Bool { (group >> at) & 1 == 1 }
+pub fn is_set(group: u32, at: Offset) -> Bool { (group >> at) & 1 == 1 }
 
 // Marks each second that differs from the one before it. `follows_set` says whether the last second
 // of the previous group is set.
-pub fn edges(group: Group, follows_set: Bool) -> Group {
+pub fn edges(group: u32, follows_set: Bool) -> u32 {
   claim is_set(result, 0) == (is_set(group, 0) != follows_set) by bits
-  claim every at in 1..63 {
+  claim every at in 1..32 {
     is_set(result, at) == (is_set(group, at) != is_set(group, at - 1))
   } by bits
 
-  (group ^ ((group << 1) | u64(follows_set))) & all_set
-}
-
-// The number of groups that hold this many seconds. The last may be partly used.
-pub fn groups_for(seconds: Size) -> Size {
-  claim seconds <= result * group_size < seconds + group_size
-
-  seconds.ceil_div(group_size)
+  group ^ ((group <<% 1) | u32(follows_set))
 }

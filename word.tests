@@ -1,19 +1,10 @@
 test "the encoding, worked by hand" {
-  expect run(all_clear, 5) == 0x8000_0000_0000_0005
-  expect run(all_set, 500_571) == 0xc000_0000_0007_a35b
-  expect group_of(0b1010) == 0b1010 and repeats_of(0b1010) == 1
+  expect run(all_clear, 5) == 0b1010
+  expect run(all_set, 985_500) == 0x001e_1339
+  expect end_of(0b1011) == 5 and fill_of(0b1011) == all_set
 }
 
-test "a literal's last second isn't mistaken for a run's flag" {
-  last_second: u64 = 1 << 62
-  expect not is_run(last_second)
-  expect group_of(last_second) == last_second and repeats_of(last_second) == 1
-}
-
-test groups_for {
-  0          => 0
-  1          => 1
-  63         => 1
-  64         => 2
-  31_536_000 => 500_572
+test "the run after a literal carries on from its last second" {
+  expect fill_after(1 << 31) == all_set
+  expect fill_after(all_set >> 1) == all_clear
 }

@@ -1,37 +1,35 @@
-// Writes groups as words, in the one shortest way: a group whose seconds are all alike is always
-// part of a run, and a run is never empty or next to another of the same value. So equal masks have
-// equal words, however they were made.
+// Writes a mask's pairs one at a time, from the start.
 
-import ./word { Group, Repeats }
+import ./pairs { Pairs }
+import ./word { all_clear, era_groups }
 
-pub type Writer { words: List<u64> }
-
-pub fn Writer.new(expected_words: Int = 0) -> Writer {
-  var words = List<u64>()
-  words.reserve(expected_words)
-  Writer { words }
+pub type Writer {
+  has_eras: Bool,
+  fill: u32 = all_clear,  // of the run that follows the last literal
+  runs: List<u32> = [],
+  literals: List<u32> = [],
+  eras: List<u32> = [],
 }
 
-pub inline fn Writer.add_group(edit self, group: Group) {
-  if word.is_uniform(group) { @add_run(group, 1) } else { @words.push(group) }
+pub fn Writer.new(has_eras: Bool) -> Writer { Writer { has_eras } }
+
+// Adds a later group than the last one. The groups between them carry on from that one's last
+// second, and this one is left out if it does so too.
+pub inline fn Writer.add(edit self, group: Size, seconds: u32) {
+  if seconds == @fill { return }
+  @runs.push(word.run(@fill, group % era_groups))
+  @literals.push(seconds)
+  if @has_eras { @eras.push(u32(group / era_groups)) }
+  @fill = word.fill_after(seconds)
 }
 
-pub inline fn Writer.add_run(edit self, group: Group, repeats: Repeats) {
-  require word.is_uniform(group)
+pub fn Writer.finish(self) -> Pairs {
+  count = @runs.size
+  var written = Pairs.written(count, (edit runs, edit literals) => {
+    runs[..count].copy_from(@runs)
+    literals[..count].copy_from(@literals)
+  })
 
-  if repeats == 0 { return }
-
-  // A literal is never uniform, so only a run can match.
-  if @words.last() is some(last) and word.group_of(last) == group {
-    @words[@words.size - 1] = word.run(group, word.repeats_of(last) + repeats)
-  } else {
-    @words.push(word.run(group, repeats))
-  }
-}
-
-// Gives back the room that wasn't needed, since a mask may be kept for a long time.
-pub fn Writer.finish(take self) -> List<u64> {
-  var words = take @words
-  words.shrink_to_fit()
-  words
+  if @has_eras { written.set_eras(@eras) }
+  written
 }

@@ -9,7 +9,7 @@ fn output_of(arguments: List<Text>) -> Text {
 
 test "it lists each target's windows, and draws the first target's nights" {
   lines = output_of(["--targets", "2"]).lines().map(line => copy line)
-  expect lines.has("usable    1,706   9,776")
+  expect lines.has("usable    1,706   4,912")
   expect lines.has("2 of 2 targets can be observed.")
   expect lines.has("     1  16.9h    2°    533      121  May 10, 21:58 to 05:01")
   expect lines.has("19:00                            ░·····░░░····░░░·████░░█████░░░█")

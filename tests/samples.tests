@@ -5,23 +5,27 @@ import random
 
 import ../skymask { Interval }
 
-type GroupIndex = Int where 0 <= it <= 7
-type Inside = Int where 0 <= it < 63
+type GroupIndex = Int where 0 <= it <= 15
+type Inside = Int where 0 <= it < 32
+type ShortLength = Int where 0 <= it < 63
 type Place = first | second | last | at(Inside)
 
 pub type Position { group: GroupIndex, place: Place }
 
 pub fn Position.second(self) -> Int {
-  63 * @group + match @place {
+  32 * @group + match @place {
     :first => 0
     :second => 1
-    :last => 62
+    :last => 31
     :at(offset) => offset
   }
 }
 
 // Long intervals make runs, and short ones and stripes make literals.
-pub type Piece = long(Position, Position) | short(Position, Inside) | stripes(Position, Position)
+pub type Piece =
+  | long(Position, Position)
+  | short(Position, ShortLength)
+  | stripes(Position, Position)
 
 // The pieces' intervals, cut off at `size`, so that many of them end with the mask.
 pub fn intervals_of(pieces: [Piece], size: Size) -> List<Interval> {

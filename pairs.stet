@@ -1,0 +1,62 @@
+// Stores a mask's words: all of its runs, and then all of its literals.
+//
+// There's a pair for just those groups in which some second differs from the one before it. The
+// seconds before a mask and after it count as clear. So equal masks have equal words, however they
+// were made, and no operation has to treat the last group specially.
+
+import ./word { all_clear, era_groups, group_size }
+
+// The last pair is followed by this many that are clear, and lie beyond every real one. They end a
+// walk, and let it read many pairs at once without testing how many are left.
+pub const padding = 40
+
+const padding_run = word.run(all_clear, era_groups)
+const padding_era: u32 = 1 << 23
+
+// `eras` has the era of each pair's group, and is empty in a mask that ends within the first era.
+pub type Pairs { pub readonly count: Size, words: List<u32>, eras: List<u32> }
+
+Pairs is Equal
+
+// Whether a mask of this many seconds needs eras.
+pub fn has_eras(size: Size) -> Bool { size >= era_groups * group_size }
+
+// Makes `count` pairs, which `write` fills in. It may scribble on the padding that follows them.
+pub inline fn Pairs.written(count: Size, write: fn(edit [u32], edit [u32])) -> Pairs {
+  half = count + padding
+  var words = List.filled(2 * half, all_clear)
+  write(edit words[..half], edit words[half..])
+  words[count..][..padding].fill(padding_run)
+  words[half + count..][..padding].fill(all_clear)
+  Pairs { count, words, eras: [] }
+}
+
+pub fn Pairs.set_eras(edit self, eras: [u32]) {
+  require eras.size == @count
+
+  @eras.reserve_exact(eras.size + 1)
+  @eras.extend(eras)
+  @eras.push(padding_era)
+}
+
+pub fn Pairs.has_eras(self) -> Bool { not @eras.is_empty() }
+
+// These two include the padding.
+pub inline fn Pairs.runs(self) -> [u32] { @words[..@words.size / 2] }
+pub inline fn Pairs.literals(self) -> [u32] { @words[@words.size / 2..][..@words.size / 2] }
+
+// The group at which a pair's run ends, and which its literal holds. `at` may be `count`.
+pub inline fn Pairs.group(self, at: Int) -> Int {
+  era = if @has_eras() { Int(@eras[at]) } else { 0 }
+  era * era_groups + Int(word.end_of(@words[at]))
+}
+
+// The seconds of a group that lies in the run or the literal of the pair at `at`.
+pub inline fn Pairs.seconds(self, at: Int, group: Int) -> u32 {
+  if @group(at) == group { @literals()[at] } else { word.fill_of(@runs()[at]) }
+}
+
+// The size without the padding, in words of eight bytes.
+pub fn Pairs.word_count(self) -> Size {
+  if @has_eras() { @count + @count.ceil_div(2) } else { @count }
+}
