@@ -9,6 +9,7 @@ pub table Operation | left_flip: u32 | right_flip: u32 | result_flip: u32 {
   intersect         | all_clear      | all_clear       | all_clear
   merge             | all_set        | all_set         | all_set
   subtract          | all_clear      | all_set         | all_clear
+  subtract_from     | all_set        | all_clear       | all_clear
 }
 
 pub inline fn Operation.apply(self, left: u32, right: u32) -> u32 {
@@ -17,8 +18,22 @@ pub inline fn Operation.apply(self, left: u32, right: u32) -> u32 {
       :intersect => word.is_set(left, at) and word.is_set(right, at)
       :merge => word.is_set(left, at) or word.is_set(right, at)
       :subtract => word.is_set(left, at) and not word.is_set(right, at)
+      :subtract_from => word.is_set(right, at) and not word.is_set(left, at)
     }
   } by bits
 
   ((left ^ @left_flip) & (right ^ @right_flip)) ^ @result_flip
 }
+
+// The operation that gives the same answers with its sides exchanged.
+pub fn Operation.swapped(self) -> Operation {
+  match self {
+    :intersect | :merge => self
+    :subtract => :subtract_from
+    :subtract_from => :subtract
+  }
+}
+
+claim every operation: Operation, left: u32, right: u32 {
+  operation.swapped().apply(right, left) == operation.apply(left, right)
+} by bits

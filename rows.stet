@@ -1,0 +1,253 @@
+// Combines two masks a *row* of 16 pairs at a time, with vector instructions. Neither may have
+// eras. It's fastest if the left one has fewer pairs.
+//
+// A walk that takes turns between the masks has to wait at each turn, and often guesses wrong which
+// is next. So this one makes three passes, none of which has a branch for each pair:
+//
+// 1. `locate` finds where each left literal falls in the right mask.
+// 2. `resolve` works out the result in those groups. Under each left run lies a *stretch* of right
+//    pairs, which the run either hides or lets through.
+// 3. `splice` copies out the resolved pairs that matter, and the stretches that were let through.
+
+import masks
+
+import ./operation { Operation }
+import ./pairs { Pairs }
+import ./word { all_clear }
+
+const lanes = 16
+type Row = [u32; lanes]
+
+// The number of right pairs that are searched at once.
+const page = 32
+
+// A bit for each of 64 left pairs.
+data Marks {
+  kept: u64 = 0,       // the result has a pair in its group
+  stretches: u64 = 0,  // its run lets at least one right pair through
+}
+
+pub fn combine(operation: Operation, left: Pairs, right: Pairs) -> Pairs {
+  // This takes in some padding, whose first run is the one after the last literal.
+  count = (left.count + 1).round_up(lanes)
+
+  // Each third of the scratch space has room to read or write a row at any pair.
+  room = count + lanes + 1
+  var scratch = List.filled(3 * room, all_clear)
+  var marks = List.filled(count.ceil_div(64), Marks {})
+  locate(left, count, right, edit scratch[..room], edit scratch[room..2 * room])
+
+  total = resolve(
+    operation,
+    left,
+    count,
+    scratch[..room],
+    edit scratch[2 * room..],
+    edit scratch[room..2 * room],
+    edit marks[..],
+  )
+
+  places = scratch[..room]
+  resolved = Source { runs: scratch[2 * room..], literals: scratch[room..2 * room], flip: 0 }
+  flip = operation.right_flip ^ operation.result_flip
+  stretches = Source { runs: right.runs(), literals: right.literals(), flip }
+  Pairs.written(total, (edit runs, edit literals) => {
+    splice(marks, places, resolved, stretches, edit runs, edit literals)
+  })
+}
+
+// A *place* says where a group falls in the right mask: the number of pairs before it, then a bit
+// for whether the next pair's literal is that very group, and then the bit of that pair's run.
+inline fn place_of(before: u32, is_literal: Bool, run: u32) -> u32 {
+  (before << 2) | (if is_literal { 2 } else { 0 }) | (run & 1)
+}
+
+inline fn pairs_before(place: u32) -> u32 { place >> 2 }
+inline fn pairs_through(place: u32) -> u32 { (place >> 2) + ((place >> 1) & 1) }
+
+// Writes the place of left pair i at `places[i + 1]`, and the right mask's seconds in its group at
+// `seconds[i]`.
+simd fn locate(left: Pairs, count: Size, right: Pairs, edit places: [u32], edit seconds: [u32]) {
+  left_runs = left.runs()
+  runs = right.runs()
+  literals = right.literals()
+  var i: Size = 0, j: Size = 0
+  while i < count {
+    row = left_runs[i..][..lanes]
+    while runs[j + page - 1] < row[0] & ~1 { j += page }
+
+    // Without its bit, a left run is greater than just those right runs that end before it.
+    var sought: Row = [0; lanes]
+    for k in 0..lanes { sought[k] = row[k] & ~1 }
+    page_runs = runs[j..][..page + 8]
+    ranks = search(page_runs, sought)
+    found_runs = look_up(page_runs[..page], ranks)
+    found_literals = look_up(literals[j..][..page], ranks)
+
+    first = u32(word.End(j))
+    var row_places: Row = [0; lanes], row_seconds: Row = [0; lanes]
+    for k in 0..lanes {
+      is_literal = found_runs[k] & ~1 == sought[k]
+      row_places[k] = place_of(first | (ranks[k] & (page - 1)), is_literal, found_runs[k])
+      row_seconds[k] = if is_literal { found_literals[k] } else { word.fill_of(found_runs[k]) }
+    }
+
+    places[i + 1..][..lanes].copy_from(row_places)
+    seconds[i..][..lanes].copy_from(row_seconds)
+
+    // The lanes that lie beyond this page were written wrongly, so the next row starts with them.
+    last = page_runs[page - 1] | 1
+    i += masks.bitmask_x16(k => row[k] <= last).count_ones()
+    j += page * Int(row[lanes - 1] > last)
+  }
+}
+
+// A binary search in each lane, for how many of the page's first 31 runs are less than `sought`.
+inline fn search(runs: [u32], sought: Row) -> Row {
+  require runs.size == page + 8
+
+  middle = runs[15]
+  var ranks: Row = [0; lanes]
+  for k in 0..lanes {
+    ranks[k] = if middle < sought[k] { 16 } else { 0 }
+  }
+
+  halve(runs, sought, 8, edit ranks)
+  halve(runs, sought, 4, edit ranks)
+  halve(runs, sought, 2, edit ranks)
+  halve(runs, sought, 1, edit ranks)
+  ranks
+}
+
+inline fn halve(runs: [u32], sought: Row, step: u32, edit ranks: Row) {
+  // Moving the table is cheaper than adding to each rank.
+  probed = look_up(runs[Int(step) - 1..][..page], ranks)
+  for k in 0..lanes {
+    ranks[k] = if probed[k] < sought[k] { ranks[k] | step } else { ranks[k] }
+  }
+}
+
+// Every index is less than `page`. Saying so with a mask lets this compile to one shuffle.
+inline fn look_up(words: [u32], indexes: Row) -> Row {
+  require words.size == page
+
+  var held = [u32(0); page], found: Row = [0; lanes]
+  for k in 0..page { held[k] = words[k] }
+  for k in 0..lanes { found[k] = held[Int(indexes[k] & (page - 1))] }
+  found
+}
+
+// Writes the result's pair for each left pair, and marks what `splice` has to copy. On entry,
+// `literals` has the right mask's seconds. Returns the number of pairs in the result.
+simd fn resolve(
+  operation: Operation,
+  left: Pairs,
+  count: Size,
+  places: [u32],
+  edit runs: [u32],
+  edit literals: [u32],
+  edit marks: [Marks],
+) -> Size {
+  var total = 0
+  for row in 0..count / lanes {
+    i = row * lanes
+    left_runs = left.runs()[i..][..lanes]
+    left_literals = left.literals()[i..][..lanes]
+    around = places[i..][..lanes + 1]
+    right_seconds = literals[i..][..lanes]
+    var row_runs: Row = [0; lanes], row_literals: Row = [0; lanes], lengths: Row = [0; lanes]
+    for k in 0..lanes {
+      // A run's bit is the lowest of its word, and of its place.
+      row_runs[k] = (left_runs[k] & ~1) | (operation.apply(left_runs[k], around[k + 1]) & 1)
+      row_literals[k] = operation.apply(left_literals[k], right_seconds[k])
+      is_open = word.fill_of(left_runs[k] ^ operation.left_flip)
+      lengths[k] = stretch_length(around[k], around[k + 1]) & is_open
+    }
+
+    runs[i..][..lanes].copy_from(row_runs)
+    literals[i..][..lanes].copy_from(row_literals)
+    kept = masks.bitmask_x16(k => row_literals[k] != word.fill_of(row_runs[k]))
+    edit block = marks[row / 4]
+    block.kept |= u64(kept) << (row % 4 * lanes)
+    block.stretches |= u64(masks.bitmask_x16(k => lengths[k] != 0)) << (row % 4 * lanes)
+
+    var added = kept.count_ones()
+    for k in 0..lanes { added += lengths[k] }
+    total += added
+  }
+
+  total
+}
+
+// The number of right pairs between two places. All of the padding has one place, with none
+// between.
+inline fn stretch_length(previous: u32, place: u32) -> u32 {
+  pairs_before(place) - min(pairs_through(previous), pairs_before(place))
+}
+
+// Pairs to copy from. `flip` is all set if their seconds are to be inverted.
+type Source { runs: [u32], literals: [u32], flip: u32 }
+
+simd fn splice(
+  marks: [Marks],
+  places: [u32],
+  resolved: Source,
+  stretches: Source,
+  edit runs: [u32],
+  edit literals: [u32],
+) {
+  require runs.size == literals.size
+  require resolved.runs.size == resolved.literals.size
+  require stretches.runs.size == stretches.literals.size
+
+  var written = 0
+  for number, block in marks {
+    // Kept pairs that follow one another are copied together, when a gap or a stretch stops them.
+    var kept = block.kept, stops = block.stretches | ((block.kept <<% 1) & ~block.kept)
+    while stops != 0 {
+      bit = stops.trailing_zeros()
+      stop = 64 * number + bit
+      due = kept & ~stops & (stops - 1)
+      kept ^= due
+      stops &= stops - 1
+      resolved.copy_to(edit runs, edit literals, written, stop - due.count_ones(), due.count_ones())
+      written += due.count_ones()
+
+      // Copying nothing takes less time than guessing whether there's something to copy.
+      start = Int(pairs_through(places[stop]))
+      length = (Int(pairs_before(places[stop + 1])) - start) * Int((block.stretches >> bit) & 1)
+      stretches.copy_to(edit runs, edit literals, written, start, length)
+      written += length
+    }
+
+    rest = kept.count_ones()
+    if rest > 0 {
+      resolved.copy_to(edit runs, edit literals, written, 64 * (number + 1) - rest, rest)
+    }
+
+    written += rest
+  }
+}
+
+// Copies `count` pairs to `at`, in one or more whole rows. So it overwrites up to a row after them.
+inline fn Source.copy_to(
+  self,
+  edit runs: [u32],
+  edit literals: [u32],
+  at: Int,
+  start: Int,
+  count: Int,
+) {
+  var done = 0
+  loop {
+    from_runs = @runs[start + done..start + done + lanes]
+    from_literals = @literals[start + done..start + done + lanes]
+    var row_runs: Row = [0; lanes], row_literals: Row = [0; lanes]
+    for k in 0..lanes { row_runs[k] = from_runs[k] ^ (@flip & 1) }
+    for k in 0..lanes { row_literals[k] = from_literals[k] ^ @flip }
+    runs[at + done..at + done + lanes].copy_from(row_runs)
+    literals[at + done..at + done + lanes].copy_from(row_literals)
+    done += lanes
+    if done >= count { break }
+  }
+}
