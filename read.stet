@@ -1,8 +1,10 @@
 // Reads seconds, counts and windows out of pairs.
 
+import masks
+
 import ./pairs { Pairs }
 import ./skymask { Interval }
-import ./word { group_size }
+import ./word { era_groups, group_size }
 
 pub fn has(mask: Pairs, second: Size) -> Bool {
   group = second / group_size
@@ -16,6 +18,10 @@ pub fn has(mask: Pairs, second: Size) -> Bool {
 }
 
 pub fn count(mask: Pairs) -> Int {
+  if mask.has_eras() { count_by_pairs(mask) } else { count_by_rows(mask) }
+}
+
+fn count_by_pairs(mask: Pairs) -> Int {
   var total = 0, run_start = 0
   for at in 0..mask.count {
     total += (mask.group(at) - run_start) * word.fill_of(mask.runs()[at]).count_ones()
@@ -26,7 +32,33 @@ pub fn count(mask: Pairs) -> Int {
   total
 }
 
+// The mask can't have eras. The first run is clear, so each literal is counted with the next one.
+simd fn count_by_rows(mask: Pairs) -> Int {
+  pair_count = word.End(mask.count)
+  runs = mask.runs()[..pair_count + 1]
+  literals = mask.literals()[..pair_count]
+  var in_literals = 0, set_groups = 0
+  for at in 0..pair_count {
+    in_literals += literals[at].count_ones()
+    length = i32(word.end_of(runs[at + 1])) - i32(word.end_of(runs[at]))
+    set_groups += if runs[at + 1] & 1 == 1 { length } else { 0 }
+    set_groups -= runs[at + 1] & 1
+  }
+
+  in_literals + set_groups * group_size
+}
+
 pub fn windows(mask: Pairs, min_length: Int) -> List<Interval> {
+  claim every window in result { window.end - window.start >= min_length }
+
+  if not mask.has_eras() and group_size <= min_length < era_groups * group_size {
+    windows_by_runs(mask, min_length)
+  } else {
+    windows_by_edges(mask, min_length)
+  }
+}
+
+fn windows_by_edges(mask: Pairs, min_length: Int) -> List<Interval> {
   claim every window in result { window.end - window.start >= min_length }
 
   // `start` is where the latest window began. Only literals have edges, so the runs aren't read.
@@ -44,6 +76,46 @@ pub fn windows(mask: Pairs, min_length: Int) -> List<Interval> {
       }
 
       is_open = not is_open
+    }
+  }
+
+  found
+}
+
+// A window of 32 seconds or more has to reach the end of the literal that it starts in. So it
+// covers the run after that, and ends in the next literal. This looks at just the set runs that are
+// nearly long enough. The mask can't have eras.
+simd fn windows_by_runs(mask: Pairs, min_length: Int) -> List<Interval> {
+  require group_size <= min_length < era_groups * group_size
+  claim every window in result { window.end - window.start >= min_length }
+
+  runs = mask.runs()
+  literals = mask.literals()
+
+  // A bit for each literal that's far enough from the next one, with a set run between them.
+  fewest_groups = u32(min_length / group_size)
+  var starts = List.filled(mask.count.ceil_div(64), u64(0)), most_windows = 0
+  for row in 0..mask.count.ceil_div(16) {
+    around = runs[16 * row..][..17]
+    marked = masks.bitmask_x16(k => {
+      set_until = word.end_of(around[k + 1]) & word.fill_of(around[k + 1])
+      word.end_of(around[k]) + fewest_groups <= set_until
+    })
+
+    starts[row / 4] |= u64(marked) << (row % 4 * 16)
+    most_windows += marked.count_ones()
+  }
+
+  var found = List<Interval>()
+  found.reserve_exact(most_windows)
+  for block, marked in starts {
+    var left = marked
+    while left != 0 {
+      at = 64 * block + left.trailing_zeros()
+      left &= left - 1
+      start = (Int(word.end_of(runs[at])) + 1) * group_size - (~literals[at]).leading_zeros()
+      end = Int(word.end_of(runs[at + 1])) * group_size + (~literals[at + 1]).trailing_zeros()
+      if end - start >= min_length { found.push(Interval { start, end }) }
     }
   }
 
