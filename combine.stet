@@ -9,13 +9,13 @@ import ./writer { Writer }
 const fewest_for_rows = 24
 
 // Both sides have to be of the same size.
-pub fn combine(operation: Operation, left: Pairs, right: Pairs) -> Pairs {
+pub fn combine(operation: Operation, left: Frozen<Pairs>, right: Frozen<Pairs>) -> Frozen<Pairs> {
   if left.has_eras() or left.count + right.count < fewest_for_rows {
-    pair_by_pair(operation, left, right)
+    Frozen.of(pair_by_pair(operation, left.value, right.value))
   } else if left.count <= right.count {
-    rows.combine(operation, left, right)
+    rows.combine(operation, left.value, right)
   } else {
-    rows.combine(operation.swapped(), right, left)
+    rows.combine(operation.swapped(), right.value, left)
   }
 }
 

@@ -27,7 +27,7 @@ data Marks {
   stretches: u64 = 0,  // its run lets at least one right pair through
 }
 
-pub fn combine(operation: Operation, left: Pairs, right: Pairs) -> Pairs {
+pub fn combine(operation: Operation, left: Pairs, right: Frozen<Pairs>) -> Frozen<Pairs> {
   // This takes in some padding, whose first run is the one after the last literal.
   count = (left.count + 1).round_up(lanes)
 
@@ -35,9 +35,9 @@ pub fn combine(operation: Operation, left: Pairs, right: Pairs) -> Pairs {
   room = count + lanes + 1
   var scratch = List.filled(3 * room, all_clear)
   var marks = List.filled(count.ceil_div(64), Marks {})
-  locate(left, count, right, edit scratch[..room], edit scratch[room..2 * room])
+  locate(left, count, right.value, edit scratch[..room], edit scratch[room..2 * room])
 
-  total = resolve(
+  (total, is_changed) = resolve(
     operation,
     left,
     count,
@@ -47,13 +47,16 @@ pub fn combine(operation: Operation, left: Pairs, right: Pairs) -> Pairs {
     edit marks[..],
   )
 
+  // This is the usual case when many masks are merged into one, which soon covers the rest.
+  if not is_changed { return right }
+
   places = scratch[..room]
   resolved = Source { runs: scratch[2 * room..], literals: scratch[room..2 * room], flip: 0 }
   flip = operation.right_flip ^ operation.result_flip
   stretches = Source { runs: right.runs(), literals: right.literals(), flip }
-  Pairs.written(total, (edit runs, edit literals) => {
+  Frozen.of(Pairs.written(total, (edit runs, edit literals) => {
     splice(marks, places, resolved, stretches, edit runs, edit literals)
-  })
+  }))
 }
 
 // A *place* says where a group falls in the right mask: the number of pairs before it, then a bit
@@ -138,7 +141,8 @@ inline fn look_up(words: [u32], indexes: Row) -> Row {
 }
 
 // Writes the result's pair for each left pair, and marks what `splice` has to copy. On entry,
-// `literals` has the right mask's seconds. Returns the number of pairs in the result.
+// `literals` has the right mask's seconds. Returns the number of pairs in the result, and whether
+// it differs from the right mask.
 simd fn resolve(
   operation: Operation,
   left: Pairs,
@@ -147,8 +151,8 @@ simd fn resolve(
   edit runs: [u32],
   edit literals: [u32],
   edit marks: [Marks],
-) -> Size {
-  var total = 0
+) -> (Size, Bool) {
+  var total = 0, changes: Row = [0; lanes]
   for row in 0..count / lanes {
     i = row * lanes
     left_runs = left.runs()[i..][..lanes]
@@ -158,10 +162,14 @@ simd fn resolve(
     var row_runs: Row = [0; lanes], row_literals: Row = [0; lanes], lengths: Row = [0; lanes]
     for k in 0..lanes {
       // A run's bit is the lowest of its word, and of its place.
-      row_runs[k] = (left_runs[k] & ~1) | (operation.apply(left_runs[k], around[k + 1]) & 1)
+      run_bit = operation.apply(left_runs[k], around[k + 1]) & 1
+      row_runs[k] = (left_runs[k] & ~1) | run_bit
       row_literals[k] = operation.apply(left_literals[k], right_seconds[k])
       is_open = word.fill_of(left_runs[k] ^ operation.left_flip)
-      lengths[k] = stretch_length(around[k], around[k + 1]) & is_open
+      length = stretch_length(around[k], around[k + 1])
+      lengths[k] = length & is_open
+      changes[k] |= (row_literals[k] ^ right_seconds[k]) | (length & ~is_open)
+      changes[k] |= run_bit ^ (around[k + 1] & 1)
     }
 
     runs[i..][..lanes].copy_from(row_runs)
@@ -176,7 +184,7 @@ simd fn resolve(
     total += added
   }
 
-  total
+  (total, masks.bitmask_x16(k => changes[k] != 0) != 0)
 }
 
 // The number of right pairs between two places. All of the padding has one place, with none

@@ -16,7 +16,9 @@ pub data Interval { start: Int, end: Int }
 pub fn Interval.length(self) -> Int { @end - @start }
 
 // A set of the seconds in 0..size. Two masks are == if they have the same size and seconds.
-pub type Mask { pub readonly size: Size, pairs: Pairs }
+//
+// The pairs never change, so copies of a mask share them.
+pub type Mask { pub readonly size: Size, pairs: Frozen<Pairs> }
 
 Mask is Equal
 
@@ -71,7 +73,7 @@ pub fn Mask.from_intervals(size: Size, intervals: [Interval]) -> Mask fails BadI
 fn from_sorted(size: Size, intervals: [Interval]) -> Mask {
   claim result.size == size
 
-  Mask { size, pairs: build.from_sorted(size, intervals) }
+  Mask { size, pairs: Frozen.of(build.from_sorted(size, intervals)) }
 }
 
 // The seconds that are set in both masks.
@@ -110,16 +112,18 @@ fn check_sizes(left: Mask, right: Mask) fails SizeMismatch {
 }
 
 // Whether a second is set. One outside the mask never is.
-pub fn Mask.has(self, second: Int) -> Bool { 0 <= second < @size and read.has(@pairs, second) }
+pub fn Mask.has(self, second: Int) -> Bool {
+  0 <= second < @size and read.has(@pairs.value, second)
+}
 
 // The number of seconds that are set.
-pub fn Mask.count(self) -> Int { read.count(@pairs) }
+pub fn Mask.count(self) -> Int { read.count(@pairs.value) }
 
 // Each unbroken stretch of set seconds that's at least `min_length` long, in order.
 pub fn Mask.windows(self, min_length: Int = 1) -> List<Interval> {
   claim every window in result { window.end - window.start >= min_length }
 
-  read.windows(@pairs, min_length)
+  read.windows(@pairs.value, min_length)
 }
 
 // The compressed size, in words of eight bytes.

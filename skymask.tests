@@ -251,6 +251,17 @@ test "masks that have most of their edges in common agree with plain arrays" (se
   expect_operations_agree(size, part, whole)
 }
 
+// A result that's the same as the larger mask shares its words, so no change may go unnoticed.
+test "a change of one second, or of one whole group, is never lost" {
+  size = 4000
+  stripes = List.filled_by(20, i => span(200 * i + 40, 200 * i + 160))
+  length = each(1, 32, 96)
+  for start in 1590..1830 {
+    expect_operations_agree(size, stripes, [span(start, start + length)])
+    expect_operations_agree(size, stripes, [span(0, start), span(start + length, size)])
+  }
+}
+
 // The seconds are moved to lie across a power of two, where a narrow number would run out.
 test "far into a mask, the answers are the same as at its start" (seed: Int) {
   var rng = random.new(seed)
