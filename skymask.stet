@@ -55,6 +55,10 @@ pub fn Mask.from_intervals(size: Size, intervals: [Interval]) -> Mask fails BadI
   claim succeeds == intervals.all(given => 0 <= given.start <= given.end <= size)
   claim if succeeds { result.size == size }
 
+  if not pairs.has_eras(size) and build.are_apart(size, intervals) {
+    return Mask { size, pairs: Frozen.of(build.from_apart(intervals)) }
+  }
+
   var is_sorted = true, previous_start = 0
   for interval in intervals {
     if interval.end < interval.start { fail :backward(interval) }

@@ -64,6 +64,26 @@ test "every single interval, in masks that end around the edge of a word" {
   }
 }
 
+// Intervals that are apart are built in a quicker way, which has to give way wherever they aren't.
+test "one odd interval is noticed, wherever it is among many that are apart" {
+  size = 4100
+  apart = List.filled_by(20, i => span(200 * i + 50, 200 * i + 150))
+  expect_same(Mask.from_intervals(size, apart), plain.from_intervals(size, apart))
+
+  at = each(0..20)
+  start = apart[at].start
+  var intervals = copy apart
+  for odd in [span(start, start + 1), span(max(start - 99, 0), start), span(0, size)] {
+    intervals[at] = odd
+    expect_same(Mask.from_intervals(size, intervals), plain.from_intervals(size, intervals))
+  }
+
+  for bad in [span(start, start - 40), span(-1, start), span(start, size + 1)] {
+    intervals[at] = bad
+    expect Mask.from_intervals(size, intervals) fails _
+  }
+}
+
 test "empty and full masks of every small size" {
   for size in 0..200 {
     expect_same(Mask.empty(size), List.filled(size, false))

@@ -9,7 +9,8 @@
 
 must not panic
 
-pub const group_size = 32
+pub const group_bits = 5
+pub const group_size = 1 << group_bits
 pub const all_clear: u32 = 0
 pub const all_set: u32 = 0xffff_ffff
 
