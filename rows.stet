@@ -27,7 +27,7 @@ data Marks {
   stretches: u64 = 0,  // its run lets at least one right pair through
 }
 
-pub fn combine(operation: Operation, left: Pairs, right: Frozen<Pairs>) -> Frozen<Pairs> {
+pub simd fn combine(operation: Operation, left: Pairs, right: Frozen<Pairs>) -> Frozen<Pairs> {
   // This takes in some padding, whose first run is the one after the last literal.
   count = (left.count + 1).round_up(lanes)
 
@@ -70,7 +70,7 @@ inline fn pairs_through(place: u32) -> u32 { (place >> 2) + ((place >> 1) & 1) }
 
 // Writes the place of left pair i at `places[i + 1]`, and the right mask's seconds in its group at
 // `seconds[i]`.
-simd fn locate(left: Pairs, count: Size, right: Pairs, edit places: [u32], edit seconds: [u32]) {
+inline fn locate(left: Pairs, count: Size, right: Pairs, edit places: [u32], edit seconds: [u32]) {
   left_runs = left.runs()
   runs = right.runs()
   literals = right.literals()
@@ -143,7 +143,7 @@ inline fn look_up(words: [u32], indexes: Row) -> Row {
 // Writes the result's pair for each left pair, and marks what `splice` has to copy. On entry,
 // `literals` has the right mask's seconds. Returns the number of pairs in the result, and whether
 // it differs from the right mask.
-simd fn resolve(
+inline fn resolve(
   operation: Operation,
   left: Pairs,
   count: Size,
@@ -152,7 +152,7 @@ simd fn resolve(
   edit literals: [u32],
   edit marks: [Marks],
 ) -> (Size, Bool) {
-  var total = 0, changes: Row = [0; lanes]
+  var total = 0, sums: Row = [0; lanes], changes: Row = [0; lanes]
   for row in 0..count / lanes {
     i = row * lanes
     left_runs = left.runs()[i..][..lanes]
@@ -179,10 +179,11 @@ simd fn resolve(
     block.kept |= u64(kept) << (row % 4 * lanes)
     block.stretches |= u64(masks.bitmask_x16(k => lengths[k] != 0)) << (row % 4 * lanes)
 
-    var added = kept.count_ones()
-    for k in 0..lanes { added += lengths[k] }
-    total += added
+    total += kept.count_ones()
+    for k in 0..lanes { sums[k] += lengths[k] }
   }
+
+  for k in 0..lanes { total += sums[k] }
 
   (total, masks.bitmask_x16(k => changes[k] != 0) != 0)
 }
@@ -196,7 +197,7 @@ inline fn stretch_length(previous: u32, place: u32) -> u32 {
 // Pairs to copy from. `flip` is all set if their seconds are to be inverted.
 type Source { runs: [u32], literals: [u32], flip: u32 }
 
-simd fn splice(
+inline fn splice(
   marks: [Marks],
   places: [u32],
   resolved: Source,
