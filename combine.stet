@@ -8,14 +8,15 @@ import ./writer { Writer }
 // With fewer pairs than this in all, setting up rows takes longer than it saves.
 const fewest_for_rows = 24
 
-// Both sides have to be of the same size.
-pub fn combine(operation: Operation, left: Frozen<Pairs>, right: Frozen<Pairs>) -> Frozen<Pairs> {
+// Both sides have to be of the same size. If the result is the same as `left`, this may return none
+// and not make a copy.
+pub fn combine(operation: Operation, left: Pairs, right: Pairs) -> Pairs? {
   if left.has_eras() or left.count + right.count < fewest_for_rows {
-    Frozen.of(pair_by_pair(operation, left.value, right.value))
-  } else if left.count <= right.count {
-    rows.combine(operation, left.value, right)
+    pair_by_pair(operation, left, right)
+  } else if left.count < right.count {
+    rows.combine(operation, left, right) else right
   } else {
-    rows.combine(operation.swapped(), right.value, left)
+    rows.combine(operation.swapped(), right, left)
   }
 }
 

@@ -27,7 +27,8 @@ data Marks {
   stretches: u64 = 0,  // its run lets at least one right pair through
 }
 
-pub simd fn combine(operation: Operation, left: Pairs, right: Frozen<Pairs>) -> Frozen<Pairs> {
+// Returns none if the result is the same as `right`.
+pub simd fn combine(operation: Operation, left: Pairs, right: Pairs) -> Pairs? {
   // This takes in some padding, whose first run is the one after the last literal.
   count = (left.count + 1).round_up(lanes)
 
@@ -35,7 +36,7 @@ pub simd fn combine(operation: Operation, left: Pairs, right: Frozen<Pairs>) -> 
   room = count + lanes + 1
   var scratch = List.filled(3 * room, all_clear)
   var marks = List.filled(count.ceil_div(64), Marks {})
-  locate(left, count, right.value, edit scratch[..room], edit scratch[room..2 * room])
+  locate(left, count, right, edit scratch[..room], edit scratch[room..2 * room])
 
   (total, is_changed) = resolve(
     operation,
@@ -48,15 +49,15 @@ pub simd fn combine(operation: Operation, left: Pairs, right: Frozen<Pairs>) -> 
   )
 
   // This is the usual case when many masks are merged into one, which soon covers the rest.
-  if not is_changed { return right }
+  if not is_changed { return none }
 
   places = scratch[..room]
   resolved = Source { runs: scratch[2 * room..], literals: scratch[room..2 * room], flip: 0 }
   flip = operation.right_flip ^ operation.result_flip
   stretches = Source { runs: right.runs(), literals: right.literals(), flip }
-  Frozen.of(Pairs.written(total, (edit runs, edit literals) => {
+  Pairs.written(total, (edit runs, edit literals) => {
     splice(marks, places, resolved, stretches, edit runs, edit literals)
-  }))
+  })
 }
 
 // A *place* says where a group falls in the right mask: the number of pairs before it, then a bit

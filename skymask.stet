@@ -17,8 +17,8 @@ pub fn Interval.length(self) -> Int { @end - @start }
 
 // A set of the seconds in 0..size. Two masks are == if they have the same size and seconds.
 //
-// The pairs never change, so copies of a mask share them.
-pub type Mask { pub readonly size: Size, pairs: Frozen<Pairs> }
+// The pairs aren't shared through a Frozen, since a caller's `const` couldn't hold one.
+pub type Mask { pub readonly size: Size, pairs: Pairs }
 
 Mask is Equal
 
@@ -56,7 +56,7 @@ pub fn Mask.from_intervals(size: Size, intervals: [Interval]) -> Mask fails BadI
   claim if succeeds { result.size == size }
 
   if not pairs.has_eras(size) and build.are_apart(size, intervals) {
-    return Mask { size, pairs: Frozen.of(build.from_apart(intervals)) }
+    return Mask { size, pairs: build.from_apart(intervals) }
   }
 
   var is_sorted = true, previous_start = 0
@@ -77,7 +77,7 @@ pub fn Mask.from_intervals(size: Size, intervals: [Interval]) -> Mask fails BadI
 fn from_sorted(size: Size, intervals: [Interval]) -> Mask {
   claim result.size == size
 
-  Mask { size, pairs: Frozen.of(build.from_sorted(size, intervals)) }
+  Mask { size, pairs: build.from_sorted(size, intervals) }
 }
 
 // The seconds that are set in both masks.
@@ -85,15 +85,17 @@ pub fn Mask.intersect(self, other: Mask) -> Mask fails SizeMismatch {
   claim if @size == other.size { succeeds and result.size == @size } else { fails }
 
   check_sizes(self, other)
-  Mask { size: @size, pairs: combine(:intersect, @pairs, other.pairs) }
+  Mask { size: @size, pairs: combine(:intersect, @pairs, other.pairs) else @pairs }
 }
 
-// The seconds that are set in either mask.
-pub fn Mask.merge(self, other: Mask) -> Mask fails SizeMismatch {
+// The seconds that are set in either mask. It takes this one, so that `all = all.merge(one)` copies
+// nothing once `all` covers `one`.
+pub fn Mask.merge(take self, other: Mask) -> Mask fails SizeMismatch {
   claim if @size == other.size { succeeds and result.size == @size } else { fails }
 
   check_sizes(self, other)
-  Mask { size: @size, pairs: combine(:merge, @pairs, other.pairs) }
+  merged = combine(:merge, @pairs, other.pairs) else return self
+  Mask { size: @size, pairs: merged }
 }
 
 // The seconds that are set in this mask and not in the other.
@@ -101,14 +103,15 @@ pub fn Mask.subtract(self, other: Mask) -> Mask fails SizeMismatch {
   claim if @size == other.size { succeeds and result.size == @size } else { fails }
 
   check_sizes(self, other)
-  Mask { size: @size, pairs: combine(:subtract, @pairs, other.pairs) }
+  Mask { size: @size, pairs: combine(:subtract, @pairs, other.pairs) else @pairs }
 }
 
 // The seconds of 0..size that aren't set.
 pub fn Mask.complement(self) -> Mask {
   claim result.size == @size
 
-  Mask { size: @size, pairs: combine(:subtract, Mask.full(@size).pairs, @pairs) }
+  full = Mask.full(@size).pairs
+  Mask { size: @size, pairs: combine(:subtract, full, @pairs) else full }
 }
 
 fn check_sizes(left: Mask, right: Mask) fails SizeMismatch {
@@ -116,18 +119,16 @@ fn check_sizes(left: Mask, right: Mask) fails SizeMismatch {
 }
 
 // Whether a second is set. One outside the mask never is.
-pub fn Mask.has(self, second: Int) -> Bool {
-  0 <= second < @size and read.has(@pairs.value, second)
-}
+pub fn Mask.has(self, second: Int) -> Bool { 0 <= second < @size and read.has(@pairs, second) }
 
 // The number of seconds that are set.
-pub fn Mask.count(self) -> Int { read.count(@pairs.value) }
+pub fn Mask.count(self) -> Int { read.count(@pairs) }
 
 // Each unbroken stretch of set seconds that's at least `min_length` long, in order.
 pub fn Mask.windows(self, min_length: Int = 1) -> List<Interval> {
   claim every window in result { window.end - window.start >= min_length }
 
-  read.windows(@pairs.value, min_length)
+  read.windows(@pairs, min_length)
 }
 
 // The compressed size, in words of eight bytes.

@@ -271,7 +271,7 @@ test "masks that have most of their edges in common agree with plain arrays" (se
   expect_operations_agree(size, part, whole)
 }
 
-// A result that's the same as the larger mask shares its words, so no change may go unnoticed.
+// A result that seems the same as the larger mask isn't written out, so no change may go unnoticed.
 test "a change of one second, or of one whole group, is never lost" {
   size = 4000
   stripes = List.filled_by(20, i => span(200 * i + 40, 200 * i + 160))
@@ -308,6 +308,18 @@ fn expect_same_at(offset: Int, mask: Mask, bits: [Bool]) {
   for min_length in [1, 100] {
     expect mask.windows(min_length) == shifted(plain.windows(bits, min_length), offset)
   }
+}
+
+// Callers
+
+const first_hour = Mask.full(3600)
+
+test "a mask can be a constant, and is still there after it's been merged" {
+  var all = Mask.from_intervals(3600, [span(10, 20)])
+  expect all.merge(first_hour) == first_hour.merge(all)
+  expect all.count() == 10 and first_hour.count() == 3600
+  all = all.merge(first_hour)
+  expect all == first_hour
 }
 
 // Size
