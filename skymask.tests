@@ -301,6 +301,17 @@ test "far into a mask, the answers are the same as at its start" (seed: Int) {
   expect a.complement().count() == size - plain.count(a_bits)
 }
 
+test "the last second counts, in masks that end around the edge of an era" {
+  size = (1 << 34) + each(-33, -32, -1, 0, 1, 32)
+  stripes = List.filled_by(30, i => span(size - 6000 + 200 * i + 100, size - 6000 + 200 * (i + 1)))
+  striped = Mask.from_intervals(size, stripes)
+  full = Mask.full(size)
+  expect striped.windows(100) == stripes and striped.has(size - 1)
+  expect full.intersect(striped) == striped and striped.merge(full) == full
+  expect striped.complement().count() == size - 3000
+  expect full.windows(size) == [span(0, size)] and full.windows(size + 1) == []
+}
+
 fn expect_same_at(offset: Int, mask: Mask, bits: [Bool]) {
   expect mask == Mask.from_intervals(mask.size, shifted(plain.windows(bits, 1), offset))
   expect mask.count() == plain.count(bits)

@@ -23,7 +23,9 @@ fn main() {
   usable = dark.subtract(spoiled)
   usable_bits = plain.subtract(expand(dark), spoiled_bits)
   check("subtract", usable, usable_bits)
-  check("intersect", usable.intersect(visible), plain.intersect(usable_bits, expand(visible)))
+  observable = usable.intersect(visible)
+  check("intersect", observable, plain.intersect(usable_bits, expand(visible)))
+  check("merging in what's covered", usable.merge(observable), usable_bits)
   check("complement", usable.complement(), plain.complement(usable_bits))
 }
 
@@ -45,7 +47,7 @@ fn expand(mask: Mask) -> List<Bool> { plain.from_intervals(year, mask.windows())
 
 fn check(name: Str, mask: Mask, bits: [Bool]) {
   if mask.count() != plain.count(bits) { panic("{name}: the count is wrong") }
-  for min_length in [1, 100] {
+  for min_length in [1, 100, 1800] {
     if mask.windows(min_length) != plain.windows(bits, min_length) {
       panic("{name}: the windows of {min_length} seconds or more are wrong")
     }
