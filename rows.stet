@@ -18,8 +18,13 @@ import ./word { all_clear }
 const lanes = 16
 type Row = [u32; lanes]
 
-// The number of right pairs that are searched at once.
+// The number of right pairs that are searched at once. `search` reads up to 8 more, and the padding
+// has to cover them all.
 const page = 32
+
+// A position in a page.
+type Rank = u32 where it < page
+type Ranks = [Rank; lanes]
 
 // A bit for each of 64 left pairs.
 data Marks {
@@ -92,7 +97,7 @@ inline fn locate(left: Pairs, count: Size, right: Pairs, edit places: [u32], edi
     var row_places: Row = [0; lanes], row_seconds: Row = [0; lanes]
     for k in 0..lanes {
       is_literal = found_runs[k] & ~1 == sought[k]
-      row_places[k] = place_of(first | (ranks[k] & (page - 1)), is_literal, found_runs[k])
+      row_places[k] = place_of(first | ranks[k], is_literal, found_runs[k])
       row_seconds[k] = if is_literal { found_literals[k] } else { word.fill_of(found_runs[k]) }
     }
 
@@ -107,11 +112,11 @@ inline fn locate(left: Pairs, count: Size, right: Pairs, edit places: [u32], edi
 }
 
 // A binary search in each lane, for how many of the page's first 31 runs are less than `sought`.
-inline fn search(runs: [u32], sought: Row) -> Row {
+inline fn search(runs: [u32], sought: Row) -> Ranks {
   require runs.size == page + 8
 
   middle = runs[15]
-  var ranks: Row = [0; lanes]
+  var ranks: Ranks = [0; lanes]
   for k in 0..lanes {
     ranks[k] = if middle < sought[k] { 16 } else { 0 }
   }
@@ -123,7 +128,7 @@ inline fn search(runs: [u32], sought: Row) -> Row {
   ranks
 }
 
-inline fn halve(runs: [u32], sought: Row, step: u32, edit ranks: Row) {
+inline fn halve(runs: [u32], sought: Row, step: Rank, edit ranks: Ranks) {
   // Moving the table is cheaper than adding to each rank.
   probed = look_up(runs[Int(step) - 1..][..page], ranks)
   for k in 0..lanes {
@@ -131,13 +136,13 @@ inline fn halve(runs: [u32], sought: Row, step: u32, edit ranks: Row) {
   }
 }
 
-// Every index is less than `page`. Saying so with a mask lets this compile to one shuffle.
-inline fn look_up(words: [u32], indexes: Row) -> Row {
+// Copying the page into a small array lets this compile to one shuffle.
+inline fn look_up(words: [u32], ranks: Ranks) -> Row {
   require words.size == page
 
   var held = [u32(0); page], found: Row = [0; lanes]
   for k in 0..page { held[k] = words[k] }
-  for k in 0..lanes { found[k] = held[Int(indexes[k] & (page - 1))] }
+  for k in 0..lanes { found[k] = held[Int(ranks[k])] }
   found
 }
 
@@ -169,8 +174,9 @@ inline fn resolve(
       is_open = word.fill_of(left_runs[k] ^ operation.left_flip)
       length = stretch_length(around[k], around[k + 1])
       lengths[k] = length & is_open
+
+      // Each run carries on from a literal, so it can only change if one of those does.
       changes[k] |= (row_literals[k] ^ right_seconds[k]) | (length & ~is_open)
-      changes[k] |= run_bit ^ (around[k + 1] & 1)
     }
 
     runs[i..][..lanes].copy_from(row_runs)
