@@ -1,5 +1,5 @@
 # skymask
-Masks with a bit for each second, which stay compressed while they're combined. It's for schedulers that have to find when several conditions line up, such as darkness, no moon and a target that's high in the sky. A year of darkness takes 12 KB, where a plain bitmap takes 3.9 MB.
+Masks with a bit for each second, which stay compressed while they're combined. It's for schedulers that have to find when several conditions line up, such as darkness, no moon and a target that's high in the sky. A year of darkness takes 6 KB, where a plain bitmap takes 3.9 MB.
 
 Add it to a program with `stet add PATH/TO/skymask observatory/skymask`, and then:
 
@@ -26,12 +26,12 @@ Seconds are counted from 0, and an `Interval` includes its start but not its end
 |-|-|
 | `Mask.from_intervals(size, intervals)` | The seconds in any of the intervals, which may be in any order, overlap, touch or be empty. It fails with `BadInterval` if one ends before it starts, or reaches outside `0..size`. |
 | `Mask.empty(size)`, `Mask.full(size)` | No seconds, or all of them. |
-| `a.intersect(b)`, `a.merge(b)`, `a.subtract(b)` | The seconds in both, in either, or in `a` alone. They fail with `SizeMismatch` if the sizes differ. |
+| `a.intersect(b)`, `a.merge(b)`, `a.subtract(b)` | The seconds in both, in either, or in `a` alone. They fail with `SizeMismatch` if the sizes differ. `merge` takes `a`, so `all = all.merge(b)` doesn't copy it. If you use `a` again, it's copied for you, and `stet check` points that out in a loop. |
 | `a.complement()` | The seconds that aren't set. |
 | `a.count()` | How many seconds are set. |
 | `a.windows(min_length)` | Each unbroken stretch of set seconds that's at least that long, in order. Leave out `min_length` to get them all. |
-| `a.has(second)` | Whether one second is set. It walks the mask from the start, so read many seconds with `windows`. |
-| `a.word_count()` | The compressed size, in words of 8 bytes. |
+| `a.has(second)` | Whether one second is set, by a binary search. |
+| `a.word_count()` | The compressed size, in words of 8 bytes. Each mask also has about 400 bytes that this leaves out. |
 | `a == b` | Whether they have the same size and the same seconds. |
 
 ## The demo
@@ -42,24 +42,26 @@ demo/main.stet plans a year for 3,000 made-up targets under a pretend sky, lists
     tmp/demo --targets 10000 --minutes 120 --seed 7
 
 ## Size and speed
-Each 64-bit word holds either 63 literal seconds, or a run of 63-second groups that are all set or all clear (word.stet). A mask takes at most four words for each window, plus one. A mask that doesn't compress at all is 1.6% larger than a plain bitmap.
+Seconds are taken in groups of 32, and each 32-bit word holds either one group's literal seconds, or a run of groups that are all set or all clear (word.stet). Runs and literals take turns, and there's a literal for just those groups that have an edge. So a mask takes at most 16 bytes for each window, or 24 if its size is 2^34 seconds (544 years) or more. Masks are combined 16 literals at a time, with vector instructions, and all that lies under a run is copied or skipped as a whole (rows.stet). Tiny masks, and those of 544 years or more, are walked one literal at a time.
 
-These times are for year-long masks on one core, from bench/main.stet, which is built like the demo. Intersecting two plain bitmaps took 430 µs there.
+bench/plan.stet is a scheduler that plans a year for 5,000 targets, with bad weather and bookings. A plan takes 65 ms, or 13 µs for each target, and the program peaks at 90 MB, of which 30 MB is its own intervals. That's on one core with AVX-512, and with only AVX2 a plan takes 150 ms.
 
-| Masks | Words | Build | Intersect | Count | Windows |
+These times are for year-long masks, from bench/main.stet. Intersecting two plain bitmaps took 500 µs there. The benchmarks are built like the demo.
+
+| Masks | Size | Build | Intersect | Count | All windows of 15 s or more |
 |-|-:|-:|-:|-:|-:|
-| The sky | 1,000 | 2 µs | 5 µs | 1 µs | 3 µs |
-| An edge every 150 seconds, at random | 330,000 | 2 ms | 6 ms | 0.4 ms | 2 ms |
-| An edge every 10 seconds, at random | 500,000 | 14 ms | 1 ms | 0.5 ms | 9 ms |
+| The sky | 4 KB | 0.5 µs | 1.4 µs | 0.1 µs | 1.5 µs |
+| An edge every 150 seconds, at random | 1.6 MB | 1.5 ms | 1.2 ms | 0.07 ms | 0.8 ms |
+| An edge every 10 seconds, at random | 7.9 MB | 24 ms | 6 ms | 0.4 ms | 14 ms |
 
-So a mask that changes every few minutes, all year, is faster as a plain bitmap. The demo plans 3,000 targets in 0.05 s and 21 MB, and 100,000 in 1.3 s and 710 MB.
+So a mask that changes every few minutes, all year, is faster as a plain bitmap, and one that doesn't compress at all is twice as large as that bitmap. Masks of two intervals intersect in 80 ns (bench/tiny.stet). The demo plans 3,000 targets in 0.02 s and 14 MB, and 100,000 in 0.8 s and 450 MB.
 
 ## What's proved, and what's tested
 Proved, for every call that returns:
 - `from_intervals` refuses exactly the lists that have a backward or outside interval, and `intersect`, `merge` and `subtract` refuse exactly the masks of different sizes. Their results have the size that was given.
 - No window is shorter than the minimum that was asked for.
-- Within one word, a run reads back with the value and length that it was written with, each operation gives the bit-by-bit answer, and the edges that are found are just where a second differs from the one before.
+- Within one word, a run reads back with the value and end that it was written with, each operation gives the bit-by-bit answer, and the edges that are found are just where a second differs from the one before.
 
-That whole masks have the right seconds, counts and windows is only tested. They're compared with plain arrays (tests/plain.stet) on generated masks and on a whole year. Building is also tried on every interval in masks that end around a word's edge, and combining on every way that runs and literals can meet in three groups. The limits on words and time are only tested too, on masks of up to 2^56 seconds.
+That whole masks have the right seconds, counts and windows is only tested. They're compared with plain arrays (tests/plain.stet) on generated masks of up to hundreds of words, on the same seconds moved far into a long mask, and on a whole year. Building is also tried on every interval in masks that end around a word's edge, and combining on every way that runs and literals can meet in three groups. The limits on words and time are only tested too, on masks of up to 2^56 seconds.
 
 The walks over a mask's words aren't proved to end or to be free of panics. Their indexes and sums are checked at run time.
