@@ -336,11 +336,23 @@ test "a mask can be a constant, and is still there after it's been merged" {
 // Size
 
 test "a mask's words follow its edges" (end: Position, left: List<Piece>, right: List<Piece>) {
-  size = end.second()
+  // A word is 8 bytes, and README.md promises 16 for each window, or 24 in the longest masks.
+  (size, words_per_window) = each((end.second(), 2), (largest_size, 3))
   a = Mask.from_intervals(size, intervals_of(left, size))
   b = Mask.from_intervals(size, intervals_of(right, size))
-  expect a.word_count() <= 4 * a.windows().size + 1
+  expect a.word_count() <= words_per_window * a.windows().size
   for combined in [a.intersect(b), a.merge(b), a.subtract(b)] {
+    expect combined.word_count() <= words_per_window * combined.windows().size
     expect combined.word_count() <= a.word_count() + b.word_count()
+  }
+}
+
+test "windows that are far apart take 16 bytes each, or 24 in the longest masks" {
+  (size, bytes_per_window) = each((year, 16), ((1 << 34) - 1, 16), (1 << 34, 24))
+  stripes = List.filled_by(each(0, 1, 1000), i => span(200 * i + 40, 200 * i + 160))
+  built = Mask.from_intervals(size, stripes)
+  sorted = Mask.from_intervals(size, stripes.reversed())
+  for mask in [built, sorted, built.intersect(Mask.full(size)), built.complement().complement()] {
+    expect 8 * mask.word_count() == bytes_per_window * stripes.size
   }
 }
