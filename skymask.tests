@@ -271,6 +271,41 @@ test "masks that have most of their edges in common agree with plain arrays" (se
   expect_operations_agree(size, part, whole)
 }
 
+// The other mask of each step is on the left as often as on the right, and may be the larger or the
+// smaller. Whenever the chain has worn down to less than a page, it's given new edges.
+test "results of many pages can be combined again" (seed: Int) {
+  var rng = random.new(seed)
+  size = 12_000 + rng.below(64)
+  var mask = Mask.empty(size), bits = List.filled(size, false)
+  for _ in 0..6 {
+    if mask.word_count() <= 32 {
+      stripes = List.filled_by(100, i => span(120 * i + rng.below(50), 120 * i + 60))
+      cut = Mask.from_intervals(size, stripes)
+      cut_bits = plain.from_intervals(size, stripes)
+      mask = mask.subtract(cut).merge(cut.subtract(mask))
+      bits = plain.merge(plain.subtract(bits, cut_bits), plain.subtract(cut_bits, bits))
+    }
+
+    expect mask.word_count() > 32
+    intervals = spells(edit rng, size)
+    var other = Mask.from_intervals(size, intervals)
+    var other_bits = plain.from_intervals(size, intervals)
+    if rng.below(2) == 0 {
+      swap(edit mask, edit other)
+      swap(edit bits, edit other_bits)
+    }
+
+    (mask, bits) = match rng.below(4) {
+      0 => (mask.intersect(other), plain.intersect(bits, other_bits))
+      1 => (mask.merge(other), plain.merge(bits, other_bits))
+      2 => (mask.subtract(other), plain.subtract(bits, other_bits))
+      else => (mask.complement(), plain.complement(bits))
+    }
+
+    expect_same(mask, bits)
+  }
+}
+
 // A result that seems the same as the larger mask isn't written out, so no change may go unnoticed.
 test "a change of one second, or of one whole group, is never lost" {
   size = 4000
