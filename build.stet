@@ -1,16 +1,33 @@
 // Turns intervals into pairs.
 
+import ./model { Pair }
 import ./pairs { Pairs }
-import ./skymask { Interval }
-import ./word { all_clear, all_set, group_bits, group_size }
+import ./skymask { Interval, covers }
+import ./word { all_clear, all_set, era_groups, group_bits, group_size }
 import ./writer { Writer }
+
+part proofs/build
+
+pub spec fn are_inside(size: Int, intervals: [Interval]) -> Bool {
+  every given in intervals { 0 <= given.start <= given.end <= size }
+}
+
+pub spec fn are_sorted(intervals: [Interval]) -> Bool {
+  every i in 1..intervals.size { intervals[i - 1].start <= intervals[i].start }
+}
+
+// Each edge is in a later group than the one before it.
+pub spec fn have_own_groups(intervals: [Interval]) -> Bool {
+  every i in 0..intervals.size {
+    intervals[i].start / group_size < intervals[i].end / group_size
+      and (i == 0 or intervals[i - 1].end / group_size < intervals[i].start / group_size)
+  }
+}
 
 // Whether the intervals lie inside the mask, in order, with no two of their edges in one group.
 // Those of the sky do, and each edge is then one pair, which can be worked out by itself.
 pub simd fn are_apart(size: Size, intervals: [Interval]) -> Bool {
-  claim if result {
-    intervals.all(given => 0 <= given.start <= given.end <= size)
-  }
+  claim result == (are_inside(size, intervals) and have_own_groups(intervals))
 
   if intervals.is_empty() { return true }
 
@@ -29,20 +46,47 @@ inline fn is_after(interval: Interval, previous_end: Int, size: Size) -> Bool {
     & (interval.end <= size)
 }
 
-inline fn last_in_group(second: Int) -> Int { second | (group_size - 1) }
+inline fn last_in_group(second: Int) -> Int {
+  claim if second >= 0 { result == second / group_size * group_size + group_size - 1 }
+  claim if second < 0 { second <= result < 0 }
 
-// The intervals have to be apart, and the mask can't have eras.
+  second | (group_size - 1)
+}
+
 pub fn from_apart(intervals: [Interval]) -> Pairs {
+  proved require are_inside(era_groups * group_size - 1, intervals), have_own_groups(intervals)
+  claim result.is_valid(), not result.has_eras()
+  claim every second: Int {
+    model.is_set(result.list(), second) == covers(intervals, second)
+  }
+
   count = 2 * intervals.size
-  Pairs.written(count, (edit runs, edit literals) => {
+  built = Pairs.written(count, (edit runs, edit literals) => {
     write_apart(intervals, edit runs[..count], edit literals[..count])
   })
+
+  prove every i in 0..intervals.size {
+    built.list()[2 * i] == opening(intervals[i])
+      and built.list()[2 * i + 1] == closing(intervals[i])
+  }
+
+  prove every at in 0..count { word.end_of(built.runs()[at]) < era_groups } by {
+    prove word.end_of(built.runs()[2 * (at / 2)]) < era_groups
+    prove word.end_of(built.runs()[2 * (at / 2) + 1]) < era_groups
+  }
+
+  proof apart_pairs_cover(intervals, built.list())
+  built
 }
 
 simd fn write_apart(intervals: [Interval], edit runs: [u32], edit literals: [u32]) {
   require runs.size == 2 * intervals.size, literals.size == runs.size
+  proved require are_inside(era_groups * group_size - 1, intervals)
+  claim are_written(intervals, runs, literals, intervals.size)
 
   for i, interval in intervals {
+    invariant are_written(intervals, runs, literals, i)
+
     runs[2 * i] = word.run(all_clear, interval.start >> group_bits)
     runs[2 * i + 1] = word.run(all_set, interval.end >> group_bits)
     literals[2 * i] = word.set_from(interval.start & (group_size - 1))
@@ -50,11 +94,29 @@ simd fn write_apart(intervals: [Interval], edit runs: [u32], edit literals: [u32
   }
 }
 
-// The intervals have to lie inside the mask, and be sorted by their starts.
 pub fn from_sorted(size: Size, intervals: [Interval]) -> Pairs {
+  proved require are_inside(size, intervals), are_sorted(intervals)
+  claim result.is_valid(), result.has_eras() == pairs.has_eras(size)
+  claim every second: Int {
+    model.is_set(result.list(), second) == covers(intervals, second)
+  }
+
   var builder = Builder { output: Writer.new(pairs.has_eras(size)) }
   var covered_until = 0
-  for interval in intervals {
+  for at, interval in intervals {
+    invariant builder.output.has_eras == pairs.has_eras(size)
+    invariant builder.open_at * group_size <= covered_until <= size
+    invariant word.fill_after(builder.open) == all_clear
+    invariant every second: Int { builder.is_set(second) == covers(intervals[..at], second) }
+    invariant every second: Int {
+      if second >= covered_until { not builder.is_set(second) }
+    }
+
+    invariant every second in (if at == 0 { 0 } else { intervals[at - 1].start })..covered_until {
+      builder.is_set(second)
+    }
+
+    proof cover_one_more(intervals, at)
     start = max(interval.start, covered_until)
     if start >= interval.end { continue }
     covered_until = interval.end
@@ -62,15 +124,42 @@ pub fn from_sorted(size: Size, intervals: [Interval]) -> Pairs {
     builder.flip_from(interval.end)
   }
 
-  builder.output.add(builder.open_at, builder.open)
-  builder.output.finish()
+  builder.finish()
 }
 
 // The group at `open_at` isn't written yet, because a later interval may add to it.
 type Builder { output: Writer, open_at: Size = 0, open: u32 = all_clear }
+  claim @output.last_group() < @open_at <= model.last_group
+  claim @output.has_eras or @open_at < era_groups
 
-// Inverts every second from this one on. It can't be earlier than the last one that was given.
+spec fn Builder.seconds(self, group: Int) -> u32 {
+  if group < @open_at { return model.seconds(@output.list, group) }
+  if group == @open_at { @open } else { word.fill_after(@open) }
+}
+
+spec fn Builder.is_set(self, second: Int) -> Bool {
+  second >= 0 and word.is_set(@seconds(second / group_size), second % group_size)
+}
+
+inline fn Builder.finish(take self) -> Pairs {
+  proved require word.fill_after(@open) == all_clear
+  claim result.is_valid(), result.has_eras() == @output.has_eras
+  claim every second: Int { model.is_set(result.list(), second) == @is_set(second) }
+
+  var output = take @output
+  output.add(@open_at, @open)
+  output.finish()
+}
+
+// Inverts every second from this one on.
 inline fn Builder.flip_from(edit self, second: Size) {
+  proved require @open_at <= second / group_size, @output.has_eras or not pairs.has_eras(second)
+  claim @open_at == second / group_size, @output.has_eras == old @output.has_eras
+  claim word.fill_after(@open) == ~word.fill_after(old @open)
+  claim every other: Int {
+    @is_set(other) == ((old self).is_set(other) != (other >= second))
+  }
+
   group = second / group_size
   if group > @open_at {
     @output.add(@open_at, @open)
@@ -78,5 +167,7 @@ inline fn Builder.flip_from(edit self, second: Size) {
     @open = word.fill_after(@open)
   }
 
+  prove every other: Int { @seconds(other) == (old self).seconds(other) }
+  proof flipping_inverts(@open, second % group_size)
   @open ^= word.set_from(second % group_size)
 }

@@ -4,6 +4,7 @@
 // seconds before a mask and after it count as clear. So equal masks have equal words, however they
 // were made, and no operation has to treat the last group specially.
 
+import ./model { Pair }
 import ./word { all_clear, era_groups, group_size }
 
 // The last pair is followed by this many that are clear, and lie beyond every real one. They end a
@@ -15,8 +16,40 @@ const padding_era: u32 = 1 << 23
 
 // `eras` has the era of each pair's group, and is empty in a mask that ends within the first era.
 pub type Pairs { pub readonly count: Size, words: List<u32>, eras: List<u32> }
+  claim @words.size == 2 * (@count + padding)
+  claim every at in @count..@count + padding { @words[at] == padding_run }
+  claim every at in 2 * @count + padding..@words.size { @words[at] == all_clear }
+  claim @eras.is_empty() or (@eras.size == @count + 1 and @eras[@count] == padding_era)
 
 Pairs is Equal
+
+// The pair that these words stand for.
+pub spec fn unpacked(era: Int, run: u32, literal: u32) -> Pair {
+  Pair { group: era * era_groups + word.end_of(run), fill: word.fill_of(run), literal }
+}
+
+pub spec fn Pairs.era(self, at: Int) -> Int {
+  if 0 <= at < @eras.size { @eras[at] } else { 0 }
+}
+
+pub spec fn Pairs.list(self) -> [Pair] {
+  opaque
+
+  claim result.size == @count
+  claim every at in 0..@count {
+    result[at] == unpacked(@era(at), @runs()[at], @literals()[at])
+  }
+
+  range_list(0, @count).map(at => unpacked(@era(at), @runs()[at], @literals()[at]))
+}
+
+// The list is valid, its last run is clear like the padding's, and no real run ends as padding
+// does.
+pub spec fn Pairs.is_valid(self) -> Bool {
+  model.is_valid(@list())
+    and model.fill_after(@list(), @count) == all_clear
+    and every at in 0..@count { word.end_of(@runs()[at]) < era_groups }
+}
 
 // Whether a mask of this many seconds needs eras.
 pub fn has_eras(size: Size) -> Bool { size >= era_groups * group_size }
@@ -26,13 +59,28 @@ pub inline fn Pairs.written(count: Size, write: fn(edit [u32], edit [u32])) -> P
   half = count + padding
   var words = List.filled(2 * half, all_clear)
   write(edit words[..half], edit words[half..])
+  padded(count, words)
+}
+
+inline fn padded(count: Size, take words: List<u32>) -> Pairs {
+  spec half = count + padding
+
+  proved require words.size == 2 * half
+  claim result.count == count, not result.has_eras()
+  claim every at in 0..count { result.runs()[at] == words[at] }
+  claim every at in 0..count { result.literals()[at] == words[half + at] }
+
   words[count..][..padding].fill(padding_run)
-  words[half + count..][..padding].fill(all_clear)
+  words[2 * count + padding..][..padding].fill(all_clear)
   Pairs { count, words, eras: [] }
 }
 
 pub fn Pairs.set_eras(edit self, eras: [u32]) {
   require eras.size == @count
+  proved require not @has_eras()
+  claim @has_eras(), @count == old @count
+  claim @runs() == (old self).runs(), @literals() == (old self).literals()
+  claim every at in 0..@count { @era(at) == eras[at] }
 
   @eras.reserve_exact(eras.size + 1)
   @eras.extend(eras)

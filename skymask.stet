@@ -7,6 +7,7 @@ pub module
 
 import ./build
 import ./combine { combine }
+import ./model
 import ./pairs { Pairs }
 import ./read
 
@@ -15,12 +16,20 @@ pub data Interval { start: Int, end: Int }
 
 pub fn Interval.length(self) -> Int { @end - @start }
 
+// Whether a second lies in any of the intervals.
+pub spec fn covers(intervals: [Interval], second: Int) -> Bool {
+  any interval in intervals { interval.start <= second < interval.end }
+}
+
 // A set of the seconds in 0..size. Two masks are == if they have the same size and seconds.
 //
 // The pairs aren't shared through a Frozen, since a caller's `const` couldn't hold one.
 pub type Mask { pub readonly size: Size, pairs: Pairs }
 
 Mask is Equal
+
+// What claims say of a mask's seconds.
+pub spec fn Mask.is_set(self, second: Int) -> Bool { model.is_set(@pairs.list(), second) }
 
 // Each case has the first interval that was refused.
 pub type BadInterval = backward(Interval) | outside(Interval)
@@ -44,16 +53,29 @@ SizeMismatch is Shown {
 }
 
 // A mask in which no second is set.
-pub fn Mask.empty(size: Size) -> Mask { from_sorted(size, []) }
+pub fn Mask.empty(size: Size) -> Mask {
+  claim result.size == size
+  claim every second: Int { not result.is_set(second) }
+
+  from_sorted(size, [])
+}
 
 // A mask in which every second is set.
-pub fn Mask.full(size: Size) -> Mask { from_sorted(size, [Interval { start: 0, end: size }]) }
+pub fn Mask.full(size: Size) -> Mask {
+  claim result.size == size
+  claim every second: Int { result.is_set(second) == (0 <= second < size) }
+
+  from_sorted(size, [Interval { start: 0, end: size }])
+}
 
 // A mask of the seconds that lie in any of the intervals. They may be in any order, and may
 // overlap, touch or be empty.
 pub fn Mask.from_intervals(size: Size, intervals: [Interval]) -> Mask fails BadInterval {
   claim succeeds == intervals.all(given => 0 <= given.start <= given.end <= size)
   claim if succeeds { result.size == size }
+  claim if succeeds {
+    every second: Int { result.is_set(second) == covers(intervals, second) }
+  }
 
   if not pairs.has_eras(size) and build.are_apart(size, intervals) {
     return Mask { size, pairs: build.from_apart(intervals) }
@@ -73,9 +95,10 @@ pub fn Mask.from_intervals(size: Size, intervals: [Interval]) -> Mask fails BadI
   from_sorted(size, sorted)
 }
 
-// The intervals have to lie inside the mask, and be sorted by their starts.
 fn from_sorted(size: Size, intervals: [Interval]) -> Mask {
+  proved require build.are_inside(size, intervals), build.are_sorted(intervals)
   claim result.size == size
+  claim every second: Int { result.is_set(second) == covers(intervals, second) }
 
   Mask { size, pairs: build.from_sorted(size, intervals) }
 }

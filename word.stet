@@ -42,7 +42,11 @@ pub fn fill_of(run: u32) -> u32 {
 }
 
 // The fill of the run after a literal, which carries on from its last second.
-pub fn fill_after(literal: u32) -> u32 { fill_of(literal >> 31) }
+pub fn fill_after(literal: u32) -> u32 {
+  claim result == if is_set(literal, 31) { all_set } else { all_clear } by bits
+
+  fill_of(literal >> 31)
+}
 
 // The group in which just the seconds from `start` on are set.
 pub fn set_from(start: Offset) -> u32 {

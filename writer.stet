@@ -1,22 +1,55 @@
 // Writes a mask's pairs one at a time, from the start.
 
+import ./model { Pair, last_group }
 import ./pairs { Pairs }
 import ./word { all_clear, era_groups }
 
 pub type Writer {
-  has_eras: Bool,
+  pub readonly has_eras: Bool,
   fill: u32 = all_clear,  // of the run that follows the last literal
   runs: List<u32> = [],
   literals: List<u32> = [],
   eras: List<u32> = [],
+  pub readonly list: ProofOnly<List<Pair>> = proof_only([]),
 }
+  claim model.is_valid(@list), @fill == model.fill_after(@list, @list.size)
+  claim @runs.size == @list.size, @literals.size == @list.size
+  claim @eras.size == if @has_eras { @list.size } else { 0 }
+  claim every at in 0..@list.size {
+    @list[at] == pairs.unpacked(if @has_eras { @eras[at] } else { 0 }, @runs[at], @literals[at])
+      and word.end_of(@runs[at]) < era_groups
+  }
 
-pub fn Writer.new(has_eras: Bool) -> Writer { Writer { has_eras } }
+pub spec fn Writer.last_group(self) -> Int { model.group_before(@list, @list.size) }
+
+pub fn Writer.new(has_eras: Bool) -> Writer {
+  claim result.has_eras == has_eras, result.list.size == 0
+
+  proof unfold model.is_valid([])
+  Writer { has_eras }
+}
 
 // Adds a later group than the last one. The groups between them carry on from that one's last
 // second, and this one is left out if it does so too.
 pub inline fn Writer.add(edit self, group: Size, seconds: u32) {
+  proved require @last_group() < group <= last_group, @has_eras or group < era_groups
+  claim @has_eras == old @has_eras, @last_group() <= group, @list.size <= old @list.size + 1
+  claim model.fill_after(@list, @list.size) == word.fill_after(seconds)
+  claim every other: Int {
+    model.seconds(@list, other)
+      == if other < group {
+        model.seconds(old @list, other)
+      } else if other == group {
+        seconds
+      } else {
+        word.fill_after(seconds)
+      }
+  }
+
   if seconds == @fill { return }
+  spec pair = Pair { group, fill: @fill, literal: seconds }
+  proof model.add_pair(@list, pair)
+  @list = proof_only(@list + [pair])
   @runs.push(word.run(@fill, group % era_groups))
   @literals.push(seconds)
   if @has_eras { @eras.push(u32(group / era_groups)) }
@@ -24,6 +57,9 @@ pub inline fn Writer.add(edit self, group: Size, seconds: u32) {
 }
 
 pub fn Writer.finish(self) -> Pairs {
+  claim result.list() == @list, result.has_eras() == @has_eras
+  claim if model.fill_after(@list, @list.size) == all_clear { result.is_valid() }
+
   count = @runs.size
   var written = Pairs.written(count, (edit runs, edit literals) => {
     runs[..count].copy_from(@runs)

@@ -1,0 +1,124 @@
+// What a mask's pairs mean, for claims. None of this is compiled.
+//
+// The model is a plain list of pairs, without the padding, the eras or the packing of a run into a
+// word. Each way of building, combining and reading is proved against it.
+
+import ./word { all_clear, group_size }
+
+// A run of `fill` up to `group`, and then that group's seconds.
+pub spec data Pair { group: Int, fill: u32, literal: u32 }
+
+// The last group of the largest mask, which holds just the end of a window.
+pub const last_group = (1 << 56) / group_size
+
+// The seconds of a group, which carries on from the latest literal unless it has its own.
+pub spec fn seconds(list: [Pair], group: Int) -> u32 {
+  decreases list.size
+
+  if list.size == 0 { return all_clear }
+  last = list[list.size - 1]
+  if group > last.group { return word.fill_after(last.literal) }
+  if group == last.group { last.literal } else { seconds(list[..list.size - 1], group) }
+}
+
+pub spec fn is_set(list: [Pair], second: Int) -> Bool {
+  second >= 0 and word.is_set(seconds(list, second / group_size), second % group_size)
+}
+
+// The fill that carries on from the first `count` pairs.
+pub spec fn fill_after(list: [Pair], count: Int) -> u32 {
+  if 0 < count <= list.size { word.fill_after(list[count - 1].literal) } else { all_clear }
+}
+
+// The group of the last of the first `count` pairs.
+pub spec fn group_before(list: [Pair], count: Int) -> Int {
+  if 0 < count <= list.size { list[count - 1].group } else { -1 }
+}
+
+// The groups are in order, each run carries on from the literal before it, and each literal has an
+// edge.
+pub spec fn is_valid(list: [Pair]) -> Bool {
+  opaque
+
+  every i in 0..list.size {
+    group_before(list, i) < list[i].group <= last_group
+      and list[i].fill == fill_after(list, i)
+      and list[i].literal != list[i].fill
+  }
+}
+
+// Whether a group lies in the run or the literal of the pair at `at`, or after all of them.
+pub spec fn falls_at(list: [Pair], group: Int, at: Int) -> Bool {
+  0 <= at <= list.size
+    and group_before(list, at) < group
+    and (at == list.size or group <= list[at].group)
+}
+
+// The seconds of a group that falls at `at`.
+pub spec fn seconds_at(list: [Pair], group: Int, at: Int) -> u32 {
+  if 0 <= at < list.size and list[at].group == group {
+    list[at].literal
+  } else {
+    fill_after(list, at)
+  }
+}
+
+pub proof fn pair_is_valid(list: [Pair], at: Int) {
+  require is_valid(list), 0 <= at < list.size
+  claim 0 <= list[at].group <= last_group, group_before(list, at) < list[at].group
+  claim list[at].fill == fill_after(list, at), list[at].literal != list[at].fill
+
+  groups_rise(list, -1, at)
+}
+
+// Each pair is at least a group later than the one before it.
+pub proof fn groups_rise(list: [Pair], i: Int, j: Int) {
+  require is_valid(list), -1 <= i <= j < list.size
+  decreases j - i
+  claim group_before(list, i + 1) + (j - i) <= group_before(list, j + 1)
+
+  unfold is_valid(list)
+  if i < j { groups_rise(list, i, j - 1) }
+}
+
+pub proof fn start_is_valid(list: [Pair], count: Int) {
+  require is_valid(list), 0 <= count <= list.size
+  claim is_valid(list[..count])
+
+  unfold is_valid(list)
+  unfold is_valid(list[..count])
+}
+
+// A group's seconds can be read from the pair that it falls at, without those before it.
+pub proof fn read_at(list: [Pair], group: Int, at: Int) {
+  require is_valid(list), falls_at(list, group, at)
+  decreases list.size
+  claim seconds(list, group) == seconds_at(list, group, at)
+
+  if at < list.size {
+    groups_rise(list, at, list.size - 1)
+    start_is_valid(list, list.size - 1)
+    read_at(list[..list.size - 1], group, at)
+  }
+}
+
+// Adding a pair changes the seconds from its group on, and no others.
+pub proof fn add_pair(list: [Pair], pair: Pair) {
+  require is_valid(list), group_before(list, list.size) < pair.group <= last_group
+  require pair.fill == fill_after(list, list.size), pair.literal != pair.fill
+  claim is_valid(list + [pair])
+  claim every group: Int {
+    seconds(list + [pair], group)
+      == if group < pair.group {
+        seconds(list, group)
+      } else if group == pair.group {
+        pair.literal
+      } else {
+        word.fill_after(pair.literal)
+      }
+  }
+
+  unfold is_valid(list)
+  unfold is_valid(list + [pair])
+  prove (list + [pair])[..list.size] == list
+}
