@@ -146,6 +146,7 @@ inline fn Builder.finish(take self) -> Pairs {
   claim result.is_valid(), result.has_eras() == @output.has_eras
   claim every second: Int { model.is_set(result.list(), second) == @is_set(second) }
 
+  proof model.add_group(@output.list, @open_at, @open)
   var output = take @output
   output.add(@open_at, @open)
   output.finish()
@@ -162,6 +163,7 @@ inline fn Builder.flip_from(edit self, second: Size) {
 
   group = second / group_size
   if group > @open_at {
+    proof model.add_group(@output.list, @open_at, @open)
     @output.add(@open_at, @open)
     @open_at = group
     @open = word.fill_after(@open)

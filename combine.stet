@@ -1,16 +1,27 @@
 // Combines two masks by walking their words together.
 
+import ./model
 import ./operation { Operation }
 import ./pairs { Pairs }
+import ./proofs/walk
 import ./rows
 import ./writer { Writer }
 
 // With fewer pairs than this in all, setting up rows takes longer than it saves.
 const fewest_for_rows = 24
 
-// Both sides have to be of the same size. If the result is the same as `left`, this may return none
-// and not make a copy.
+// If the result is the same as `left`, this may return none and not make a copy.
 pub fn combine(operation: Operation, left: Pairs, right: Pairs) -> Pairs? {
+  spec combined = result else left
+
+  proved require left.is_valid(), right.is_valid(), left.has_eras() == right.has_eras()
+  claim combined.is_valid(), combined.has_eras() == left.has_eras()
+  claim operation.gives(left.list(), right.list(), combined.list())
+  claim every second: Int {
+    model.is_set(combined.list(), second)
+      == operation.keeps(model.is_set(left.list(), second), model.is_set(right.list(), second))
+  }
+
   if left.has_eras() or left.count + right.count < fewest_for_rows {
     pair_by_pair(operation, left, right)
   } else if left.count < right.count {
@@ -21,16 +32,28 @@ pub fn combine(operation: Operation, left: Pairs, right: Pairs) -> Pairs? {
 }
 
 fn pair_by_pair(operation: Operation, left: Pairs, right: Pairs) -> Pairs {
+  proved require left.is_valid(), right.is_valid(), left.has_eras() == right.has_eras()
+  claim result.is_valid(), result.has_eras() == left.has_eras()
+  claim operation.gives(left.list(), right.list(), result.list())
+
   // The result can only change in a group that has a literal on one side or the other.
   var output = Writer.new(left.has_eras()), i = 0, j = 0
+  proof walk.start(operation, left.list(), right.list())
   while i < left.count or j < right.count {
+    invariant 0 <= i <= left.count, 0 <= j <= right.count, output.has_eras == left.has_eras()
+    invariant walk.has_reached(operation, left.list(), right.list(), output.list, i, j)
+    decreases left.count + right.count - i - j
+
     left_group = left.group(i)
     right_group = right.group(j)
     group = min(left_group, right_group)
+    proof walk.look_back(operation, left.list(), right.list(), output.list, i, j)
+    proof walk.step(operation, left.list(), right.list(), output.list, i, j, group)
     output.add(group, operation.apply(left.seconds(i, group), right.seconds(j, group)))
     i += Int(left_group == group)
     j += Int(right_group == group)
   }
 
+  proof walk.finish(operation, left.list(), right.list(), output.list)
   output.finish()
 }

@@ -54,13 +54,19 @@ pub spec fn falls_at(list: [Pair], group: Int, at: Int) -> Bool {
     and (at == list.size or group <= list[at].group)
 }
 
+pub spec fn is_literal(list: [Pair], group: Int, at: Int) -> Bool {
+  0 <= at < list.size and list[at].group == group
+}
+
 // The seconds of a group that falls at `at`.
 pub spec fn seconds_at(list: [Pair], group: Int, at: Int) -> u32 {
-  if 0 <= at < list.size and list[at].group == group {
-    list[at].literal
-  } else {
-    fill_after(list, at)
-  }
+  if is_literal(list, group, at) { list[at].literal } else { fill_after(list, at) }
+}
+
+// The list with a later group, which only takes a pair if it has an edge.
+pub spec fn added(list: [Pair], group: Int, literal: u32) -> [Pair] {
+  fill = fill_after(list, list.size)
+  if literal == fill { list } else { list + [Pair { group, fill, literal }] }
 }
 
 pub proof fn pair_is_valid(list: [Pair], at: Int) {
@@ -121,4 +127,47 @@ pub proof fn add_pair(list: [Pair], pair: Pair) {
   unfold is_valid(list)
   unfold is_valid(list + [pair])
   prove (list + [pair])[..list.size] == list
+}
+
+pub proof fn add_group(list: [Pair], group: Int, literal: u32) {
+  spec longer = added(list, group, literal)
+
+  require is_valid(list), group_before(list, list.size) < group <= last_group
+
+  claim is_valid(longer), group_before(longer, longer.size) <= group
+  claim fill_after(longer, longer.size) == word.fill_after(literal)
+  claim every other: Int {
+    seconds(longer, other)
+      == if other < group {
+        seconds(list, other)
+      } else if other == group {
+        literal
+      } else {
+        word.fill_after(literal)
+      }
+  }
+
+  fill = fill_after(list, list.size)
+  if literal != fill { add_pair(list, Pair { group, fill, literal }) }
+}
+
+pub proof fn clear_before_start(list: [Pair]) {
+  require is_valid(list)
+  decreases list.size
+  claim every group: Int {
+    if group < 0 { seconds(list, group) == all_clear }
+  }
+
+  if list.size > 0 {
+    pair_is_valid(list, list.size - 1)
+    start_is_valid(list, list.size - 1)
+    clear_before_start(list[..list.size - 1])
+  }
+}
+
+// What carries on from a group is the fill of the run that the next group falls in.
+pub proof fn fill_after_group(list: [Pair], group: Int, at: Int) {
+  require 0 <= at <= list.size
+  claim word.fill_after(seconds_at(list, group, at))
+    == fill_after(list, at + Int(is_literal(list, group, at)))
 }

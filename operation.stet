@@ -1,6 +1,7 @@
 // The ways to combine two masks. Each is an intersection in which the sides or the result may be
 // inverted, so one walk does them all.
 
+import ./model { Pair }
 import ./word { all_clear, all_set }
 
 // Each of these leaves a second clear if it's clear in both masks. That keeps the seconds past the
@@ -12,14 +13,19 @@ pub table Operation | left_flip: u32 | right_flip: u32 | result_flip: u32 {
   subtract_from     | all_set        | all_clear       | all_clear
 }
 
+// Whether the result has a second, given whether each side does.
+pub spec fn Operation.keeps(self, left: Bool, right: Bool) -> Bool {
+  match self {
+    :intersect => left and right
+    :merge => left or right
+    :subtract => left and not right
+    :subtract_from => right and not left
+  }
+}
+
 pub inline fn Operation.apply(self, left: u32, right: u32) -> u32 {
   claim every at in 0..32 {
-    word.is_set(result, at) == match self {
-      :intersect => word.is_set(left, at) and word.is_set(right, at)
-      :merge => word.is_set(left, at) or word.is_set(right, at)
-      :subtract => word.is_set(left, at) and not word.is_set(right, at)
-      :subtract_from => word.is_set(right, at) and not word.is_set(left, at)
-    }
+    word.is_set(result, at) == @keeps(word.is_set(left, at), word.is_set(right, at))
   } by bits
 
   ((left ^ @left_flip) & (right ^ @right_flip)) ^ @result_flip
@@ -37,3 +43,14 @@ pub fn Operation.swapped(self) -> Operation {
 claim every operation: Operation, left: u32, right: u32 {
   operation.swapped().apply(right, left) == operation.apply(left, right)
 } by bits
+
+pub spec fn Operation.answer(self, left: [Pair], right: [Pair], group: Int) -> u32 {
+  @apply(model.seconds(left, group), model.seconds(right, group))
+}
+
+// Whether `combined` has the operation's answer in every group.
+pub spec fn Operation.gives(self, left: [Pair], right: [Pair], combined: [Pair]) -> Bool {
+  every group: Int {
+    model.seconds(combined, group) == @answer(left, right, group)
+  }
+}

@@ -93,14 +93,29 @@ pub fn Pairs.has_eras(self) -> Bool { not @eras.is_empty() }
 pub inline fn Pairs.runs(self) -> [u32] { @words[..@words.size / 2] }
 pub inline fn Pairs.literals(self) -> [u32] { @words[@words.size / 2..][..@words.size / 2] }
 
+// The padding's group.
+pub spec fn Pairs.end_group(self) -> Int { (@era(@count) + 1) * era_groups }
+
 // The group at which a pair's run ends, and which its literal holds. `at` may be `count`.
 pub inline fn Pairs.group(self, at: Int) -> Int {
+  proved require @is_valid(), 0 <= at <= @count
+  claim if at < @count { result == @list()[at].group } else { result == @end_group() }
+  claim model.group_before(@list(), at) < result <= @end_group()
+  claim if at < @count { 0 <= result < @end_group() and result <= model.last_group }
+
+  proof if at < @count { model.pair_is_valid(@list(), at) }
+  proof if at > 0 { model.pair_is_valid(@list(), at - 1) }
   era = if @has_eras() { Int(@eras[at]) } else { 0 }
   era * era_groups + Int(word.end_of(@words[at]))
 }
 
 // The seconds of a group that lies in the run or the literal of the pair at `at`.
 pub inline fn Pairs.seconds(self, at: Int, group: Int) -> u32 {
+  proved require @is_valid(), model.falls_at(@list(), group, at)
+  claim result == model.seconds(@list(), group), result == model.seconds_at(@list(), group, at)
+
+  proof model.read_at(@list(), group, at)
+  proof if at < @count { model.pair_is_valid(@list(), at) }
   if @group(at) == group { @literals()[at] } else { word.fill_of(@runs()[at]) }
 }
 

@@ -7,6 +7,8 @@ import ./skymask { Interval }
 import ./word { era_groups, group_size }
 
 pub fn has(mask: Pairs, second: Size) -> Bool {
+  proved require mask.is_valid()
+
   group = second / group_size
   var low = 0, high = mask.count
   while low < high {
@@ -18,10 +20,14 @@ pub fn has(mask: Pairs, second: Size) -> Bool {
 }
 
 pub fn count(mask: Pairs) -> Int {
+  proved require mask.is_valid()
+
   if mask.has_eras() { count_by_pairs(mask) } else { count_by_rows(mask) }
 }
 
 fn count_by_pairs(mask: Pairs) -> Int {
+  proved require mask.is_valid()
+
   var total = 0, run_start = 0
   for at in 0..mask.count {
     total += (mask.group(at) - run_start) * word.fill_of(mask.runs()[at]).count_ones()
@@ -49,6 +55,7 @@ simd fn count_by_rows(mask: Pairs) -> Int {
 }
 
 pub fn windows(mask: Pairs, min_length: Int) -> List<Interval> {
+  proved require mask.is_valid()
   claim every window in result { window.end - window.start >= min_length }
 
   if not mask.has_eras() and group_size <= min_length < era_groups * group_size {
@@ -59,6 +66,7 @@ pub fn windows(mask: Pairs, min_length: Int) -> List<Interval> {
 }
 
 fn windows_by_edges(mask: Pairs, min_length: Int) -> List<Interval> {
+  proved require mask.is_valid()
   claim every window in result { window.end - window.start >= min_length }
 
   // `start` is where the latest window began. Only literals have edges, so the runs aren't read.

@@ -34,6 +34,12 @@ data Marks {
 
 // Returns none if the result is the same as `right`.
 pub simd fn combine(operation: Operation, left: Pairs, right: Pairs) -> Pairs? {
+  spec combined = result else right
+
+  proved require left.is_valid(), right.is_valid(), not left.has_eras(), not right.has_eras()
+  tested claim combined.is_valid(), not combined.has_eras()
+  tested claim operation.gives(left.list(), right.list(), combined.list())
+
   // This takes in some padding, whose first run is the one after the last literal.
   count = (left.count + 1).round_up(lanes)
 

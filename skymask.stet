@@ -25,6 +25,11 @@ pub spec fn covers(intervals: [Interval], second: Int) -> Bool {
 //
 // The pairs aren't shared through a Frozen, since a caller's `const` couldn't hold one.
 pub type Mask { pub readonly size: Size, pairs: Pairs }
+  claim @pairs.is_valid(), @pairs.has_eras() == pairs.has_eras(@size)
+  // No second past the end is ever set.
+  claim every second: Int {
+    if second >= @size { not model.is_set(@pairs.list(), second) }
+  }
 
 Mask is Equal
 
@@ -106,6 +111,11 @@ fn from_sorted(size: Size, intervals: [Interval]) -> Mask {
 // The seconds that are set in both masks.
 pub fn Mask.intersect(self, other: Mask) -> Mask fails SizeMismatch {
   claim if @size == other.size { succeeds and result.size == @size } else { fails }
+  claim if succeeds {
+    every second: Int {
+      result.is_set(second) == (@is_set(second) and other.is_set(second))
+    }
+  }
 
   check_sizes(self, other)
   Mask { size: @size, pairs: combine(:intersect, @pairs, other.pairs) else @pairs }
@@ -115,6 +125,11 @@ pub fn Mask.intersect(self, other: Mask) -> Mask fails SizeMismatch {
 // nothing once `all` covers `one`.
 pub fn Mask.merge(take self, other: Mask) -> Mask fails SizeMismatch {
   claim if @size == other.size { succeeds and result.size == @size } else { fails }
+  claim if succeeds {
+    every second: Int {
+      result.is_set(second) == (@is_set(second) or other.is_set(second))
+    }
+  }
 
   check_sizes(self, other)
   merged = combine(:merge, @pairs, other.pairs) else return self
@@ -124,6 +139,11 @@ pub fn Mask.merge(take self, other: Mask) -> Mask fails SizeMismatch {
 // The seconds that are set in this mask and not in the other.
 pub fn Mask.subtract(self, other: Mask) -> Mask fails SizeMismatch {
   claim if @size == other.size { succeeds and result.size == @size } else { fails }
+  claim if succeeds {
+    every second: Int {
+      result.is_set(second) == (@is_set(second) and not other.is_set(second))
+    }
+  }
 
   check_sizes(self, other)
   Mask { size: @size, pairs: combine(:subtract, @pairs, other.pairs) else @pairs }
@@ -132,6 +152,9 @@ pub fn Mask.subtract(self, other: Mask) -> Mask fails SizeMismatch {
 // The seconds of 0..size that aren't set.
 pub fn Mask.complement(self) -> Mask {
   claim result.size == @size
+  claim every second: Int {
+    result.is_set(second) == (0 <= second < @size and not @is_set(second))
+  }
 
   full = Mask.full(@size).pairs
   Mask { size: @size, pairs: combine(:subtract, full, @pairs) else full }

@@ -33,23 +33,11 @@ pub fn Writer.new(has_eras: Bool) -> Writer {
 // second, and this one is left out if it does so too.
 pub inline fn Writer.add(edit self, group: Size, seconds: u32) {
   proved require @last_group() < group <= last_group, @has_eras or group < era_groups
-  claim @has_eras == old @has_eras, @last_group() <= group, @list.size <= old @list.size + 1
-  claim model.fill_after(@list, @list.size) == word.fill_after(seconds)
-  claim every other: Int {
-    model.seconds(@list, other)
-      == if other < group {
-        model.seconds(old @list, other)
-      } else if other == group {
-        seconds
-      } else {
-        word.fill_after(seconds)
-      }
-  }
+  claim @has_eras == old @has_eras, @list == model.added(old @list, group, seconds)
 
+  proof model.add_group(@list, group, seconds)
   if seconds == @fill { return }
-  spec pair = Pair { group, fill: @fill, literal: seconds }
-  proof model.add_pair(@list, pair)
-  @list = proof_only(@list + [pair])
+  @list = proof_only(model.added(@list, group, seconds))
   @runs.push(word.run(@fill, group % era_groups))
   @literals.push(seconds)
   if @has_eras { @eras.push(u32(group / era_groups)) }
