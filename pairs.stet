@@ -123,3 +123,39 @@ pub inline fn Pairs.seconds(self, at: Int, group: Int) -> u32 {
 pub fn Pairs.word_count(self) -> Size {
   if @has_eras() { @count + @count.ceil_div(2) } else { @count }
 }
+
+// The words of a mask without eras, in the model's terms. They're the padding's from `count` on.
+pub proof fn read_words(mask: Pairs, at: Int) {
+  spec run = mask.runs()[at]
+  spec literal = mask.literals()[at]
+
+  require mask.is_valid(), not mask.has_eras(), 0 <= at < mask.count + padding
+
+  claim word.end_of(run) <= era_groups, (word.end_of(run) < era_groups) == (at < mask.count)
+  claim word.fill_of(run) == model.fill_after(mask.list(), at)
+  claim if at < mask.count {
+    mask.list()[at] == unpacked(0, run, literal)
+  } else {
+    literal == all_clear
+  }
+
+  if at < mask.count { model.pair_is_valid(mask.list(), at) }
+}
+
+pub proof fn runs_rise(mask: Pairs, i: Int, j: Int) {
+  require mask.is_valid(), not mask.has_eras(), 0 <= i <= j < mask.count + padding
+  claim word.end_of(mask.runs()[i]) <= word.end_of(mask.runs()[j])
+  claim if i < j and i < mask.count { word.end_of(mask.runs()[i]) < word.end_of(mask.runs()[j]) }
+
+  read_words(mask, i)
+  read_words(mask, j)
+  if j < mask.count { model.groups_rise(mask.list(), i, j) }
+}
+
+pub proof fn count_fits_era(mask: Pairs) {
+  require mask.is_valid(), not mask.has_eras()
+  claim mask.count <= era_groups
+
+  model.groups_rise(mask.list(), -1, mask.count - 1)
+  if mask.count > 0 { read_words(mask, mask.count - 1) }
+}

@@ -15,6 +15,8 @@ import ./operation { Operation }
 import ./pairs { Pairs }
 import ./word { all_clear }
 
+part proofs/locate
+
 const lanes = 16
 type Row = [u32; lanes]
 
@@ -83,13 +85,35 @@ inline fn pairs_through(place: u32) -> u32 { (place >> 2) + ((place >> 1) & 1) }
 // Writes the place of left pair i at `places[i + 1]`, and the right mask's seconds in its group at
 // `seconds[i]`.
 inline fn locate(left: Pairs, count: Size, right: Pairs, edit places: [u32], edit seconds: [u32]) {
+  proved require left.is_valid(), right.is_valid(), not left.has_eras(), not right.has_eras()
+  proved require count <= left.count + lanes,
+    places.size > count + lanes,
+    seconds.size >= count + lanes
+  proved require places[0] == 0
+  claim are_located(left, right, places, seconds, count)
+
+  proof pairs.count_fits_era(right)
   left_runs = left.runs()
   runs = right.runs()
   literals = right.literals()
   var i: Size = 0, j: Size = 0
   while i < count {
+    invariant i < count + lanes, are_located(left, right, places, seconds, i)
+    invariant j <= right.count, j % page == 0
+    invariant j == 0 or word.end_of(runs[j - 1]) < word.end_of(left_runs[i])
+    decreases count + lanes - i
+
     row = left_runs[i..][..lanes]
-    while runs[j + page - 1] < row[0] & ~1 { j += page }
+    proof pairs.read_words(left, i)
+    while runs[j + page - 1] < row[0] & ~1 {
+      invariant j <= right.count, j % page == 0
+      invariant j == 0 or word.end_of(runs[j - 1]) < word.end_of(left_runs[i])
+      decreases right.count - j
+
+      proof compare_runs(runs[j + page - 1], row[0])
+      proof pairs.read_words(right, j + page - 1)
+      j += page
+    }
 
     // Without its bit, a left run is greater than just those right runs that end before it.
     var sought: Row = [0; lanes]
@@ -107,12 +131,36 @@ inline fn locate(left: Pairs, count: Size, right: Pairs, edit places: [u32], edi
       row_seconds[k] = if is_literal { found_literals[k] } else { word.fill_of(found_runs[k]) }
     }
 
+    // The lanes that lie beyond this page are wrong, so the next row starts with them.
+    last = page_runs[page - 1] | 1
+    in_page = masks.bitmask_x16(k => row[k] <= last)
+    spec done = in_page.count_ones()
+    proof {
+      prove every k in 0..lanes { has_bit(in_page, k) == (row[k] <= last) }
+      row_splits(left, i, runs[j + page - 1], in_page)
+      compare_runs(runs[j + page - 1], row[0])
+      compare_runs(runs[j + page - 1], row[lanes - 1])
+      pairs.read_words(left, i + lanes - 1)
+      pairs.read_words(right, j + page - 1)
+      pairs.runs_rise(left, i, i + done)
+      pairs.runs_rise(left, i + lanes - 1, i + lanes)
+      prove every k in 0..done {
+        is_place(right, left_runs[i + k], row_places[k], row_seconds[k])
+      } by {
+        pairs.runs_rise(left, i, i + k)
+        lane_is_placed(right, j, left_runs[i + k], ranks[k], row_places[k], row_seconds[k])
+      }
+    }
+
     places[i + 1..][..lanes].copy_from(row_places)
     seconds[i..][..lanes].copy_from(row_seconds)
+    prove every at in i..i + done {
+      is_place(right, left_runs[at], places[at + 1], seconds[at])
+    } by {
+      prove is_place(right, left_runs[i + (at - i)], row_places[at - i], row_seconds[at - i])
+    }
 
-    // The lanes that lie beyond this page were written wrongly, so the next row starts with them.
-    last = page_runs[page - 1] | 1
-    i += masks.bitmask_x16(k => row[k] <= last).count_ones()
+    i += in_page.count_ones()
     j += page * Int(row[lanes - 1] > last)
   }
 }
@@ -120,6 +168,7 @@ inline fn locate(left: Pairs, count: Size, right: Pairs, edit places: [u32], edi
 // A binary search in each lane, for how many of the page's first 31 runs are less than `sought`.
 inline fn search(runs: [u32], sought: Row) -> Ranks {
   require runs.size == page + 8
+  claim every k in 0..lanes { is_within(runs, sought[k], result[k], 1) }
 
   middle = runs[15]
   var ranks: Ranks = [0; lanes]
@@ -135,6 +184,10 @@ inline fn search(runs: [u32], sought: Row) -> Ranks {
 }
 
 inline fn halve(runs: [u32], sought: Row, step: Rank, edit ranks: Ranks) {
+  proved require runs.size == page + 8, step is 1 | 2 | 4 | 8
+  proved require are_within(runs, sought, ranks, 2 * step)
+  claim are_within(runs, sought, ranks, step)
+
   // Moving the table is cheaper than adding to each rank.
   probed = look_up(runs[Int(step) - 1..][..page], ranks)
   for k in 0..lanes {
@@ -145,6 +198,7 @@ inline fn halve(runs: [u32], sought: Row, step: Rank, edit ranks: Ranks) {
 // Copying the page into a small array lets this compile to one shuffle.
 inline fn look_up(words: [u32], ranks: Ranks) -> Row {
   require words.size == page
+  claim every k in 0..lanes { result[k] == words[Int(ranks[k])] }
 
   var held = [u32(0); page], found: Row = [0; lanes]
   for k in 0..page { held[k] = words[k] }
