@@ -11,11 +11,12 @@
 
 import masks
 
+import ./model { Pair }
 import ./operation { Operation }
 import ./pairs { Pairs }
 import ./word { all_clear }
 
-part proofs/locate
+part proofs/locate, proofs/splice
 
 const lanes = 16
 type Row = [u32; lanes]
@@ -272,30 +273,57 @@ inline fn splice(
   edit runs: [u32],
   edit literals: [u32],
 ) {
+  spec plan = Plan { marks, places, resolved: resolved.list(), stretches: stretches.list() }
+  spec whole = plan.spliced(64 * marks.size)
+
   require runs.size == literals.size
   require resolved.runs.size == resolved.literals.size
   require stretches.runs.size == stretches.literals.size
+  proved require plan.fits(), whole.size + lanes <= runs.size
+  claim listed(runs, literals, whole.size) == whole
 
   var written = 0
+  proof unfold plan.spliced(0)
   for number, block in marks {
+    invariant 0 <= written <= whole.size,
+      listed(runs, literals, written) == plan.spliced(64 * number)
+
     // Kept pairs that follow one another are copied together, when a gap or a stretch stops them.
     var kept = block.kept, stops = block.stretches | ((block.kept <<% 1) & ~block.kept)
+    spec var next = 0
+    proof all_are_left(block)
     while stops != 0 {
+      invariant are_left(block, kept, stops, next), 0 <= next <= 64
+      invariant 0 <= written <= whole.size,
+        listed(runs, literals, written) == plan.written(number, next)
+      decreases 64 - next
+
+      proof reach_stop(plan, number, kept, stops, next)
       bit = stops.trailing_zeros()
       stop = 64 * number + bit
+      spec next = bit + 1
+      proof spliced_grows(plan, stop, 64 * marks.size)
       due = kept & ~stops & (stops - 1)
       kept ^= due
       stops &= stops - 1
       resolved.copy_to(edit runs, edit literals, written, stop - due.count_ones(), due.count_ones())
       written += due.count_ones()
+      prove listed(runs, literals, written) == plan.spliced(stop)
 
       // Copying nothing takes less time than guessing whether there's something to copy.
       start = Int(pairs_through(places[stop]))
       length = (Int(pairs_before(places[stop + 1])) - start) * Int((block.stretches >> bit) & 1)
+      prove has_stretch(marks, stop) == ((block.stretches >> bit) & 1 == 1)
+      prove length
+        == if has_stretch(marks, stop) { pairs_before(places[stop + 1]) - start } else { 0 }
+      prove 0 <= length, start + length + lanes <= stretches.runs.size
+      prove plan.stretch(stop) == stretches.list()[start..start + length]
       stretches.copy_to(edit runs, edit literals, written, start, length)
       written += length
     }
 
+    proof reach_stop(plan, number, kept, stops, next)
+    proof spliced_grows(plan, 64 * (number + 1), 64 * marks.size)
     rest = kept.count_ones()
     if rest > 0 {
       resolved.copy_to(edit runs, edit literals, written, 64 * (number + 1) - rest, rest)
@@ -314,8 +342,28 @@ inline fn Source.copy_to(
   start: Int,
   count: Int,
 ) {
+  proved require runs.size == literals.size, @runs.size == @literals.size, 0 <= count
+  proved require 0 <= at,
+    at + count + lanes <= runs.size,
+    0 <= start,
+    start + count + lanes <= @runs.size
+  claim listed(runs, literals, at + count)
+    == listed(old runs, old literals, at) + @list()[start..start + count]
+
   var done = 0
   loop {
+    invariant 0 <= done <= count
+    invariant every k in 0..at {
+      runs[k] == (old runs)[k] and literals[k] == (old literals)[k]
+    }
+
+    invariant every k in at..at + done {
+      runs[k] == @runs[start + k - at] ^ (@flip & 1)
+        and literals[k] == @literals[start + k - at] ^ @flip
+    }
+
+    decreases count - done
+
     from_runs = @runs[start + done..start + done + lanes]
     from_literals = @literals[start + done..start + done + lanes]
     var row_runs: Row = [0; lanes], row_literals: Row = [0; lanes]
