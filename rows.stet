@@ -16,7 +16,7 @@ import ./operation { Operation }
 import ./pairs { Pairs }
 import ./word { all_clear }
 
-part proofs/locate, proofs/splice
+part proofs/locate, proofs/resolve, proofs/splice
 
 const lanes = 16
 type Row = [u32; lanes]
@@ -219,15 +219,51 @@ inline fn resolve(
   edit literals: [u32],
   edit marks: [Marks],
 ) -> (Size, Bool) {
+  spec located = Located {
+    operation,
+    runs: left.runs(),
+    literals: left.literals(),
+    places,
+    seconds: old literals,
+  }
+
+  proved require count % lanes == 0, count <= left.count + lanes, count <= word.era_groups + lanes
+  proved require count <= runs.size,
+    count <= literals.size,
+    count < places.size,
+    do_rise(places, count)
+  proved require located.is_marked(marks, 0), count <= 64 * marks.size
+  claim located.is_written(runs, literals, count), located.is_marked(marks, count)
+  claim result.0 == located.total(count)
+  claim result.1 or every i in 0..count { located.is_unchanged(i) }
+
   var total = 0, sums: Row = [0; lanes], changes: Row = [0; lanes]
+  proof unfold located.total(0)
   for row in 0..count / lanes {
+    invariant located.is_written(runs, literals, row * lanes), located.is_marked(marks, row * lanes)
+    invariant every at in row * lanes..count { literals[at] == (old literals)[at] }
+    invariant 0 <= total <= row * lanes, total + sums.sum() == located.total(row * lanes)
+    invariant every k in 0..lanes { sums[k] <= pairs_before(places[row * lanes]) }
+    invariant every at in 0..row * lanes { changes[at % lanes] != 0 or located.is_unchanged(at) }
+
     i = row * lanes
     left_runs = left.runs()[i..][..lanes]
     left_literals = left.literals()[i..][..lanes]
     around = places[i..][..lanes + 1]
     right_seconds = literals[i..][..lanes]
     var row_runs: Row = [0; lanes], row_literals: Row = [0; lanes], lengths: Row = [0; lanes]
+    spec earlier_changes = changes
     for k in 0..lanes {
+      invariant every lane in 0..k {
+        located.has_lane(i + lane, row_runs[lane], row_literals[lane], lengths[lane])
+      }
+
+      invariant every lane in 0..k {
+        changes[lane] != 0 or (earlier_changes[lane] == 0 and located.is_unchanged(i + lane))
+      }
+
+      invariant every lane in k..lanes { changes[lane] == earlier_changes[lane] }
+
       // A run's bit is the lowest of its word, and of its place.
       run_bit = operation.apply(left_runs[k], around[k + 1]) & 1
       row_runs[k] = (left_runs[k] & ~1) | run_bit
@@ -235,6 +271,7 @@ inline fn resolve(
       is_open = word.fill_of(left_runs[k] ^ operation.left_flip)
       length = stretch_length(around[k], around[k + 1])
       lengths[k] = length & is_open
+      proof lane_lengths(operation, left_runs[k], length, row_literals[k], right_seconds[k])
 
       // Each run carries on from a literal, so it can only change if one of those does.
       changes[k] |= (row_literals[k] ^ right_seconds[k]) | (length & ~is_open)
@@ -243,15 +280,49 @@ inline fn resolve(
     runs[i..][..lanes].copy_from(row_runs)
     literals[i..][..lanes].copy_from(row_literals)
     kept = masks.bitmask_x16(k => row_literals[k] != word.fill_of(row_runs[k]))
+    stretches = masks.bitmask_x16(k => lengths[k] != 0)
+    spec earlier_marks = marks
     edit block = marks[row / 4]
     block.kept |= u64(kept) << (row % 4 * lanes)
-    block.stretches |= u64(masks.bitmask_x16(k => lengths[k] != 0)) << (row % 4 * lanes)
+    block.stretches |= u64(stretches) << (row % 4 * lanes)
+    proof {
+      prove every k in 0..lanes { has_bit(kept, k) == located.is_kept(i + k) }
+      prove every k in 0..lanes { has_bit(stretches, k) == (located.length(i + k) != 0) }
+      mark_row(located, earlier_marks, row, kept, stretches, marks)
+      total_of_row(located, i, kept, lengths, lanes)
+      prove every at in i..i + lanes {
+        located.has_lane(at, runs[at], literals[at], lengths[at - i])
+      }
+
+      prove every at in i..i + lanes { changes[at % lanes] != 0 or located.is_unchanged(at) } by {
+        prove at % lanes == at - i
+      }
+
+      prove every k in 0..lanes { sums[k] + lengths[k] <= pairs_before(places[i + lanes]) } by {
+        later_place(places, count, i, i + k)
+        later_place(places, count, i + k, i + k + 1)
+        later_place(places, count, i + k + 1, i + lanes)
+      }
+    }
 
     total += kept.count_ones()
-    for k in 0..lanes { sums[k] += lengths[k] }
+    spec earlier_sums = sums
+    for k in 0..lanes {
+      invariant sums.sum() == earlier_sums.sum() + lengths[..k].sum()
+      invariant every lane in 0..lanes {
+        sums[lane] == earlier_sums[lane] + if lane < k { lengths[lane] } else { 0 }
+      }
+
+      sums[k] += lengths[k]
+    }
   }
 
-  for k in 0..lanes { total += sums[k] }
+  spec kept_total = total
+  for k in 0..lanes {
+    invariant total == kept_total + sums[..k].sum()
+
+    total += sums[k]
+  }
 
   (total, masks.bitmask_x16(k => changes[k] != 0) != 0)
 }
