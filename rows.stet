@@ -14,9 +14,10 @@ import masks
 import ./model { Pair }
 import ./operation { Operation }
 import ./pairs { Pairs }
+import ./proofs/walk
 import ./word { all_clear }
 
-part proofs/locate, proofs/resolve, proofs/splice
+part proofs/locate, proofs/resolve, proofs/rows, proofs/splice
 
 const lanes = 16
 type Row = [u32; lanes]
@@ -40,8 +41,8 @@ pub simd fn combine(operation: Operation, left: Pairs, right: Pairs) -> Pairs? {
   spec combined = result else right
 
   proved require left.is_valid(), right.is_valid(), not left.has_eras(), not right.has_eras()
-  tested claim combined.is_valid(), not combined.has_eras()
-  tested claim operation.gives(left.list(), right.list(), combined.list())
+  claim combined.is_valid(), not combined.has_eras()
+  claim operation.gives(left.list(), right.list(), combined.list())
 
   // This takes in some padding, whose first run is the one after the last literal.
   count = (left.count + 1).round_up(lanes)
@@ -52,6 +53,17 @@ pub simd fn combine(operation: Operation, left: Pairs, right: Pairs) -> Pairs? {
   var marks = List.filled(count.ceil_div(64), Marks {})
   locate(left, count, right, edit scratch[..room], edit scratch[room..2 * room])
 
+  spec located = Located {
+    operation,
+    runs: left.runs(),
+    literals: left.literals(),
+    places: scratch[..room],
+    seconds: scratch[room..2 * room],
+  }
+
+  proof pairs.count_fits_era(left)
+  proof places_rise(left, right, located.places, located.seconds, count)
+  proof none_marked(located, marks)
   (total, is_changed) = resolve(
     operation,
     left,
@@ -62,16 +74,24 @@ pub simd fn combine(operation: Operation, left: Pairs, right: Pairs) -> Pairs? {
     edit marks[..],
   )
 
-  // This is the usual case when many masks are merged into one, which soon covers the rest.
-  if not is_changed { return none }
-
   places = scratch[..room]
   resolved = Source { runs: scratch[2 * room..], literals: scratch[room..2 * room], flip: 0 }
   flip = operation.right_flip ^ operation.result_flip
   stretches = Source { runs: right.runs(), literals: right.literals(), flip }
-  Pairs.written(total, (edit runs, edit literals) => {
+
+  spec plan = Plan { marks, places, resolved: resolved.list(), stretches: stretches.list() }
+  prove is_ready(left, right, located, plan) by { unfold is_ready(left, right, located, plan) }
+  proof plan_is_right(left, right, located, plan)
+
+  // This is the usual case when many masks are merged into one, which soon covers the rest.
+  if not is_changed { return none }
+
+  spliced = Pairs.written(total, (edit runs, edit literals) => {
     splice(marks, places, resolved, stretches, edit runs, edit literals)
   })
+
+  prove spliced.list() == plan.spliced(64 * marks.size)
+  spliced
 }
 
 // A *place* says where a group falls in the right mask: the number of pairs before it, then a bit

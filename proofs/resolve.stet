@@ -177,3 +177,11 @@ proof fn total_of_row(located: Located, i: Int, kept: u16, lengths: Row, count: 
     one_more_bit(kept, count - 1)
   }
 }
+
+proof fn none_marked(located: Located, marks: [Marks]) {
+  require every block in marks { block.kept == 0 and block.stretches == 0 }
+  claim located.is_marked(marks, 0)
+
+  zero_has_no_bits()
+  unfold located.is_marked(marks, 0)
+}
