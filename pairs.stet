@@ -159,3 +159,23 @@ pub proof fn count_fits_era(mask: Pairs) {
   model.groups_rise(mask.list(), -1, mask.count - 1)
   if mask.count > 0 { read_words(mask, mask.count - 1) }
 }
+
+// Words are the same if the pairs that they stand for are.
+pub proof fn same_words(a: Pairs, b: Pairs) {
+  require a.is_valid(), b.is_valid(), a.has_eras() == b.has_eras(), a.list() == b.list()
+  claim a == b
+
+  prove every at in 0..a.count {
+    a.era(at) == b.era(at) and a.runs()[at] == b.runs()[at] and a.literals()[at] == b.literals()[at]
+  } by {
+    prove a.list()[at] == b.list()[at]
+  }
+
+  prove every at in 0..a.words.size { a.words[at] == b.words[at] } by {
+    if a.count + padding <= at < 2 * a.count + padding {
+      prove a.literals()[at - a.count - padding] == b.literals()[at - a.count - padding]
+    }
+  }
+
+  prove a.eras == b.eras
+}

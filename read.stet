@@ -2,16 +2,21 @@
 
 import masks
 
+import ./model
 import ./pairs { Pairs }
 import ./skymask { Interval }
 import ./word { era_groups, group_size }
 
 pub fn has(mask: Pairs, second: Size) -> Bool {
-  proved require mask.is_valid()
+  proved require mask.is_valid(), mask.has_eras() or not pairs.has_eras(second)
+  claim result == model.is_set(mask.list(), second)
 
   group = second / group_size
   var low = 0, high = mask.count
   while low < high {
+    invariant 0 <= low <= high <= mask.count, model.group_before(mask.list(), low) < group
+    invariant high == mask.count or group <= mask.list()[high].group
+
     middle = (low + high) / 2
     if mask.group(middle) < group { low = middle + 1 } else { high = middle }
   }

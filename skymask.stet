@@ -9,6 +9,7 @@ import ./build
 import ./combine { combine }
 import ./model
 import ./pairs { Pairs }
+import ./proofs/equality
 import ./read
 
 // The seconds from `start` up to `end`, which isn't included.
@@ -33,7 +34,7 @@ pub type Mask { pub readonly size: Size, pairs: Pairs }
 
 Mask is Equal
 
-// What claims say of a mask's seconds.
+// What claims say of a mask's seconds. `has` is proved to give the same answer.
 pub spec fn Mask.is_set(self, second: Int) -> Bool { model.is_set(@pairs.list(), second) }
 
 // Each case has the first interval that was refused.
@@ -54,6 +55,17 @@ pub data SizeMismatch { left: Size, right: Size }
 SizeMismatch is Shown {
   fn text(self) -> Text {
     "a mask of {@left} seconds can't be combined with one of {@right}"
+  }
+}
+
+// `==` compares words, which is right because a set of seconds has only one encoding.
+pub proof fn equal_means_same_seconds(a: Mask, b: Mask) {
+  claim (a == b)
+    == (a.size == b.size and every second in 0..a.size { a.is_set(second) == b.is_set(second) })
+
+  if a.size == b.size and every second in 0..a.size { a.is_set(second) == b.is_set(second) } {
+    equality.same_seconds(a.pairs.list(), b.pairs.list())
+    pairs.same_words(a.pairs, b.pairs)
   }
 }
 
@@ -165,7 +177,11 @@ fn check_sizes(left: Mask, right: Mask) fails SizeMismatch {
 }
 
 // Whether a second is set. One outside the mask never is.
-pub fn Mask.has(self, second: Int) -> Bool { 0 <= second < @size and read.has(@pairs, second) }
+pub fn Mask.has(self, second: Int) -> Bool {
+  claim result == @is_set(second)
+
+  0 <= second < @size and read.has(@pairs, second)
+}
 
 // The number of seconds that are set.
 pub fn Mask.count(self) -> Int { read.count(@pairs) }
