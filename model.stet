@@ -35,6 +35,9 @@ pub spec fn group_before(list: [Pair], count: Int) -> Int {
   if 0 < count <= list.size { list[count - 1].group } else { -1 }
 }
 
+// The first second of the run of the pair at `at`.
+pub spec fn run_start(list: [Pair], at: Int) -> Int { (group_before(list, at) + 1) * group_size }
+
 // The groups are in order, each run carries on from the literal before it, and each literal has an
 // edge.
 pub spec fn is_valid(list: [Pair]) -> Bool {
@@ -105,6 +108,19 @@ pub proof fn read_at(list: [Pair], group: Int, at: Int) {
     groups_rise(list, at, list.size - 1)
     start_is_valid(list, list.size - 1)
     read_at(list[..list.size - 1], group, at)
+  }
+}
+
+// Each second of a run has the run's value. The one after the last pair never ends.
+pub proof fn read_run(list: [Pair], at: Int) {
+  require is_valid(list), 0 <= at <= list.size
+  claim every second: Int {
+    if run_start(list, at) <= second and (at == list.size or second < list[at].group * group_size) {
+      is_set(list, second) == (fill_after(list, at) != all_clear)
+    }
+  } by {
+    groups_rise(list, -1, at - 1)
+    read_at(list, second / group_size, at)
   }
 }
 

@@ -4,6 +4,7 @@ import masks
 
 import ./model
 import ./pairs { Pairs }
+import ./proofs/counting
 import ./skymask { Interval }
 import ./word { era_groups, group_size }
 
@@ -26,15 +27,22 @@ pub fn has(mask: Pairs, second: Size) -> Bool {
 
 pub fn count(mask: Pairs) -> Int {
   proved require mask.is_valid()
+  claim result == counting.in_pairs(mask.list(), mask.count)
 
   if mask.has_eras() { count_by_pairs(mask) } else { count_by_rows(mask) }
 }
 
 fn count_by_pairs(mask: Pairs) -> Int {
   proved require mask.is_valid()
+  claim result == counting.in_pairs(mask.list(), mask.count)
 
   var total = 0, run_start = 0
+  proof unfold counting.in_pairs(mask.list(), 0)
   for at in 0..mask.count {
+    invariant total == counting.in_pairs(mask.list(), at), 0 <= total <= run_start * group_size
+    invariant run_start == model.group_before(mask.list(), at) + 1
+
+    proof counting.add_pair(mask.list(), at)
     total += (mask.group(at) - run_start) * word.fill_of(mask.runs()[at]).count_ones()
     total += mask.literals()[at].count_ones()
     run_start = mask.group(at) + 1
@@ -43,19 +51,37 @@ fn count_by_pairs(mask: Pairs) -> Int {
   total
 }
 
-// The mask can't have eras. The first run is clear, so each literal is counted with the next one.
+// The first run is clear, so each literal is counted with the next one.
 simd fn count_by_rows(mask: Pairs) -> Int {
+  proved require mask.is_valid(), not mask.has_eras()
+  claim result == counting.in_pairs(mask.list(), mask.count)
+
+  proof pairs.count_fits_era(mask)
+  proof pairs.read_words(mask, 0)
+  proof unfold counting.in_pairs(mask.list(), 0)
   pair_count = word.End(mask.count)
   runs = mask.runs()[..pair_count + 1]
   literals = mask.literals()[..pair_count]
   var in_literals = 0, set_groups = 0
   for at in 0..pair_count {
+    spec run_groups = word.end_of(runs[at]) - model.group_before(mask.list(), at) - 1
+
+    invariant in_literals + set_groups * group_size
+      == counting.in_pairs(mask.list(), at)
+        + if runs[at] & 1 == 1 { run_groups * group_size } else { 0 }
+    invariant 0 <= in_literals <= at * group_size, 0 <= set_groups <= word.end_of(runs[at])
+
+    proof counting.add_pair(mask.list(), at)
+    proof pairs.read_words(mask, at)
+    proof pairs.read_words(mask, at + 1)
+    proof pairs.runs_rise(mask, at, at + 1)
     in_literals += literals[at].count_ones()
     length = i32(word.end_of(runs[at + 1])) - i32(word.end_of(runs[at]))
     set_groups += if runs[at + 1] & 1 == 1 { length } else { 0 }
     set_groups -= runs[at + 1] & 1
   }
 
+  proof pairs.read_words(mask, mask.count)
   in_literals + set_groups * group_size
 }
 

@@ -15,7 +15,7 @@ import ./model { Pair }
 import ./operation { Operation }
 import ./pairs { Pairs }
 import ./proofs/walk
-import ./word { all_clear }
+import ./word { all_clear, one_more_bit, ones_below }
 
 part proofs/locate, proofs/resolve, proofs/rows, proofs/splice
 

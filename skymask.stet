@@ -9,6 +9,7 @@ import ./build
 import ./combine { combine }
 import ./model
 import ./pairs { Pairs }
+import ./proofs/counting
 import ./proofs/equality
 import ./read
 
@@ -184,7 +185,12 @@ pub fn Mask.has(self, second: Int) -> Bool {
 }
 
 // The number of seconds that are set.
-pub fn Mask.count(self) -> Int { read.count(@pairs) }
+pub fn Mask.count(self) -> Int {
+  claim result == range_list(0, @size).count(second => @is_set(second))
+
+  proof counting.each_second(@pairs.list(), @size)
+  read.count(@pairs)
+}
 
 // Each unbroken stretch of set seconds that's at least `min_length` long, in order.
 pub fn Mask.windows(self, min_length: Int = 1) -> List<Interval> {

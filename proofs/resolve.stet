@@ -146,22 +146,6 @@ proof fn mark_row(
   unfold located.is_marked(marked, i + lanes)
 }
 
-// The number of set bits below bit `k`.
-spec fn ones_below(bits: u32, k: Int) -> Int {
-  if k <= 0 {
-    0
-  } else if k >= 32 {
-    bits.count_ones()
-  } else {
-    (bits & ~(word.all_set <<% k)).count_ones()
-  }
-}
-
-proof fn one_more_bit(bits: u32, k: Int) {
-  require 0 <= k < 32
-  claim ones_below(bits, k + 1) == ones_below(bits, k) + Int(has_bit(bits, k)) by bits
-}
-
 proof fn total_of_row(located: Located, i: Int, kept: u16, lengths: Row, count: Int) {
   require 0 <= i, 0 <= count <= lanes
   require every k in 0..lanes { has_bit(kept, k) == located.is_kept(i + k) }
