@@ -25,6 +25,16 @@ pub spec fn is_set(list: [Pair], second: Int) -> Bool {
   second >= 0 and word.is_set(seconds(list, second / group_size), second % group_size)
 }
 
+// Whether `start..end` is a whole stretch of set seconds.
+pub spec fn is_window(list: [Pair], start: Int, end: Int) -> Bool {
+  opaque
+
+  start < end
+    and not is_set(list, start - 1)
+    and not is_set(list, end)
+    and every second in start..end { is_set(list, second) }
+}
+
 // The fill that carries on from the first `count` pairs.
 pub spec fn fill_after(list: [Pair], count: Int) -> u32 {
   if 0 < count <= list.size { word.fill_after(list[count - 1].literal) } else { all_clear }
@@ -122,6 +132,19 @@ pub proof fn read_run(list: [Pair], at: Int) {
     groups_rise(list, -1, at - 1)
     read_at(list, second / group_size, at)
   }
+}
+
+pub proof fn read_literal(list: [Pair], at: Int) {
+  spec first = list[at].group * group_size
+
+  require is_valid(list), 0 <= at < list.size
+
+  claim every second in first..first + group_size {
+    is_set(list, second) == word.is_set(list[at].literal, second - first)
+  }
+
+  pair_is_valid(list, at)
+  read_at(list, list[at].group, at)
 }
 
 // Adding a pair changes the seconds from its group on, and no others.

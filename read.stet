@@ -5,8 +5,10 @@ import masks
 import ./model
 import ./pairs { Pairs }
 import ./proofs/counting
+import ./proofs/by_edges
+import ./proofs/finding
 import ./skymask { Interval }
-import ./word { era_groups, group_size }
+import ./word { all_clear, era_groups, group_size }
 
 pub fn has(mask: Pairs, second: Size) -> Bool {
   proved require mask.is_valid(), mask.has_eras() or not pairs.has_eras(second)
@@ -99,14 +101,60 @@ pub fn windows(mask: Pairs, min_length: Int) -> List<Interval> {
 fn windows_by_edges(mask: Pairs, min_length: Int) -> List<Interval> {
   proved require mask.is_valid()
   claim every window in result { window.end - window.start >= min_length }
+  claim finding.has_all(mask.list(), min_length, result)
+  claim if min_length <= 1 { mask.count <= 2 * result.size }
+
+  spec list = mask.list()
+  proof by_edges.start(list, min_length)
 
   // `start` is where the latest window began. Only literals have edges, so the runs aren't read.
   var found = List<Interval>(), start = 0, is_open = false
   for at, literal in mask.literals()[..mask.count] {
+    invariant by_edges.has_read(list, min_length, found, model.run_start(list, at), is_open, start)
+    invariant is_open == (model.fill_after(list, at) != all_clear), 0 <= start
+    invariant if min_length <= 1 { at <= 2 * found.size + Int(is_open) }
+
     first_second = mask.group(at) * group_size
+    spec var from = 0
+    proof {
+      model.pair_is_valid(list, at)
+      model.read_run(list, at)
+      by_edges.pass(
+        list,
+        min_length,
+        found,
+        model.run_start(list, at),
+        is_open,
+        start,
+        first_second,
+      )
+      by_edges.all_are_left(literal, is_open)
+    }
+
     var edges = word.edges(literal, is_open)
     while edges != 0 {
+      invariant 0 <= from <= group_size,
+        by_edges.are_left(literal, from, is_open, edges),
+        0 <= start
+      invariant by_edges.has_read(list, min_length, found, first_second + from, is_open, start)
+      invariant if min_length <= 1 {
+        at + Int(from > 0 or edges == 0) <= 2 * found.size + Int(is_open)
+      }
+
+      decreases group_size - from
+
       edge = first_second + edges.trailing_zeros()
+      proof {
+        by_edges.next_edge(list, at, from, is_open, edges)
+        by_edges.pass(list, min_length, found, first_second + from, is_open, start, edge)
+        if is_open {
+          by_edges.close(list, min_length, found, Interval { start, end: edge })
+        } else {
+          by_edges.open(list, min_length, found, edge, start)
+        }
+      }
+
+      spec from = edges.trailing_zeros() + 1
       edges &= edges - 1
       if not is_open {
         start = edge
@@ -116,8 +164,20 @@ fn windows_by_edges(mask: Pairs, min_length: Int) -> List<Interval> {
 
       is_open = not is_open
     }
+
+    proof by_edges.next_edge(list, at, from, is_open, edges)
+    proof by_edges.pass(
+      list,
+      min_length,
+      found,
+      first_second + from,
+      is_open,
+      start,
+      first_second + group_size,
+    )
   }
 
+  proof by_edges.finish(list, min_length, found, start)
   found
 }
 

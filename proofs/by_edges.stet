@@ -1,0 +1,160 @@
+// Lemmas for finding windows by their edges.
+
+import ../model { Pair, fill_after, is_set, is_valid, is_window }
+import ../skymask { Interval }
+import ../word { all_clear, group_size }
+import ./finding
+
+// The seconds before `until` have been read. If the last is set, its window began at `start`.
+pub spec fn has_read(
+  list: [Pair],
+  min_length: Int,
+  found: [Interval],
+  until: Int,
+  is_open: Bool,
+  start: Int,
+) -> Bool {
+  opaque
+
+  is_open == is_set(list, until - 1)
+    and finding.has_reached(list, min_length, found, if is_open { start } else { until })
+    and (not is_open
+      or (0 <= start < until
+        and not is_set(list, start - 1)
+        and every second in start..until { is_set(list, second) }))
+}
+
+pub proof fn start(list: [Pair], min_length: Int) {
+  claim has_read(list, min_length, [], 0, false, 0)
+
+  finding.start(list, min_length)
+  unfold has_read(list, min_length, [], 0, false, 0)
+}
+
+pub proof fn pass(
+  list: [Pair],
+  min_length: Int,
+  found: [Interval],
+  until: Int,
+  is_open: Bool,
+  start: Int,
+  later: Int,
+) {
+  require has_read(list, min_length, found, until, is_open, start), until <= later
+  require every second in until..later { is_set(list, second) == is_open }
+  claim has_read(list, min_length, found, later, is_open, start)
+
+  unfold has_read(list, min_length, found, until, is_open, start)
+  if not is_open {
+    prove every window: Interval {
+      if finding.is_long(list, min_length, window) { not (until <= window.start < later) }
+    } by {
+      finding.look_inside(list, window.start, window.end)
+    }
+
+    finding.pass(list, min_length, found, until, later)
+  }
+
+  unfold has_read(list, min_length, found, later, is_open, start)
+}
+
+pub proof fn open(list: [Pair], min_length: Int, found: [Interval], edge: Int, start: Int) {
+  require has_read(list, min_length, found, edge, false, start), is_set(list, edge)
+  claim has_read(list, min_length, found, edge + 1, true, edge)
+
+  unfold has_read(list, min_length, found, edge, false, start)
+  unfold has_read(list, min_length, found, edge + 1, true, edge)
+}
+
+pub proof fn close(list: [Pair], min_length: Int, found: [Interval], next: Interval) {
+  spec longer = if next.end - next.start >= min_length { found + [next] } else { found }
+
+  require has_read(list, min_length, found, next.end, true, next.start), not is_set(list, next.end)
+
+  claim has_read(list, min_length, longer, next.end + 1, false, next.start),
+    0 <= next.start < next.end
+
+  unfold has_read(list, min_length, found, next.end, true, next.start)
+  unfold is_window(list, next.start, next.end)
+  prove is_window(list, next.start, next.end)
+  prove every window: Interval {
+    if finding.is_long(list, min_length, window) and next.start <= window.start <= next.end {
+      window == next
+    }
+  } by {
+    finding.look_inside(list, window.start, window.end)
+    finding.never_touch(list, window.start, window.end, next.start, next.end)
+  }
+
+  finding.take_in(list, min_length, found, next.start, next.end + 1, next)
+  unfold has_read(list, min_length, longer, next.end + 1, false, next.start)
+}
+
+pub proof fn finish(list: [Pair], min_length: Int, found: [Interval], start: Int) {
+  require is_valid(list), fill_after(list, list.size) == all_clear
+  require has_read(list, min_length, found, model.run_start(list, list.size), false, start)
+  claim finding.has_all(list, min_length, found)
+
+  unfold has_read(list, min_length, found, model.run_start(list, list.size), false, start)
+  finding.finish(list, min_length, found)
+}
+
+// The edges of a literal from bit `from` on, where `is_open` is the value of the second before
+// that.
+pub spec fn are_left(literal: u32, from: Int, is_open: Bool, edges: u32) -> Bool {
+  opaque
+
+  0 <= from <= group_size
+    and (from == 0 or is_open == has_bit32(literal, from - 1))
+    and every at in 0..32 {
+      has_bit32(edges, at)
+        == (at >= from
+          and has_bit32(literal, at)
+            != if at == from { is_open } else { has_bit32(literal, at - 1) })
+    }
+}
+
+pub proof fn all_are_left(literal: u32, is_open: Bool) {
+  claim are_left(literal, 0, is_open, word.edges(literal, is_open))
+  claim (word.edges(literal, is_open) == 0)
+    == (literal == if is_open { word.all_set } else { all_clear }) by bits
+
+  unfold are_left(literal, 0, is_open, word.edges(literal, is_open))
+}
+
+// Nothing changes before the lowest edge that's left, or the end of the literal if there's none.
+pub proof fn next_edge(list: [Pair], at: Int, from: Int, is_open: Bool, edges: u32) {
+  spec literal = list[at].literal
+  spec first = list[at].group * group_size
+  spec bit = edges.trailing_zeros()
+
+  require is_valid(list), 0 <= at < list.size, are_left(literal, from, is_open, edges)
+
+  claim from <= bit <= group_size, (bit == group_size) == (edges == 0)
+  claim every second in first + from..first + bit { is_set(list, second) == is_open }
+  claim if edges == 0 {
+    is_open == word.is_set(literal, 31)
+  } else {
+    is_set(list, first + bit) != is_open
+      and are_left(literal, bit + 1, not is_open, edges & (edges - 1))
+  }
+
+  unfold are_left(literal, from, is_open, edges)
+  model.read_literal(list, at)
+  prove bit <= group_size,
+    (bit == group_size) == (edges == 0),
+    edges == 0 or has_bit32(edges, bit) by bits
+  prove every k in 0..32 {
+    if k < bit { not has_bit32(edges, k) }
+  } by bits
+
+  prove every k in from..bit { has_bit32(literal, k) == is_open }
+  if edges != 0 {
+    prove every k in 0..32 {
+      has_bit32(edges & (edges - 1), k) == (k > bit and has_bit32(edges, k))
+    } by bits
+
+    prove has_bit32(literal, bit) != is_open
+    unfold are_left(literal, bit + 1, not is_open, edges & (edges - 1))
+  }
+}

@@ -1,0 +1,114 @@
+// What's true partway through any search for windows. Both ways of finding them are proved by this.
+
+import ../model { Pair, is_set, is_valid, is_window }
+import ../skymask { Interval }
+import ../word { all_clear }
+
+// `found` has just the long windows that start before `until`, in order.
+pub spec fn has_reached(list: [Pair], min_length: Int, found: [Interval], until: Int) -> Bool {
+  opaque
+
+  (every i in 1..found.size { found[i - 1].start < found[i].start })
+    and (every window in found { is_long(list, min_length, window) and window.start < until })
+    and every window: Interval {
+      if is_long(list, min_length, window) and window.start < until { found.has(window) }
+    }
+}
+
+pub spec fn is_long(list: [Pair], min_length: Int, window: Interval) -> Bool {
+  is_window(list, window.start, window.end) and window.end - window.start >= min_length
+}
+
+// `found` has all of the long windows and nothing else, in order.
+pub spec fn has_all(list: [Pair], min_length: Int, found: [Interval]) -> Bool {
+  (every i in 1..found.size { found[i - 1].end < found[i].start })
+    and every window: Interval { found.has(window) == is_long(list, min_length, window) }
+}
+
+pub proof fn look_inside(list: [Pair], start: Int, end: Int) {
+  require is_window(list, start, end)
+  claim 0 <= start < end, not is_set(list, start - 1), not is_set(list, end)
+  claim is_set(list, start),
+    is_set(list, end - 1),
+    every second in start..end { is_set(list, second) }
+
+  unfold is_window(list, start, end)
+}
+
+// Two windows that overlap or touch are the same one.
+pub proof fn never_touch(list: [Pair], start: Int, end: Int, other_start: Int, other_end: Int) {
+  require is_window(list, start, end), is_window(list, other_start, other_end)
+  claim end < other_start or other_end < start or (start == other_start and end == other_end)
+
+  look_inside(list, start, end)
+  look_inside(list, other_start, other_end)
+}
+
+pub proof fn start(list: [Pair], min_length: Int) {
+  claim has_reached(list, min_length, [], 0)
+
+  prove every window: Interval {
+    if is_long(list, min_length, window) { window.start >= 0 }
+  } by {
+    look_inside(list, window.start, window.end)
+  }
+
+  unfold has_reached(list, min_length, [], 0)
+}
+
+pub proof fn pass(list: [Pair], min_length: Int, found: [Interval], until: Int, later: Int) {
+  require has_reached(list, min_length, found, until), until <= later
+  require every window: Interval {
+    if is_long(list, min_length, window) { not (until <= window.start < later) }
+  }
+
+  claim has_reached(list, min_length, found, later)
+
+  unfold has_reached(list, min_length, found, until)
+  unfold has_reached(list, min_length, found, later)
+}
+
+// Takes in a window if it's long enough. No other long one starts in `until..later`.
+pub proof fn take_in(
+  list: [Pair],
+  min_length: Int,
+  found: [Interval],
+  until: Int,
+  later: Int,
+  next: Interval,
+) {
+  spec longer = if next.end - next.start >= min_length { found + [next] } else { found }
+
+  require has_reached(list, min_length, found, until), until <= next.start < later
+  require is_window(list, next.start, next.end)
+  require every window: Interval {
+    if is_long(list, min_length, window) and until <= window.start < later { window == next }
+  }
+
+  claim has_reached(list, min_length, longer, later)
+
+  unfold has_reached(list, min_length, found, until)
+  unfold has_reached(list, min_length, longer, later)
+}
+
+pub proof fn finish(list: [Pair], min_length: Int, found: [Interval]) {
+  spec until = model.run_start(list, list.size)
+
+  require is_valid(list), model.fill_after(list, list.size) == all_clear
+  require has_reached(list, min_length, found, until)
+
+  claim has_all(list, min_length, found)
+
+  unfold has_reached(list, min_length, found, until)
+  model.read_run(list, list.size)
+  prove every window: Interval {
+    if is_long(list, min_length, window) { window.start < until }
+  } by {
+    look_inside(list, window.start, window.end)
+  }
+
+  prove every i in 1..found.size { found[i - 1].end < found[i].start } by {
+    look_inside(list, found[i].start, found[i].end)
+    never_touch(list, found[i - 1].start, found[i - 1].end, found[i].start, found[i].end)
+  }
+}
