@@ -5,7 +5,9 @@ import masks
 import ./model
 import ./pairs { Pairs }
 import ./proofs/counting
+import ./proofs/bits
 import ./proofs/by_edges
+import ./proofs/by_runs
 import ./proofs/finding
 import ./skymask { Interval }
 import ./word { all_clear, era_groups, group_size }
@@ -90,6 +92,8 @@ simd fn count_by_rows(mask: Pairs) -> Int {
 pub fn windows(mask: Pairs, min_length: Int) -> List<Interval> {
   proved require mask.is_valid()
   claim every window in result { window.end - window.start >= min_length }
+  claim finding.has_all(mask.list(), min_length, result)
+  claim if min_length <= 1 { mask.count <= 2 * result.size }
 
   if not mask.has_eras() and group_size <= min_length < era_groups * group_size {
     windows_by_runs(mask, min_length)
@@ -183,40 +187,76 @@ fn windows_by_edges(mask: Pairs, min_length: Int) -> List<Interval> {
 
 // A window of 32 seconds or more has to reach the end of the literal that it starts in. So it
 // covers the run after that, and ends in the next literal. This looks at just the set runs that are
-// nearly long enough. The mask can't have eras.
+// nearly long enough.
 simd fn windows_by_runs(mask: Pairs, min_length: Int) -> List<Interval> {
   require group_size <= min_length < era_groups * group_size
+  proved require mask.is_valid(), not mask.has_eras()
   claim every window in result { window.end - window.start >= min_length }
+  claim finding.has_all(mask.list(), min_length, result)
 
+  spec list = mask.list()
   runs = mask.runs()
   literals = mask.literals()
 
   // A bit for each literal that's far enough from the next one, with a set run between them.
   fewest_groups = u32(min_length / group_size)
   var starts = List.filled(mask.count.ceil_div(64), u64(0)), most_windows = 0
+  proof zero_has_no_bits()
   for row in 0..mask.count.ceil_div(16) {
+    invariant by_runs.are_marked(list, min_length, starts, 16 * row), 0 <= most_windows <= 16 * row
+
     around = runs[16 * row..][..17]
     marked = masks.bitmask_x16(k => {
       set_until = word.end_of(around[k + 1]) & word.fill_of(around[k + 1])
       word.end_of(around[k]) + fewest_groups <= set_until
     })
 
+    prove every k in 0..16 {
+      has_bit(marked, k) == by_runs.is_candidate(list, min_length, 16 * row + k)
+    } by {
+      by_runs.read_candidate(mask, min_length, 16 * row + k)
+    }
+
+    proof bits.add_row(starts[row / 4], marked, row % 4)
     starts[row / 4] |= u64(marked) << (row % 4 * 16)
     most_windows += marked.count_ones()
   }
 
   var found = List<Interval>()
   found.reserve_exact(most_windows)
+  proof finding.start(list, min_length)
   for block, marked in starts {
+    invariant by_runs.has_read(list, min_length, found, 64 * block)
+
     var left = marked
+    spec var next = 64 * block
     while left != 0 {
+      invariant 64 * block <= next <= 64 * (block + 1),
+        by_runs.has_read(list, min_length, found, next)
+      invariant every other in 64 * block..64 * (block + 1) {
+        has_bit(left, other - 64 * block)
+          == (other >= next and by_runs.is_candidate(list, min_length, other))
+      }
+
+      decreases 64 * (block + 1) - next
+
       at = 64 * block + left.trailing_zeros()
+      proof bits.lowest_bit(left)
+      prove at >= next, by_runs.is_candidate(list, min_length, at)
+      proof by_runs.pass(list, min_length, found, next, at)
+      proof pairs.read_words(mask, at)
+      proof pairs.read_words(mask, at + 1)
+      spec next = at + 1
       left &= left - 1
       start = (Int(word.end_of(runs[at])) + 1) * group_size - (~literals[at]).leading_zeros()
       end = Int(word.end_of(runs[at + 1])) * group_size + (~literals[at + 1]).trailing_zeros()
+      proof by_runs.take_in(list, min_length, found, at, Interval { start, end })
       if end - start >= min_length { found.push(Interval { start, end }) }
     }
+
+    proof by_runs.pass(list, min_length, found, next, 64 * (block + 1))
   }
 
+  proof finding.finish(list, min_length, found)
   found
 }

@@ -14,8 +14,9 @@ import masks
 import ./model { Pair }
 import ./operation { Operation }
 import ./pairs { Pairs }
+import ./proofs/bits { one_more_bit, ones_below }
 import ./proofs/walk
-import ./word { all_clear, one_more_bit, ones_below }
+import ./word { all_clear }
 
 part proofs/locate, proofs/resolve, proofs/rows, proofs/splice
 

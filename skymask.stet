@@ -11,6 +11,7 @@ import ./model
 import ./pairs { Pairs }
 import ./proofs/counting
 import ./proofs/equality
+import ./proofs/finding
 import ./read
 
 // The seconds from `start` up to `end`, which isn't included.
@@ -57,6 +58,14 @@ SizeMismatch is Shown {
   fn text(self) -> Text {
     "a mask of {@left} seconds can't be combined with one of {@right}"
   }
+}
+
+// Whether an interval is a whole stretch of set seconds.
+pub spec fn Mask.is_window(self, window: Interval) -> Bool {
+  window.start < window.end
+    and not @is_set(window.start - 1)
+    and not @is_set(window.end)
+    and every second in window.start..window.end { @is_set(second) }
 }
 
 // `==` compares words, which is right because a set of seconds has only one encoding.
@@ -195,8 +204,37 @@ pub fn Mask.count(self) -> Int {
 // Each unbroken stretch of set seconds that's at least `min_length` long, in order.
 pub fn Mask.windows(self, min_length: Int = 1) -> List<Interval> {
   claim every window in result { window.end - window.start >= min_length }
+  claim every window: Interval {
+    result.has(window) == (@is_window(window) and window.end - window.start >= min_length)
+  }
 
-  read.windows(@pairs, min_length)
+  claim every i in 1..result.size { result[i - 1].end < result[i].start }
+
+  // Nobody is sent to observe in a second that isn't set, and with no minimum, none is left out.
+  claim every second: Int {
+    if covers(result, second) { @is_set(second) }
+  }
+
+  claim if min_length <= 1 {
+    every second: Int {
+      if @is_set(second) { covers(result, second) }
+    }
+  }
+
+  // A word is 8 bytes, so each window takes at most 16, or 24 in the longest masks.
+  claim if min_length <= 1 {
+    @word_count() <= result.size * if @size < 1 << 34 { 2 } else { 3 }
+  }
+
+  found = read.windows(@pairs, min_length)
+  prove every window: Interval {
+    @is_window(window) == model.is_window(@pairs.list(), window.start, window.end)
+  } by {
+    unfold model.is_window(@pairs.list(), window.start, window.end)
+  }
+
+  proof finding.cover(@pairs.list(), @size, min_length, found)
+  found
 }
 
 // The compressed size, in words of eight bytes.

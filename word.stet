@@ -67,13 +67,3 @@ pub fn edges(group: u32, follows_set: Bool) -> u32 {
 
   group ^ ((group <<% 1) | u32(follows_set))
 }
-
-// The number of set bits below bit `at`.
-pub spec fn ones_below(bits: u32, at: Int) -> Int {
-  if at <= 0 { return 0 }
-  if at >= group_size { bits.count_ones() } else { (bits & ~(all_set <<% at)).count_ones() }
-}
-
-pub proof fn one_more_bit(bits: u32, at: Offset) {
-  claim ones_below(bits, at + 1) == ones_below(bits, at) + Int(is_set(bits, at)) by bits
-}

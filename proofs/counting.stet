@@ -1,7 +1,8 @@
 // Shows that counting a pair at a time gives the same as counting each second.
 
 import ../model { Pair, fill_after, group_before, is_set, is_valid, seconds }
-import ../word { all_clear, group_size, one_more_bit, ones_below }
+import ../word { all_clear, group_size }
+import ./bits { one_more_bit, ones_below }
 
 // The set seconds of the first `count` pairs.
 pub spec fn in_pairs(list: [Pair], count: Int) -> Int {

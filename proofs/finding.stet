@@ -1,7 +1,7 @@
 // What's true partway through any search for windows. Both ways of finding them are proved by this.
 
 import ../model { Pair, is_set, is_valid, is_window }
-import ../skymask { Interval }
+import ../skymask { Interval, covers }
 import ../word { all_clear }
 
 // `found` has just the long windows that start before `until`, in order.
@@ -110,5 +110,58 @@ pub proof fn finish(list: [Pair], min_length: Int, found: [Interval]) {
   prove every i in 1..found.size { found[i - 1].end < found[i].start } by {
     look_inside(list, found[i].start, found[i].end)
     never_touch(list, found[i - 1].start, found[i - 1].end, found[i].start, found[i].end)
+  }
+}
+
+// A stretch of set seconds can be widened until it's a whole window.
+proof fn widen(list: [Pair], size: Size, min_length: Int, found: [Interval], start: Int, end: Int) {
+  require has_all(list, min_length, found), min_length <= 1
+  require every second: Int {
+    if second >= size { not is_set(list, second) }
+  }
+
+  require 0 <= start < end <= size, every second in start..end { is_set(list, second) }
+  decreases size - (end - start)
+  claim any window in found { window.start <= start and end <= window.end }
+
+  if is_set(list, start - 1) {
+    widen(list, size, min_length, found, start - 1, end)
+  } else if is_set(list, end) {
+    widen(list, size, min_length, found, start, end + 1)
+  } else {
+    unfold is_window(list, start, end)
+    prove found.has(Interval { start, end })
+  }
+}
+
+pub proof fn cover(list: [Pair], size: Size, min_length: Int, found: [Interval]) {
+  require has_all(list, min_length, found)
+  require every second: Int {
+    if second >= size { not is_set(list, second) }
+  }
+
+  claim every second: Int {
+    if covers(found, second) { is_set(list, second) }
+  }
+
+  claim if min_length <= 1 {
+    every second: Int {
+      if is_set(list, second) { covers(found, second) }
+    }
+  }
+
+  prove every window in found {
+    every second in window.start..window.end { is_set(list, second) }
+  } by {
+    prove found.has(window)
+    look_inside(list, window.start, window.end)
+  }
+
+  if min_length <= 1 {
+    prove every second: Int {
+      if is_set(list, second) { covers(found, second) }
+    } by {
+      widen(list, size, min_length, found, second, second + 1)
+    }
   }
 }

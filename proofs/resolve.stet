@@ -102,16 +102,6 @@ proof fn lane_lengths(operation: Operation, run: u32, length: u32, literal: u32,
     == (literal == seconds and length & open == length) by bits
 }
 
-proof fn add_row(marked: u64, row: u16, quarter: Int) {
-  require 0 <= quarter < 4
-  claim every k in 0..64 {
-    has_bit(marked | (u64(row) << (quarter * lanes)), k)
-      == (has_bit(marked, k) or has_bit(row, k - quarter * lanes))
-  } by bits
-
-  claim every k in 16..64 { not has_bit(row, k) } by bits
-}
-
 proof fn mark_row(
   located: Located,
   marks: [Marks],
@@ -134,8 +124,8 @@ proof fn mark_row(
   claim located.is_marked(marked, i + lanes)
 
   unfold located.is_marked(marks, i)
-  add_row(marks[row / 4].kept, kept, row % 4)
-  add_row(marks[row / 4].stretches, stretches, row % 4)
+  bits.add_row(marks[row / 4].kept, kept, row % 4)
+  bits.add_row(marks[row / 4].stretches, stretches, row % 4)
   prove every at in 0..64 * marks.size {
     is_kept(marked, at) == (is_kept(marks, at) or has_bit(kept, at - i))
       and has_stretch(marked, at) == (has_stretch(marks, at) or has_bit(stretches, at - i))

@@ -128,14 +128,14 @@ proof fn first_stop(kept: u64, stops: u64) {
 }
 
 // If the set bits run up to `end`, their number says where they start.
-proof fn trailing_run(bits: u64, end: Int) {
+proof fn trailing_run(due: u64, end: Int) {
   require 0 <= end <= 64
   require every k in 0..64 {
-    if has_bit(bits, k) { k < end and (k + 1 == end or has_bit(bits, k + 1)) }
+    if has_bit(due, k) { k < end and (k + 1 == end or has_bit(due, k + 1)) }
   }
 
-  claim bits.count_ones() <= end by bits
-  claim every k in 0..64 { has_bit(bits, k) == (end - bits.count_ones() <= k < end) } by bits
+  claim due.count_ones() <= end by bits
+  claim every k in 0..64 { has_bit(due, k) == (end - due.count_ones() <= k < end) } by bits
 }
 
 // Between two stops, some pairs are dropped, and then the rest are kept.
