@@ -5,6 +5,8 @@
 
 pub module
 
+must only panic explicitly
+
 import ./build
 import ./combine { combine }
 import ./model
@@ -17,7 +19,12 @@ import ./read
 // The seconds from `start` up to `end`, which isn't included.
 pub data Interval { start: Int, end: Int }
 
-pub fn Interval.length(self) -> Int { @end - @start }
+// Only an interval that no mask could hold is too long for an Int.
+pub fn Interval.length(self) -> Int {
+  claim result == @end - @start
+
+  @end.checked_sub(@start) else panic("the interval's length doesn't fit in an Int")
+}
 
 // Whether a second lies in any of the intervals.
 pub spec fn covers(intervals: [Interval], second: Int) -> Bool {
@@ -81,6 +88,8 @@ pub proof fn equal_means_same_seconds(a: Mask, b: Mask) {
 
 // A mask in which no second is set.
 pub fn Mask.empty(size: Size) -> Mask {
+  claim never panics
+  claim terminates
   claim result.size == size
   claim every second: Int { not result.is_set(second) }
 
@@ -89,6 +98,8 @@ pub fn Mask.empty(size: Size) -> Mask {
 
 // A mask in which every second is set.
 pub fn Mask.full(size: Size) -> Mask {
+  claim never panics
+  claim terminates
   claim result.size == size
   claim every second: Int { result.is_set(second) == (0 <= second < size) }
 
@@ -98,6 +109,8 @@ pub fn Mask.full(size: Size) -> Mask {
 // A mask of the seconds that lie in any of the intervals. They may be in any order, and may
 // overlap, touch or be empty.
 pub fn Mask.from_intervals(size: Size, intervals: [Interval]) -> Mask fails BadInterval {
+  claim never panics
+  claim terminates
   claim succeeds == intervals.all(given => 0 <= given.start <= given.end <= size)
   claim if succeeds { result.size == size }
   claim if succeeds {
@@ -132,6 +145,8 @@ fn from_sorted(size: Size, intervals: [Interval]) -> Mask {
 
 // The seconds that are set in both masks.
 pub fn Mask.intersect(self, other: Mask) -> Mask fails SizeMismatch {
+  claim never panics
+  claim terminates
   claim if @size == other.size { succeeds and result.size == @size } else { fails }
   claim if succeeds {
     every second: Int {
@@ -146,6 +161,8 @@ pub fn Mask.intersect(self, other: Mask) -> Mask fails SizeMismatch {
 // The seconds that are set in either mask. It takes this one, so that `all = all.merge(one)` copies
 // nothing once `all` covers `one`.
 pub fn Mask.merge(take self, other: Mask) -> Mask fails SizeMismatch {
+  claim never panics
+  claim terminates
   claim if @size == other.size { succeeds and result.size == @size } else { fails }
   claim if succeeds {
     every second: Int {
@@ -160,6 +177,8 @@ pub fn Mask.merge(take self, other: Mask) -> Mask fails SizeMismatch {
 
 // The seconds that are set in this mask and not in the other.
 pub fn Mask.subtract(self, other: Mask) -> Mask fails SizeMismatch {
+  claim never panics
+  claim terminates
   claim if @size == other.size { succeeds and result.size == @size } else { fails }
   claim if succeeds {
     every second: Int {
@@ -173,6 +192,8 @@ pub fn Mask.subtract(self, other: Mask) -> Mask fails SizeMismatch {
 
 // The seconds of 0..size that aren't set.
 pub fn Mask.complement(self) -> Mask {
+  claim never panics
+  claim terminates
   claim result.size == @size
   claim every second: Int {
     result.is_set(second) == (0 <= second < @size and not @is_set(second))
@@ -188,6 +209,8 @@ fn check_sizes(left: Mask, right: Mask) fails SizeMismatch {
 
 // Whether a second is set. One outside the mask never is.
 pub fn Mask.has(self, second: Int) -> Bool {
+  claim never panics
+  claim terminates
   claim result == @is_set(second)
 
   0 <= second < @size and read.has(@pairs, second)
@@ -195,6 +218,8 @@ pub fn Mask.has(self, second: Int) -> Bool {
 
 // The number of seconds that are set.
 pub fn Mask.count(self) -> Int {
+  claim never panics
+  claim terminates
   claim result == range_list(0, @size).count(second => @is_set(second))
 
   proof counting.each_second(@pairs.list(), @size)
@@ -203,6 +228,8 @@ pub fn Mask.count(self) -> Int {
 
 // Each unbroken stretch of set seconds that's at least `min_length` long, in order.
 pub fn Mask.windows(self, min_length: Int = 1) -> List<Interval> {
+  claim never panics
+  claim terminates
   claim every window in result { window.end - window.start >= min_length }
   claim every window: Interval {
     result.has(window) == (@is_window(window) and window.end - window.start >= min_length)
@@ -238,4 +265,9 @@ pub fn Mask.windows(self, min_length: Int = 1) -> List<Interval> {
 }
 
 // The compressed size, in words of eight bytes.
-pub fn Mask.word_count(self) -> Size { @pairs.word_count() }
+pub fn Mask.word_count(self) -> Size {
+  claim never panics
+  claim terminates
+
+  @pairs.word_count()
+}

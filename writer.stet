@@ -49,9 +49,10 @@ pub fn Writer.finish(self) -> Pairs {
   claim if model.fill_after(@list, @list.size) == all_clear { result.is_valid() }
 
   count = @runs.size
+  given_literals = @literals[..count]
   var written = Pairs.written(count, (edit runs, edit literals) => {
     runs[..count].copy_from(@runs)
-    literals[..count].copy_from(@literals)
+    literals[..count].copy_from(given_literals)
   })
 
   if @has_eras { written.set_eras(@eras) }
