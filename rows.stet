@@ -23,6 +23,9 @@ part proofs/locate, proofs/resolve, proofs/rows, proofs/splice
 const lanes = 16
 type Row = [u32; lanes]
 
+// How many of a row's lanes a search settles. It's never none, so the search ends.
+type LaneCount = Int where 0 < it <= lanes
+
 // The number of right pairs that are searched at once. `search` reads up to 8 more, and the padding
 // has to cover them all.
 const page = 32
@@ -155,36 +158,29 @@ inline fn locate(left: Pairs, count: Size, right: Pairs, edit places: [u32], edi
 
     // The lanes that lie beyond this page are wrong, so the next row starts with them.
     last = page_runs[page - 1] | 1
-    in_page = masks.bitmask_x16(k => row[k] <= last)
-    spec done = in_page.count_ones()
-    proof {
-      prove every k in 0..lanes { has_bit(in_page, k) == (row[k] <= last) }
-      row_splits(left, i, runs[j + page - 1], in_page)
-      compare_runs(runs[j + page - 1], row[0])
-      compare_runs(runs[j + page - 1], row[lanes - 1])
-      pairs.read_words(left, i + lanes - 1)
-      pairs.read_words(right, j + page - 1)
-      pairs.runs_rise(left, i, i + done)
-      pairs.runs_rise(left, i + lanes - 1, i + lanes)
-      prove every k in 0..done {
-        is_place(right, left_runs[i + k], row_places[k], row_seconds[k])
-      } by {
-        pairs.runs_rise(left, i, i + k)
-        lane_is_placed(right, j, left_runs[i + k], ranks[k], row_places[k], row_seconds[k])
-      }
-    }
-
+    proof row_rises(left, i, runs[j + page - 1])
+    done = lanes_up_to(row, last)
+    proof row_is_placed(left, right, i, j, ranks, row_places, row_seconds, done)
     places[i + 1..][..lanes].copy_from(row_places)
     seconds[i..][..lanes].copy_from(row_seconds)
-    prove every at in i..i + done {
-      is_place(right, left_runs[at], places[at + 1], seconds[at])
-    } by {
-      prove is_place(right, left_runs[i + (at - i)], row_places[at - i], row_seconds[at - i])
-    }
-
-    i += in_page.count_ones()
+    i += done
     j += page * Int(row[lanes - 1] > last)
   }
+}
+
+// The row is in order, so the lanes that this counts are its first.
+inline fn lanes_up_to(row: [u32], last: u32) -> LaneCount {
+  require row.size == lanes
+  proved require row[0] <= last
+  proved require every k in 1..lanes {
+    if row[k] <= last { row[k - 1] <= last }
+  }
+
+  claim every k in 0..lanes { (row[k] <= last) == (k < result) }
+
+  marked = masks.bitmask_x16(k => row[k] <= last)
+  proof leading_lanes(marked)
+  marked.count_ones()
 }
 
 // A binary search in each lane, for how many of the page's first 31 runs are less than `sought`.

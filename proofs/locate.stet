@@ -59,21 +59,27 @@ proof fn place_reads_back(first: u32, rank: Rank, is_literal: Bool, run: u32) {
   claim pairs_through(place) == first + rank + Int(is_literal) by bits
 }
 
+// What a lane works out from the page at `j`.
+spec fn is_searched(right: Pairs, j: Int, run: u32, rank: Rank, place: u32, seconds: u32) -> Bool {
+  if not (0 <= j <= min(right.count, word.era_groups)) { return false }
+  found = right.runs()[j + rank]
+  is_literal = found & ~1 == run & ~1
+  is_within(right.runs()[j..][..page + 8], run & ~1, rank, 1)
+    and place == place_of(u32(j) | rank, is_literal, found)
+    and seconds == if is_literal { right.literals()[j + rank] } else { word.fill_of(found) }
+}
+
 // A lane's search gives its place, unless it lies beyond the page.
 proof fn lane_is_placed(right: Pairs, j: Int, run: u32, rank: Rank, place: u32, seconds: u32) {
-  spec found = right.runs()[j + rank]
-  spec is_literal = found & ~1 == run & ~1
-
   require right.is_valid(), not right.has_eras()
   require 0 <= j <= right.count, j <= word.era_groups, j % page == 0
   require j == 0 or word.end_of(right.runs()[j - 1]) < word.end_of(run)
   require word.end_of(run) <= word.end_of(right.runs()[j + page - 1])
-  require is_within(right.runs()[j..][..page + 8], run & ~1, rank, 1)
-  require place == place_of(u32(j) | rank, is_literal, found)
-  require seconds == if is_literal { right.literals()[j + rank] } else { word.fill_of(found) }
-
+  require is_searched(right, j, run, rank, place, seconds)
   claim is_place(right, run, place, seconds)
 
+  found = right.runs()[j + rank]
+  is_literal = found & ~1 == run & ~1
   pairs.read_words(right, j + page - 1)
   compare_runs(found, run)
   if rank > 0 {
@@ -96,26 +102,57 @@ proof fn leading_lanes(marked: u16) {
 }
 
 // The lanes that end no later than `last` come first.
-proof fn row_splits(left: Pairs, i: Int, last: u32, marked: u16) {
+proof fn row_rises(left: Pairs, i: Int, last: u32) {
+  spec row = left.runs()[i..][..lanes]
+
   require left.is_valid(), not left.has_eras(), 0 <= i <= left.count + lanes
-  require every k in 0..lanes { has_bit(marked, k) == (left.runs()[i + k] <= last | 1) }
-  claim marked.count_ones() <= lanes
-  claim every at in i..i + lanes {
-    (word.end_of(left.runs()[at]) <= word.end_of(last)) == (at < i + marked.count_ones())
-  }
 
-  prove every k in 0..lanes {
-    has_bit(marked, k) == (word.end_of(left.runs()[i + k]) <= word.end_of(last))
+  claim every k in 1..lanes {
+    if row[k] <= last | 1 { row[k - 1] <= last | 1 }
   } by {
-    compare_runs(last, left.runs()[i + k])
+    compare_runs(last, row[k - 1])
+    compare_runs(last, row[k])
+    pairs.runs_rise(left, i + k - 1, i + k)
+  }
+}
+
+// The `done` lanes that lie in the page have their places. If there are others, the search can go
+// on from the next page.
+proof fn row_is_placed(
+  left: Pairs,
+  right: Pairs,
+  i: Int,
+  j: Int,
+  ranks: Ranks,
+  places: Row,
+  seconds: Row,
+  done: Int,
+) {
+  spec row = left.runs()[i..][..lanes]
+  spec last = right.runs()[j + page - 1]
+  spec next = word.end_of(left.runs()[i + done])
+
+  require left.is_valid(), right.is_valid(), not left.has_eras(), not right.has_eras()
+  require 0 <= i <= left.count + lanes, 0 <= j <= right.count, j <= word.era_groups, j % page == 0
+  require j == 0 or word.end_of(right.runs()[j - 1]) < word.end_of(row[0])
+  require 0 <= done <= lanes, every k in 0..lanes { (row[k] <= last | 1) == (k < done) }
+  require every k in 0..lanes {
+    is_searched(right, j, row[k], ranks[k], places[k], seconds[k])
   }
 
-  prove every k in 0..15 {
-    if has_bit(marked, k + 1) { has_bit(marked, k) }
+  claim every at in i..i + done {
+    is_place(right, left.runs()[at], places[at - i], seconds[at - i])
   } by {
-    pairs.runs_rise(left, i + k, i + k + 1)
+    compare_runs(last, row[at - i])
+    pairs.runs_rise(left, i, at)
+    lane_is_placed(right, j, row[at - i], ranks[at - i], places[at - i], seconds[at - i])
   }
 
-  leading_lanes(marked)
-  prove every at in i..i + lanes { has_bit(marked, at - i) == (at < i + marked.count_ones()) }
+  claim j == 0 or word.end_of(right.runs()[j - 1]) < next
+  claim if done < lanes { word.end_of(last) < next and j + page <= right.count }
+
+  pairs.runs_rise(left, i, i + done)
+  compare_runs(last, left.runs()[i + done])
+  pairs.read_words(left, i + done)
+  pairs.read_words(right, j + page - 1)
 }
