@@ -65,15 +65,7 @@ pub fn from_apart(intervals: [Interval]) -> Pairs {
     write_apart(intervals, edit runs[..count], edit literals[..count])
   })
 
-  prove every i in 0..intervals.size {
-    built.list()[2 * i] == opening(intervals[i])
-      and built.list()[2 * i + 1] == closing(intervals[i])
-  }
-
-  prove every at in 0..count { word.end_of(built.runs()[at]) < era_groups } by {
-    prove word.end_of(built.runs()[2 * (at / 2)]) < era_groups
-    prove word.end_of(built.runs()[2 * (at / 2) + 1]) < era_groups
-  }
+  prove every at in 0..count { word.end_of(built.runs()[at]) < era_groups }
 
   proof apart_pairs_cover(intervals, built.list())
   built
@@ -85,8 +77,6 @@ simd fn write_apart(intervals: [Interval], edit runs: [u32], edit literals: [u32
   claim are_written(intervals, runs, literals, intervals.size)
 
   for i, interval in intervals {
-    invariant are_written(intervals, runs, literals, i)
-
     runs[2 * i] = word.run(all_clear, interval.start >> group_bits)
     runs[2 * i + 1] = word.run(all_set, interval.end >> group_bits)
     literals[2 * i] = word.set_from(interval.start & (group_size - 1))
@@ -104,9 +94,7 @@ pub fn from_sorted(size: Size, intervals: [Interval]) -> Pairs {
   var builder = Builder { output: Writer.new(pairs.has_eras(size)) }
   var covered_until = 0
   for at, interval in intervals {
-    invariant builder.output.has_eras == pairs.has_eras(size)
     invariant builder.open_at * group_size <= covered_until <= size
-    invariant word.fill_after(builder.open) == all_clear
     invariant every second: Int { builder.is_set(second) == covers(intervals[..at], second) }
     invariant every second: Int {
       if second >= covered_until { not builder.is_set(second) }
@@ -116,7 +104,6 @@ pub fn from_sorted(size: Size, intervals: [Interval]) -> Pairs {
       builder.is_set(second)
     }
 
-    proof cover_one_more(intervals, at)
     start = max(interval.start, covered_until)
     if start >= interval.end { continue }
     covered_until = interval.end
@@ -146,7 +133,6 @@ inline fn Builder.finish(take self) -> Pairs {
   claim result.is_valid(), result.has_eras() == @output.has_eras
   claim every second: Int { model.is_set(result.list(), second) == @is_set(second) }
 
-  proof model.add_group(@output.list, @open_at, @open)
   var output = take @output
   output.add(@open_at, @open)
   output.finish()
@@ -169,7 +155,5 @@ inline fn Builder.flip_from(edit self, second: Size) {
     @open = word.fill_after(@open)
   }
 
-  prove every other: Int { @seconds(other) == (old self).seconds(other) }
-  proof flipping_inverts(@open, second % group_size)
   @open ^= word.set_from(second % group_size)
 }

@@ -40,7 +40,6 @@ fn pair_by_pair(operation: Operation, left: Pairs, right: Pairs) -> Pairs {
   var output = Writer.new(left.has_eras()), i = 0, j = 0
   proof walk.start(operation, left.list(), right.list())
   while i < left.count or j < right.count {
-    invariant 0 <= i <= left.count, 0 <= j <= right.count, output.has_eras == left.has_eras()
     invariant walk.has_reached(operation, left.list(), right.list(), output.list, i, j)
     decreases left.count + right.count - i - j
 
@@ -54,6 +53,7 @@ fn pair_by_pair(operation: Operation, left: Pairs, right: Pairs) -> Pairs {
     j += Int(right_group == group)
   }
 
+  // Past the last pair of each side, every second is clear.
   proof walk.finish(operation, left.list(), right.list(), output.list)
   output.finish()
 }

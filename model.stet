@@ -86,8 +86,6 @@ pub proof fn pair_is_valid(list: [Pair], at: Int) {
   require is_valid(list), 0 <= at < list.size
   claim 0 <= list[at].group <= last_group, group_before(list, at) < list[at].group
   claim list[at].fill == fill_after(list, at), list[at].literal != list[at].fill
-
-  groups_rise(list, -1, at)
 }
 
 // Each pair is at least a group later than the one before it.
@@ -96,16 +94,7 @@ pub proof fn groups_rise(list: [Pair], i: Int, j: Int) {
   decreases j - i
   claim group_before(list, i + 1) + (j - i) <= group_before(list, j + 1)
 
-  unfold is_valid(list)
   if i < j { groups_rise(list, i, j - 1) }
-}
-
-pub proof fn start_is_valid(list: [Pair], count: Int) {
-  require is_valid(list), 0 <= count <= list.size
-  claim is_valid(list[..count])
-
-  unfold is_valid(list)
-  unfold is_valid(list[..count])
 }
 
 // A group's seconds can be read from the pair that it falls at, without those before it.
@@ -114,11 +103,7 @@ pub proof fn read_at(list: [Pair], group: Int, at: Int) {
   decreases list.size
   claim seconds(list, group) == seconds_at(list, group, at)
 
-  if at < list.size {
-    groups_rise(list, at, list.size - 1)
-    start_is_valid(list, list.size - 1)
-    read_at(list[..list.size - 1], group, at)
-  }
+  if at < list.size { read_at(list[..list.size - 1], group, at) }
 }
 
 // Each second of a run has the run's value. The one after the last pair never ends.
@@ -162,10 +147,6 @@ pub proof fn add_pair(list: [Pair], pair: Pair) {
         word.fill_after(pair.literal)
       }
   }
-
-  unfold is_valid(list)
-  unfold is_valid(list + [pair])
-  prove (list + [pair])[..list.size] == list
 }
 
 pub proof fn add_group(list: [Pair], group: Int, literal: u32) {
@@ -185,9 +166,6 @@ pub proof fn add_group(list: [Pair], group: Int, literal: u32) {
         word.fill_after(literal)
       }
   }
-
-  fill = fill_after(list, list.size)
-  if literal != fill { add_pair(list, Pair { group, fill, literal }) }
 }
 
 pub proof fn clear_before_start(list: [Pair]) {
@@ -199,7 +177,6 @@ pub proof fn clear_before_start(list: [Pair]) {
 
   if list.size > 0 {
     pair_is_valid(list, list.size - 1)
-    start_is_valid(list, list.size - 1)
     clear_before_start(list[..list.size - 1])
   }
 }

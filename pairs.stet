@@ -103,8 +103,6 @@ pub inline fn Pairs.group(self, at: Int) -> Int {
   claim model.group_before(@list(), at) < result <= @end_group()
   claim if at < @count { 0 <= result < @end_group() and result <= model.last_group }
 
-  proof if at < @count { model.pair_is_valid(@list(), at) }
-  proof if at > 0 { model.pair_is_valid(@list(), at - 1) }
   era = if @has_eras() { Int(@eras[at]) } else { 0 }
   era * era_groups + Int(word.end_of(@words[at]))
 }
@@ -115,7 +113,6 @@ pub inline fn Pairs.seconds(self, at: Int, group: Int) -> u32 {
   claim result == model.seconds(@list(), group), result == model.seconds_at(@list(), group, at)
 
   proof model.read_at(@list(), group, at)
-  proof if at < @count { model.pair_is_valid(@list(), at) }
   if @group(at) == group { @literals()[at] } else { word.fill_of(@runs()[at]) }
 }
 
@@ -138,8 +135,6 @@ pub proof fn read_words(mask: Pairs, at: Int) {
   } else {
     literal == all_clear
   }
-
-  if at < mask.count { model.pair_is_valid(mask.list(), at) }
 }
 
 pub proof fn runs_rise(mask: Pairs, i: Int, j: Int) {
@@ -147,35 +142,10 @@ pub proof fn runs_rise(mask: Pairs, i: Int, j: Int) {
   claim word.end_of(mask.runs()[i]) <= word.end_of(mask.runs()[j])
   claim if i < j and i < mask.count { word.end_of(mask.runs()[i]) < word.end_of(mask.runs()[j]) }
 
-  read_words(mask, i)
-  read_words(mask, j)
   if j < mask.count { model.groups_rise(mask.list(), i, j) }
 }
 
 pub proof fn count_fits_era(mask: Pairs) {
   require mask.is_valid(), not mask.has_eras()
   claim mask.count <= era_groups
-
-  model.groups_rise(mask.list(), -1, mask.count - 1)
-  if mask.count > 0 { read_words(mask, mask.count - 1) }
-}
-
-// Words are the same if the pairs that they stand for are.
-pub proof fn same_words(a: Pairs, b: Pairs) {
-  require a.is_valid(), b.is_valid(), a.has_eras() == b.has_eras(), a.list() == b.list()
-  claim a == b
-
-  prove every at in 0..a.count {
-    a.era(at) == b.era(at) and a.runs()[at] == b.runs()[at] and a.literals()[at] == b.literals()[at]
-  } by {
-    prove a.list()[at] == b.list()[at]
-  }
-
-  prove every at in 0..a.words.size { a.words[at] == b.words[at] } by {
-    if a.count + padding <= at < 2 * a.count + padding {
-      prove a.literals()[at - a.count - padding] == b.literals()[at - a.count - padding]
-    }
-  }
-
-  prove a.eras == b.eras
 }

@@ -41,7 +41,6 @@ fn count_by_pairs(mask: Pairs) -> Int {
   claim result == counting.in_pairs(mask.list(), mask.count)
 
   var total = 0, run_start = 0
-  proof unfold counting.in_pairs(mask.list(), 0)
   for at in 0..mask.count {
     invariant total == counting.in_pairs(mask.list(), at), 0 <= total <= run_start * group_size
     invariant run_start == model.group_before(mask.list(), at) + 1
@@ -60,9 +59,6 @@ simd fn count_by_rows(mask: Pairs) -> Int {
   proved require mask.is_valid(), not mask.has_eras()
   claim result == counting.in_pairs(mask.list(), mask.count)
 
-  proof pairs.count_fits_era(mask)
-  proof pairs.read_words(mask, 0)
-  proof unfold counting.in_pairs(mask.list(), 0)
   pair_count = word.End(mask.count)
   runs = mask.runs()[..pair_count + 1]
   literals = mask.literals()[..pair_count]
@@ -75,9 +71,6 @@ simd fn count_by_rows(mask: Pairs) -> Int {
         + if runs[at] & 1 == 1 { run_groups * group_size } else { 0 }
     invariant 0 <= in_literals <= at * group_size, 0 <= set_groups <= word.end_of(runs[at])
 
-    proof counting.add_pair(mask.list(), at)
-    proof pairs.read_words(mask, at)
-    proof pairs.read_words(mask, at + 1)
     proof pairs.runs_rise(mask, at, at + 1)
     in_literals += literals[at].count_ones()
     length = i32(word.end_of(runs[at + 1])) - i32(word.end_of(runs[at]))
@@ -114,14 +107,13 @@ fn windows_by_edges(mask: Pairs, min_length: Int) -> List<Interval> {
   // `start` is where the latest window began. Only literals have edges, so the runs aren't read.
   var found = List<Interval>(), start = 0, is_open = false
   for at, literal in mask.literals()[..mask.count] {
+    // Every window that ends before this pair has been found.
     invariant by_edges.has_read(list, min_length, found, model.run_start(list, at), is_open, start)
-    invariant is_open == (model.fill_after(list, at) != all_clear), 0 <= start
     invariant if min_length <= 1 { at <= 2 * found.size + Int(is_open) }
 
     first_second = mask.group(at) * group_size
     spec var from = 0
     proof {
-      model.pair_is_valid(list, at)
       model.read_run(list, at)
       by_edges.pass(
         list,
@@ -137,10 +129,11 @@ fn windows_by_edges(mask: Pairs, min_length: Int) -> List<Interval> {
 
     var edges = word.edges(literal, is_open)
     while edges != 0 {
+      // So has every one that ends before bit `from` of its literal.
+      invariant by_edges.has_read(list, min_length, found, first_second + from, is_open, start)
       invariant 0 <= from <= group_size,
         by_edges.are_left(literal, from, is_open, edges),
         0 <= start
-      invariant by_edges.has_read(list, min_length, found, first_second + from, is_open, start)
       invariant if min_length <= 1 {
         at + Int(from > 0 or edges == 0) <= 2 * found.size + Int(is_open)
       }
@@ -153,8 +146,6 @@ fn windows_by_edges(mask: Pairs, min_length: Int) -> List<Interval> {
         by_edges.pass(list, min_length, found, first_second + from, is_open, start, edge)
         if is_open {
           by_edges.close(list, min_length, found, Interval { start, end: edge })
-        } else {
-          by_edges.open(list, min_length, found, edge, start)
         }
       }
 

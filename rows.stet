@@ -67,7 +67,6 @@ pub simd fn combine(operation: Operation, left: Pairs, right: Pairs) -> Pairs? {
 
   proof pairs.count_fits_era(left)
   proof places_rise(left, right, located.places, located.seconds, count)
-  proof none_marked(located, marks)
   (total, is_changed) = resolve(
     operation,
     left,
@@ -84,7 +83,6 @@ pub simd fn combine(operation: Operation, left: Pairs, right: Pairs) -> Pairs? {
   stretches = Source { runs: right.runs(), literals: right.literals(), flip }
 
   spec plan = Plan { marks, places, resolved: resolved.list(), stretches: stretches.list() }
-  prove is_ready(left, right, located, plan) by { unfold is_ready(left, right, located, plan) }
   proof plan_is_right(left, right, located, plan)
 
   // This is the usual case when many masks are merged into one, which soon covers the rest.
@@ -123,20 +121,17 @@ inline fn locate(left: Pairs, count: Size, right: Pairs, edit places: [u32], edi
   literals = right.literals()
   var i: Size = 0, j: Size = 0
   while i < count {
-    invariant i < count + lanes, are_located(left, right, places, seconds, i)
+    // The pairs before `i` are done, and the rest come after the right pairs before `j`.
+    invariant are_located(left, right, places, seconds, i)
     invariant j <= right.count, j % page == 0
     invariant j == 0 or word.end_of(runs[j - 1]) < word.end_of(left_runs[i])
     decreases count + lanes - i
 
     row = left_runs[i..][..lanes]
-    proof pairs.read_words(left, i)
     while runs[j + page - 1] < row[0] & ~1 {
       invariant j <= right.count, j % page == 0
-      invariant j == 0 or word.end_of(runs[j - 1]) < word.end_of(left_runs[i])
       decreases right.count - j
 
-      proof compare_runs(runs[j + page - 1], row[0])
-      proof pairs.read_words(right, j + page - 1)
       j += page
     }
 
@@ -179,7 +174,6 @@ inline fn lanes_up_to(row: [u32], last: u32) -> LaneCount {
   claim every k in 0..lanes { (row[k] <= last) == (k < result) }
 
   marked = masks.bitmask_x16(k => row[k] <= last)
-  proof leading_lanes(marked)
   marked.count_ones()
 }
 
@@ -311,9 +305,7 @@ inline fn resolve(
         located.has_lane(at, runs[at], literals[at], lengths[at - i])
       }
 
-      prove every at in i..i + lanes { changes[at % lanes] != 0 or located.is_unchanged(at) } by {
-        prove at % lanes == at - i
-      }
+      prove every at in i..i + lanes { changes[at % lanes] != 0 or located.is_unchanged(at) }
 
       prove every k in 0..lanes { sums[k] + lengths[k] <= pairs_before(places[i + lanes]) } by {
         later_place(places, count, i, i + k)
@@ -325,7 +317,6 @@ inline fn resolve(
     total += kept.count_ones()
     spec earlier_sums = sums
     for k in 0..lanes {
-      invariant sums.sum() == earlier_sums.sum() + lengths[..k].sum()
       invariant every lane in 0..lanes {
         sums[lane] == earlier_sums[lane] + if lane < k { lengths[lane] } else { 0 }
       }
@@ -334,12 +325,7 @@ inline fn resolve(
     }
   }
 
-  spec kept_total = total
-  for k in 0..lanes {
-    invariant total == kept_total + sums[..k].sum()
-
-    total += sums[k]
-  }
+  for k in 0..lanes { total += sums[k] }
 
   (total, masks.bitmask_x16(k => changes[k] != 0) != 0)
 }
@@ -371,7 +357,6 @@ inline fn splice(
   claim listed(runs, literals, whole.size) == whole
 
   var written = 0
-  proof unfold plan.spliced(0)
   for number, block in marks {
     invariant 0 <= written <= whole.size,
       listed(runs, literals, written) == plan.spliced(64 * number)
@@ -379,9 +364,9 @@ inline fn splice(
     // Kept pairs that follow one another are copied together, when a gap or a stretch stops them.
     var kept = block.kept, stops = block.stretches | ((block.kept <<% 1) & ~block.kept)
     spec var next = 0
-    proof all_are_left(block)
     while stops != 0 {
-      invariant are_left(block, kept, stops, next), 0 <= next <= 64
+      // The stops before bit `next` are done, with all the kept pairs before them.
+      invariant are_left(block, kept, stops, next)
       invariant 0 <= written <= whole.size,
         listed(runs, literals, written) == plan.written(number, next)
       decreases 64 - next
@@ -396,12 +381,10 @@ inline fn splice(
       stops &= stops - 1
       resolved.copy_to(edit runs, edit literals, written, stop - due.count_ones(), due.count_ones())
       written += due.count_ones()
-      prove listed(runs, literals, written) == plan.spliced(stop)
 
       // Copying nothing takes less time than guessing whether there's something to copy.
       start = Int(pairs_through(places[stop]))
       length = (Int(pairs_before(places[stop + 1])) - start) * Int((block.stretches >> bit) & 1)
-      prove has_stretch(marks, stop) == ((block.stretches >> bit) & 1 == 1)
       prove length
         == if has_stretch(marks, stop) { pairs_before(places[stop + 1]) - start } else { 0 }
       prove 0 <= length, start + length + lanes <= stretches.runs.size
@@ -440,7 +423,6 @@ inline fn Source.copy_to(
 
   var done = 0
   loop {
-    invariant 0 <= done <= count
     invariant every k in 0..at {
       runs[k] == (old runs)[k] and literals[k] == (old literals)[k]
     }

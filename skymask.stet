@@ -82,7 +82,6 @@ pub proof fn equal_means_same_seconds(a: Mask, b: Mask) {
 
   if a.size == b.size and every second in 0..a.size { a.is_set(second) == b.is_set(second) } {
     equality.same_seconds(a.pairs.list(), b.pairs.list())
-    pairs.same_words(a.pairs, b.pairs)
   }
 }
 
@@ -254,12 +253,6 @@ pub fn Mask.windows(self, min_length: Int = 1) -> List<Interval> {
   }
 
   found = read.windows(@pairs, min_length)
-  prove every window: Interval {
-    @is_window(window) == model.is_window(@pairs.list(), window.start, window.end)
-  } by {
-    unfold model.is_window(@pairs.list(), window.start, window.end)
-  }
-
   proof finding.cover(@pairs.list(), @size, min_length, found)
   found
 }

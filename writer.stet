@@ -25,7 +25,6 @@ pub spec fn Writer.last_group(self) -> Int { model.group_before(@list, @list.siz
 pub fn Writer.new(has_eras: Bool) -> Writer {
   claim result.has_eras == has_eras, result.list.size == 0
 
-  proof unfold model.is_valid([])
   Writer { has_eras }
 }
 
@@ -35,7 +34,6 @@ pub inline fn Writer.add(edit self, group: Size, seconds: u32) {
   proved require @last_group() < group <= last_group, @has_eras or group < era_groups
   claim @has_eras == old @has_eras, @list == model.added(old @list, group, seconds)
 
-  proof model.add_group(@list, group, seconds)
   if seconds == @fill { return }
   @list = proof_only(model.added(@list, group, seconds))
   @runs.push(word.run(@fill, group % era_groups))

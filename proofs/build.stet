@@ -24,26 +24,6 @@ spec fn are_written(intervals: [Interval], runs: [u32], literals: [u32], count: 
     }
 }
 
-proof fn cover_one_more(intervals: [Interval], at: Int) {
-  require 0 <= at < intervals.size
-  claim every second: Int {
-    covers(intervals[..at + 1], second)
-      == (covers(intervals[..at], second) or intervals[at].start <= second < intervals[at].end)
-  }
-}
-
-proof fn flipping_inverts(group: u32, start: word.Offset) {
-  claim every at in 0..32 {
-    word.is_set(group ^ word.set_from(start), at) == (word.is_set(group, at) != (at >= start))
-  } by bits
-
-  claim every at in 0..32 {
-    word.is_set(~word.fill_after(group), at) != word.is_set(word.fill_after(group), at)
-  } by bits
-
-  claim word.fill_after(group ^ word.set_from(start)) == ~word.fill_after(group) by bits
-}
-
 proof fn edge_literals(start: word.Offset) {
   claim word.fill_after(word.set_from(start)) == all_set by bits
   claim word.fill_after(~word.set_from(start)) == all_clear by bits
@@ -68,11 +48,7 @@ proof fn add_interval(list: [Pair], interval: Interval) {
 
   edge_literals(interval.start % group_size)
   edge_literals(interval.end % group_size)
-  model.add_pair(list, opening(interval))
   model.add_pair(list + [opening(interval)], closing(interval))
-  prove every group: Int {
-    if group >= opening(interval).group { model.seconds(list, group) == all_clear }
-  }
 }
 
 proof fn apart_pairs_cover(intervals: [Interval], list: [Pair]) {
@@ -86,15 +62,9 @@ proof fn apart_pairs_cover(intervals: [Interval], list: [Pair]) {
   claim model.is_valid(list), model.fill_after(list, list.size) == all_clear
   claim every second: Int { model.is_set(list, second) == covers(intervals, second) }
 
-  if intervals.size == 0 {
-    unfold model.is_valid(list)
-    edge_literals(0)
-  } else {
+  if intervals.size == 0 {} else {
     last = intervals.size - 1
     apart_pairs_cover(intervals[..last], list[..2 * last])
-    prove if last > 0 { list[2 * (last - 1) + 1] == closing(intervals[last - 1]) }
     add_interval(list[..2 * last], intervals[last])
-    prove list == list[..2 * last] + [opening(intervals[last])] + [closing(intervals[last])]
-    cover_one_more(intervals, last)
   }
 }

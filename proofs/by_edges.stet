@@ -28,7 +28,6 @@ pub proof fn start(list: [Pair], min_length: Int) {
   claim has_read(list, min_length, [], 0, false, 0)
 
   finding.start(list, min_length)
-  unfold has_read(list, min_length, [], 0, false, 0)
 }
 
 pub proof fn pass(
@@ -44,26 +43,7 @@ pub proof fn pass(
   require every second in until..later { is_set(list, second) == is_open }
   claim has_read(list, min_length, found, later, is_open, start)
 
-  unfold has_read(list, min_length, found, until, is_open, start)
-  if not is_open {
-    prove every window: Interval {
-      if finding.is_long(list, min_length, window) { not (until <= window.start < later) }
-    } by {
-      finding.look_inside(list, window.start, window.end)
-    }
-
-    finding.pass(list, min_length, found, until, later)
-  }
-
-  unfold has_read(list, min_length, found, later, is_open, start)
-}
-
-pub proof fn open(list: [Pair], min_length: Int, found: [Interval], edge: Int, start: Int) {
-  require has_read(list, min_length, found, edge, false, start), is_set(list, edge)
-  claim has_read(list, min_length, found, edge + 1, true, edge)
-
-  unfold has_read(list, min_length, found, edge, false, start)
-  unfold has_read(list, min_length, found, edge + 1, true, edge)
+  if not is_open { finding.pass(list, min_length, found, until, later) }
 }
 
 pub proof fn close(list: [Pair], min_length: Int, found: [Interval], next: Interval) {
@@ -73,21 +53,6 @@ pub proof fn close(list: [Pair], min_length: Int, found: [Interval], next: Inter
 
   claim has_read(list, min_length, longer, next.end + 1, false, next.start),
     0 <= next.start < next.end
-
-  unfold has_read(list, min_length, found, next.end, true, next.start)
-  unfold is_window(list, next.start, next.end)
-  prove is_window(list, next.start, next.end)
-  prove every window: Interval {
-    if finding.is_long(list, min_length, window) and next.start <= window.start <= next.end {
-      window == next
-    }
-  } by {
-    finding.look_inside(list, window.start, window.end)
-    finding.never_touch(list, window.start, window.end, next.start, next.end)
-  }
-
-  finding.take_in(list, min_length, found, next.start, next.end + 1, next)
-  unfold has_read(list, min_length, longer, next.end + 1, false, next.start)
 }
 
 pub proof fn finish(list: [Pair], min_length: Int, found: [Interval], start: Int) {
@@ -95,7 +60,6 @@ pub proof fn finish(list: [Pair], min_length: Int, found: [Interval], start: Int
   require has_read(list, min_length, found, model.run_start(list, list.size), false, start)
   claim finding.has_all(list, min_length, found)
 
-  unfold has_read(list, min_length, found, model.run_start(list, list.size), false, start)
   finding.finish(list, min_length, found)
 }
 
@@ -118,8 +82,6 @@ pub proof fn all_are_left(literal: u32, is_open: Bool) {
   claim are_left(literal, 0, is_open, word.edges(literal, is_open))
   claim (word.edges(literal, is_open) == 0)
     == (literal == if is_open { word.all_set } else { all_clear }) by bits
-
-  unfold are_left(literal, 0, is_open, word.edges(literal, is_open))
 }
 
 // Nothing changes before the lowest edge that's left, or the end of the literal if there's none.
@@ -139,22 +101,10 @@ pub proof fn next_edge(list: [Pair], at: Int, from: Int, is_open: Bool, edges: u
       and are_left(literal, bit + 1, not is_open, edges & (edges - 1))
   }
 
-  unfold are_left(literal, from, is_open, edges)
   model.read_literal(list, at)
-  prove bit <= group_size,
-    (bit == group_size) == (edges == 0),
-    edges == 0 or has_bit32(edges, bit) by bits
   prove every k in 0..32 {
     if k < bit { not has_bit32(edges, k) }
   } by bits
 
   prove every k in from..bit { has_bit32(literal, k) == is_open }
-  if edges != 0 {
-    prove every k in 0..32 {
-      has_bit32(edges & (edges - 1), k) == (k > bit and has_bit32(edges, k))
-    } by bits
-
-    prove has_bit32(literal, bit) != is_open
-    unfold are_left(literal, bit + 1, not is_open, edges & (edges - 1))
-  }
 }

@@ -30,8 +30,6 @@ pub proof fn read_candidate(mask: Pairs, min_length: Int, at: Int) {
     == (word.end_of(mask.runs()[at]) + min_length / group_size
       <= word.end_of(next) & word.fill_of(next))
 
-  pairs.read_words(mask, at)
-  pairs.read_words(mask, at + 1)
   prove word.end_of(next) & word.fill_of(next)
     == if word.fill_of(next) == all_clear { 0 } else { word.end_of(next) } by bits
 }
@@ -78,16 +76,10 @@ proof fn window_around(list: [Pair], at: Int) {
 
   model.pair_is_valid(list, at)
   model.pair_is_valid(list, at + 1)
-  model.read_literal(list, at)
   model.read_run(list, at + 1)
   model.read_literal(list, at + 1)
   set_ends(list[at].literal)
-  set_ends(list[at + 1].literal)
   before_literal(list, at)
-  prove not is_set(list, start - 1)
-  prove not is_set(list, end)
-  prove every second in start..end { is_set(list, second) }
-  unfold is_window(list, start, end)
 }
 
 // A run's value goes back to the second before it, even if the run is empty.
@@ -112,12 +104,8 @@ proof fn only_long_window(list: [Pair], min_length: Int, at: Int, window: Interv
 
   finding.look_inside(list, window.start, window.end)
   before_literal(list, at)
-  prove window.start >= list[at].group * group_size
   model.read_literal(list, at)
-  prove is_set(list, run_start(list, at + 1) - 1)
-  prove fill_after(list, at + 1) != all_clear
   window_around(list, at)
-  finding.never_touch(list, window.start, window.end, start_of(list, at), end_of(list, at))
 }
 
 // `found` has the long windows that start in the first `count` pairs.
@@ -136,8 +124,6 @@ pub proof fn pass(list: [Pair], min_length: Int, found: [Interval], count: Int, 
     at = more - 1
     pass(list, min_length, found, count, at)
     if at < list.size {
-      model.pair_is_valid(list, at)
-      prove not is_candidate(list, min_length, at)
       prove every window: Interval {
         if finding.is_long(list, min_length, window) {
           not (run_start(list, at) <= window.start < run_start(list, more))

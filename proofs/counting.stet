@@ -27,7 +27,6 @@ pub proof fn add_pair(list: [Pair], at: Int) {
     == in_pairs(list, at) + run_groups * list[at].fill.count_ones() + list[at].literal.count_ones()
   claim list[at].fill.count_ones() == if list[at].fill == all_clear { 0 } else { group_size }
 
-  unfold in_pairs(list, at + 1)
   model.pair_is_valid(list, at)
 }
 
@@ -44,7 +43,6 @@ proof fn is_a_count(list: [Pair], end: Int) {
   decreases end
   claim one_by_one(list, end) == range_list(0, end).count(second => is_set(list, second))
 
-  unfold one_by_one(list, end)
   if end > 0 { is_a_count(list, end - 1) }
 }
 
@@ -53,10 +51,7 @@ proof fn over_run(list: [Pair], start: Int, end: Int, is_run_set: Bool) {
   decreases end
   claim one_by_one(list, end) == one_by_one(list, start) + if is_run_set { end - start } else { 0 }
 
-  if start < end {
-    unfold one_by_one(list, end)
-    over_run(list, start, end - 1, is_run_set)
-  }
+  if start < end { over_run(list, start, end - 1, is_run_set) }
 }
 
 proof fn over_literal(list: [Pair], group: Int, count: Int) {
@@ -69,7 +64,6 @@ proof fn over_literal(list: [Pair], group: Int, count: Int) {
     == one_by_one(list, start) + ones_below(seconds(list, group), count)
 
   if count > 0 {
-    unfold one_by_one(list, start + count)
     over_literal(list, group, count - 1)
     one_more_bit(seconds(list, group), count - 1)
   }
@@ -80,13 +74,9 @@ proof fn over_pairs(list: [Pair], count: Int) {
   decreases count
   claim in_pairs(list, count) == one_by_one(list, model.run_start(list, count))
 
-  unfold in_pairs(list, count)
-  if count == 0 {
-    unfold one_by_one(list, 0)
-  } else {
+  if count == 0 {} else {
     at = count - 1
     over_pairs(list, at)
-    model.pair_is_valid(list, at)
     model.groups_rise(list, -1, at - 1)
     model.read_run(list, at)
     model.read_at(list, list[at].group, at)
@@ -112,6 +102,5 @@ pub proof fn each_second(list: [Pair], size: Size) {
   if list.size > 0 { model.pair_is_valid(list, list.size - 1) }
   over_pairs(list, list.size)
   is_a_count(list, size)
-  model.read_run(list, list.size)
   over_run(list, min(size, end), max(size, end), false)
 }

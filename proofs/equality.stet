@@ -13,16 +13,9 @@ pub proof fn same_seconds(a: [Pair], b: [Pair]) {
     } by {
       prove is_set(a, group * group_size + at) == is_set(b, group * group_size + at)
     }
-
-    same_bits(seconds(a, group), seconds(b, group))
   }
 
   same_start(a, b, max(a.size, b.size))
-}
-
-proof fn same_bits(a: u32, b: u32) {
-  require every at in 0..32 { word.is_set(a, at) == word.is_set(b, at) }
-  claim a == b by bits
 }
 
 // After the pairs that they share, the list with the earlier next pair would have an edge there,
@@ -36,7 +29,6 @@ proof fn same_start(a: [Pair], b: [Pair], count: Int) {
   if count > 0 {
     at = count - 1
     same_start(a, b, at)
-    prove group_before(a, at) == group_before(b, at), fill_after(a, at) == fill_after(b, at)
     if at < a.size { model.pair_is_valid(a, at) }
     if at < b.size { model.pair_is_valid(b, at) }
     group = if at < a.size and (at == b.size or a[at].group <= b[at].group) {
@@ -47,6 +39,5 @@ proof fn same_start(a: [Pair], b: [Pair], count: Int) {
 
     model.read_at(a, group, at)
     model.read_at(b, group, at)
-    prove seconds(a, group) == seconds(b, group)
   }
 }

@@ -31,17 +31,6 @@ pub proof fn look_inside(list: [Pair], start: Int, end: Int) {
   claim is_set(list, start),
     is_set(list, end - 1),
     every second in start..end { is_set(list, second) }
-
-  unfold is_window(list, start, end)
-}
-
-// Two windows that overlap or touch are the same one.
-pub proof fn never_touch(list: [Pair], start: Int, end: Int, other_start: Int, other_end: Int) {
-  require is_window(list, start, end), is_window(list, other_start, other_end)
-  claim end < other_start or other_end < start or (start == other_start and end == other_end)
-
-  look_inside(list, start, end)
-  look_inside(list, other_start, other_end)
 }
 
 pub proof fn start(list: [Pair], min_length: Int) {
@@ -52,8 +41,6 @@ pub proof fn start(list: [Pair], min_length: Int) {
   } by {
     look_inside(list, window.start, window.end)
   }
-
-  unfold has_reached(list, min_length, [], 0)
 }
 
 pub proof fn pass(list: [Pair], min_length: Int, found: [Interval], until: Int, later: Int) {
@@ -63,9 +50,6 @@ pub proof fn pass(list: [Pair], min_length: Int, found: [Interval], until: Int, 
   }
 
   claim has_reached(list, min_length, found, later)
-
-  unfold has_reached(list, min_length, found, until)
-  unfold has_reached(list, min_length, found, later)
 }
 
 // Takes in a window if it's long enough. No other long one starts in `until..later`.
@@ -86,9 +70,6 @@ pub proof fn take_in(
   }
 
   claim has_reached(list, min_length, longer, later)
-
-  unfold has_reached(list, min_length, found, until)
-  unfold has_reached(list, min_length, longer, later)
 }
 
 pub proof fn finish(list: [Pair], min_length: Int, found: [Interval]) {
@@ -98,19 +79,6 @@ pub proof fn finish(list: [Pair], min_length: Int, found: [Interval]) {
   require has_reached(list, min_length, found, until)
 
   claim has_all(list, min_length, found)
-
-  unfold has_reached(list, min_length, found, until)
-  model.read_run(list, list.size)
-  prove every window: Interval {
-    if is_long(list, min_length, window) { window.start < until }
-  } by {
-    look_inside(list, window.start, window.end)
-  }
-
-  prove every i in 1..found.size { found[i - 1].end < found[i].start } by {
-    look_inside(list, found[i].start, found[i].end)
-    never_touch(list, found[i - 1].start, found[i - 1].end, found[i].start, found[i].end)
-  }
 }
 
 // A stretch of set seconds can be widened until it's a whole window.
@@ -130,7 +98,6 @@ proof fn widen(list: [Pair], size: Size, min_length: Int, found: [Interval], sta
     widen(list, size, min_length, found, start, end + 1)
   } else {
     unfold is_window(list, start, end)
-    prove found.has(Interval { start, end })
   }
 }
 
@@ -148,13 +115,6 @@ pub proof fn cover(list: [Pair], size: Size, min_length: Int, found: [Interval])
     every second: Int {
       if is_set(list, second) { covers(found, second) }
     }
-  }
-
-  prove every window in found {
-    every second in window.start..window.end { is_set(list, second) }
-  } by {
-    prove found.has(window)
-    look_inside(list, window.start, window.end)
   }
 
   if min_length <= 1 {

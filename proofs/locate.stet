@@ -80,25 +80,8 @@ proof fn lane_is_placed(right: Pairs, j: Int, run: u32, rank: Rank, place: u32, 
 
   found = right.runs()[j + rank]
   is_literal = found & ~1 == run & ~1
-  pairs.read_words(right, j + page - 1)
-  compare_runs(found, run)
-  if rank > 0 {
-    compare_runs(right.runs()[j + rank - 1], run)
-    pairs.read_words(right, j + rank - 1)
-  }
 
   place_reads_back(u32(j), rank, is_literal, found)
-  unfold is_place(right, run, place, seconds)
-}
-
-// If the set bits come first, their number says where they stop.
-proof fn leading_lanes(marked: u16) {
-  require every k in 0..15 {
-    if has_bit(marked, k + 1) { has_bit(marked, k) }
-  }
-
-  claim marked.count_ones() <= lanes by bits
-  claim every k in 0..16 { has_bit(marked, k) == (k < marked.count_ones()) } by bits
 }
 
 // The lanes that end no later than `last` come first.
@@ -109,10 +92,6 @@ proof fn row_rises(left: Pairs, i: Int, last: u32) {
 
   claim every k in 1..lanes {
     if row[k] <= last | 1 { row[k - 1] <= last | 1 }
-  } by {
-    compare_runs(last, row[k - 1])
-    compare_runs(last, row[k])
-    pairs.runs_rise(left, i + k - 1, i + k)
   }
 }
 
@@ -143,7 +122,6 @@ proof fn row_is_placed(
   claim every at in i..i + done {
     is_place(right, left.runs()[at], places[at - i], seconds[at - i])
   } by {
-    compare_runs(last, row[at - i])
     pairs.runs_rise(left, i, at)
     lane_is_placed(right, j, row[at - i], ranks[at - i], places[at - i], seconds[at - i])
   }
@@ -153,6 +131,4 @@ proof fn row_is_placed(
 
   pairs.runs_rise(left, i, i + done)
   compare_runs(last, left.runs()[i + done])
-  pairs.read_words(left, i + done)
-  pairs.read_words(right, j + page - 1)
 }

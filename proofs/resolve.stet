@@ -90,7 +90,6 @@ proof fn later_place(places: [u32], count: Int, i: Int, j: Int) {
   decreases j
   claim pairs_before(places[i]) <= pairs_before(places[j])
 
-  unfold do_rise(places, count)
   if i < j { later_place(places, count, i, j - 1) }
 }
 
@@ -122,18 +121,6 @@ proof fn mark_row(
   require marked[row / 4].stretches == marks[row / 4].stretches | (u64(stretches) << shift)
 
   claim located.is_marked(marked, i + lanes)
-
-  unfold located.is_marked(marks, i)
-  bits.add_row(marks[row / 4].kept, kept, row % 4)
-  bits.add_row(marks[row / 4].stretches, stretches, row % 4)
-  prove every at in 0..64 * marks.size {
-    is_kept(marked, at) == (is_kept(marks, at) or has_bit(kept, at - i))
-      and has_stretch(marked, at) == (has_stretch(marks, at) or has_bit(stretches, at - i))
-  } by {
-    cases at / 64 == row / 4
-  }
-
-  unfold located.is_marked(marked, i + lanes)
 }
 
 proof fn total_of_row(located: Located, i: Int, kept: u16, lengths: Row, count: Int) {
@@ -146,16 +133,7 @@ proof fn total_of_row(located: Located, i: Int, kept: u16, lengths: Row, count: 
   claim ones_below(kept, lanes) == kept.count_ones() by bits
 
   if count > 0 {
-    unfold located.total(i + count)
     total_of_row(located, i, kept, lengths, count - 1)
     one_more_bit(kept, count - 1)
   }
-}
-
-proof fn none_marked(located: Located, marks: [Marks]) {
-  require every block in marks { block.kept == 0 and block.stretches == 0 }
-  claim located.is_marked(marks, 0)
-
-  zero_has_no_bits()
-  unfold located.is_marked(marks, 0)
 }

@@ -43,10 +43,7 @@ proof fn read_place(left: Pairs, right: Pairs, i: Int, place: u32, seconds: u32)
     at == right.count and pairs_through(place) == at + 1
   }
 
-  unfold is_place(right, left.runs()[i], place, seconds)
-  pairs.read_words(left, i)
   pairs.read_words(right, at)
-  if at > 0 { pairs.read_words(right, at - 1) }
 }
 
 proof fn next_place(left: Pairs, right: Pairs, places: [u32], seconds: [u32], count: Int, i: Int) {
@@ -57,16 +54,7 @@ proof fn next_place(left: Pairs, right: Pairs, places: [u32], seconds: [u32], co
   claim pairs_through(places[i + 1]) <= right.count + 1
 
   read_place(left, right, i, places[i + 1], seconds[i])
-  if i > 0 {
-    read_place(left, right, i - 1, places[i], seconds[i - 1])
-    pairs.runs_rise(left, i - 1, i)
-    earlier = Int(pairs_through(places[i]))
-    later = Int(pairs_before(places[i + 1]))
-    if i <= left.count and later < earlier { model.groups_rise(right.list(), later, earlier - 1) }
-    if later < earlier - 1 and earlier <= right.count {
-      model.groups_rise(right.list(), later, earlier - 2)
-    }
-  }
+  if i > 0 { pairs.runs_rise(left, i - 1, i) }
 }
 
 proof fn places_rise(left: Pairs, right: Pairs, places: [u32], seconds: [u32], count: Int) {
@@ -77,8 +65,6 @@ proof fn places_rise(left: Pairs, right: Pairs, places: [u32], seconds: [u32], c
   prove every i in 0..count { pairs_before(places[i]) <= pairs_before(places[i + 1]) } by {
     next_place(left, right, places, seconds, count, i)
   }
-
-  unfold do_rise(places, count)
 }
 
 // A left run either gives the right mask's seconds, which may be inverted, or a fill of its own.
@@ -126,19 +112,13 @@ proof fn pass_stretch(
   if start < end {
     j = end - 1
     run = left.runs()[i]
-    model.pair_is_valid(right.list(), j)
     pass_stretch(operation, left, right, output, i, start, j)
     so_far = output + if is_open(operation, run) { stretches[start..j] } else { [] }
     walk.look_back(operation, left.list(), right.list(), so_far, i, j)
     walk.step(operation, left.list(), right.list(), so_far, i, j, right.list()[j].group)
     pairs.read_words(left, i)
-    pairs.read_words(right, j)
     under_run(operation, run, right.runs()[j], right.literals()[j])
     under_run(operation, run, right.runs()[j], word.fill_of(right.runs()[j]))
-    literal = operation.apply(word.fill_of(run), right.literals()[j])
-    prove model.added(so_far, right.list()[j].group, literal) == output + passed
-  } else {
-    prove output + passed == output
   }
 }
 
@@ -167,16 +147,12 @@ proof fn read_plan(left: Pairs, right: Pairs, located: Located, plan: Plan, i: I
 
   claim if i >= left.count { not located.is_kept(i) and end == right.count }
 
-  unfold is_ready(left, right, located, plan)
-  unfold located.is_marked(plan.marks, plan.count())
-  unfold plan.spliced(i + 1)
   prove is_kept(plan.marks, i) == located.is_kept(i),
     has_stretch(plan.marks, i) == (located.length(i) != 0)
   next_place(left, right, plan.places, located.seconds, plan.count(), i)
   read_place(left, right, i, plan.places[i + 1], located.seconds[i])
   pairs.read_words(left, i)
   resolved_run(located.operation, left.runs()[i], plan.places[i + 1])
-  walk.fills_combine(located.operation, 0, 0)
 }
 
 proof fn plan_fits(left: Pairs, right: Pairs, located: Located, plan: Plan) {
@@ -184,7 +160,6 @@ proof fn plan_fits(left: Pairs, right: Pairs, located: Located, plan: Plan) {
   claim plan.fits()
 
   count = plan.count()
-  unfold is_ready(left, right, located, plan)
   unfold located.is_marked(plan.marks, count)
   read_plan(left, right, located, plan, count - 1)
   prove every i in 1..count + 1 { pairs_through(plan.places[i]) <= right.count + 1 } by {
@@ -197,10 +172,7 @@ proof fn plan_size(left: Pairs, right: Pairs, located: Located, plan: Plan, coun
   decreases count
   claim plan.spliced(count).size == located.total(count)
 
-  unfold located.total(count)
-  if count == 0 {
-    unfold plan.spliced(0)
-  } else {
+  if count == 0 {} else {
     plan_size(left, right, located, plan, count - 1)
     read_plan(left, right, located, plan, count - 1)
   }
@@ -212,14 +184,8 @@ proof fn plan_ends(left: Pairs, right: Pairs, located: Located, plan: Plan, coun
   decreases count
   claim plan.spliced(count) == plan.spliced(left.count) + plan.stretch(left.count)
 
-  unfold is_ready(left, right, located, plan)
   if count > left.count + 1 { plan_ends(left, right, located, plan, count - 1) }
-  if count <= plan.count() {
-    read_plan(left, right, located, plan, count - 1)
-  } else {
-    unfold located.is_marked(plan.marks, plan.count())
-    unfold plan.spliced(count)
-  }
+  if count <= plan.count() { read_plan(left, right, located, plan, count - 1) }
 }
 
 // The walk after the first `i` left pairs, and then after the stretch that follows them.
@@ -243,14 +209,12 @@ proof fn follow_walk(left: Pairs, right: Pairs, located: Located, plan: Plan, i:
 
   unfold is_ready(left, right, located, plan)
   if i == 0 {
-    unfold plan.spliced(0)
     walk.start(operation, left.list(), right.list())
   } else {
     follow_walk(left, right, located, plan, i - 1)
     pass_literal(left, right, located, plan, i - 1)
   }
 
-  prove walk.has_reached(operation, left.list(), right.list(), plan.spliced(i), i, start)
   read_plan(left, right, located, plan, i)
   read_place(left, right, i, plan.places[i + 1], located.seconds[i])
   pass_stretch(operation, left, right, plan.spliced(i), i, start, end)
@@ -278,11 +242,7 @@ proof fn pass_literal(left: Pairs, right: Pairs, located: Located, plan: Plan, i
   read_plan(left, right, located, plan, i)
   read_place(left, right, i, place, located.seconds[i])
   pairs.read_words(left, i)
-  model.pair_is_valid(left.list(), i)
   resolved_run(operation, left.runs()[i], place)
-  walk.look_back(operation, left.list(), right.list(), output, i, pairs_before(place))
-  prove word.fill_of(located.run(i)) == model.fill_after(output, output.size)
-  prove plan.spliced(i + 1) == model.added(output, left.list()[i].group, located.literal(i))
   walk.step(
     operation,
     left.list(),
@@ -309,9 +269,7 @@ proof fn follow_unchanged(left: Pairs, right: Pairs, located: Located, plan: Pla
   start = Int(pairs_through(plan.places[i]))
   unfold is_ready(left, right, located, plan)
   read_plan(left, right, located, plan, i)
-  if i == 0 {
-    unfold plan.spliced(0)
-  } else {
+  if i == 0 {} else {
     at = Int(pairs_before(plan.places[i]))
     follow_unchanged(left, right, located, plan, i - 1)
     follow_walk(left, right, located, plan, i - 1)
@@ -325,16 +283,12 @@ proof fn follow_unchanged(left: Pairs, right: Pairs, located: Located, plan: Pla
   prove plan.spliced(i) == right.list()[..start]
   prove located.is_unchanged(i)
   if start < end {
-    follow_walk(left, right, located, plan, i)
-    walk.look_back(operation, left.list(), right.list(), plan.spliced(i), i, start)
     pairs.read_words(left, i)
     under_run(operation, left.runs()[i], 0, model.fill_after(right.list(), start))
     prove operation.right_flip ^ operation.result_flip == 0
     prove every at in start..end { plan.stretches[at] == right.list()[at] } by {
       pairs.read_words(right, at)
     }
-
-    prove plan.stretch(i) == right.list()[start..end]
   }
 }
 
@@ -350,7 +304,6 @@ proof fn plan_is_right(left: Pairs, right: Pairs, located: Located, plan: Plan) 
   claim if every i in 0..plan.count() { located.is_unchanged(i) } { whole == right.list() }
 
   unfold is_ready(left, right, located, plan)
-  unfold located.is_marked(plan.marks, plan.count())
   plan_fits(left, right, located, plan)
   plan_size(left, right, located, plan, plan.count())
   plan_ends(left, right, located, plan, plan.count())
@@ -359,9 +312,7 @@ proof fn plan_is_right(left: Pairs, right: Pairs, located: Located, plan: Plan) 
   follow_walk(left, right, located, plan, left.count)
   walk.finish(located.operation, left.list(), right.list(), whole)
   walk.look_back(located.operation, left.list(), right.list(), whole, left.count, right.count)
-  if left.count > 0 { pairs.read_words(left, left.count - 1) }
   if right.count > 0 { pairs.read_words(right, right.count - 1) }
-  prove model.group_before(whole, whole.size) < word.era_groups
   model.groups_rise(whole, -1, whole.size - 1)
   prove every at in 0..whole.size { whole[at].group < word.era_groups } by {
     model.groups_rise(whole, at, whole.size - 1)

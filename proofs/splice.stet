@@ -99,14 +99,6 @@ spec fn are_left(block: Marks, kept: u64, stops: u64, next: Int) -> Bool {
     and every k in 0..64 { has_bit(stops, k) == (k >= next and is_stop(block, k)) }
 }
 
-proof fn all_are_left(block: Marks) {
-  claim are_left(block, block.kept, block.stretches | ((block.kept <<% 1) & ~block.kept), 0)
-
-  stops = block.stretches | ((block.kept <<% 1) & ~block.kept)
-  prove every k in 0..64 { has_bit(stops, k) == is_stop(block, k) } by bits
-  unfold are_left(block, block.kept, stops, 0)
-}
-
 // The kept pairs before the first stop.
 spec fn due_before(kept: u64, stops: u64) -> u64 { kept & ~stops & (stops -% 1) }
 
@@ -151,7 +143,6 @@ proof fn between_stops(plan: Plan, from: Int, first_kept: Int, stop: Int) {
       + plan.stretch(from)
       + if first_kept < stop { plan.resolved[first_kept..stop] } else { [] }
 
-  unfold plan.spliced(stop)
   if from < stop - 1 {
     between_stops(plan, from, min(first_kept, stop - 1), stop - 1)
   }
@@ -165,10 +156,7 @@ proof fn spliced_grows(plan: Plan, count: Int, more: Int) {
     plan.spliced(count).size + plan.stretch(count).size <= plan.spliced(more).size
   }
 
-  if count < more {
-    unfold plan.spliced(more)
-    spliced_grows(plan, count, more - 1)
-  }
+  if count < more { spliced_grows(plan, count, more - 1) }
 }
 
 // Copying the pairs that are due takes the result up to the next stop, or the end of the block.
@@ -194,16 +182,8 @@ proof fn reach_stop(plan: Plan, number: Int, kept: u64, stops: u64, next: Int) {
   unfold are_left(block, kept, stops, next)
   first_stop(kept, stops)
   prove next <= bit
-  prove every k in next..bit { not is_stop(block, k) }
-  prove every k in 0..64 {
-    has_bit(due, k) == (from <= k < bit and has_bit(block.kept, k))
-  }
 
   trailing_run(due, bit)
-  prove every i in 64 * number..64 * number + 64 {
-    is_kept(plan.marks, i) == has_bit(block.kept, i - 64 * number)
-      and has_stretch(plan.marks, i) == has_bit(block.stretches, i - 64 * number)
-  }
 
   if first < stop {
     prove has_bit(due, bit - 1) and has_bit(due, bit - due.count_ones())
@@ -211,10 +191,7 @@ proof fn reach_stop(plan: Plan, number: Int, kept: u64, stops: u64, next: Int) {
   }
 
   if stops != 0 {
-    prove is_stop(block, bit)
     prove has_stretch(plan.marks, stop) or is_kept(plan.marks, stop - 1)
-    unfold are_left(block, kept ^ due, stops & (stops - 1), bit + 1)
-    prove are_left(block, kept ^ due, stops & (stops - 1), bit + 1)
   }
 
   if bit > 0 {
@@ -222,9 +199,7 @@ proof fn reach_stop(plan: Plan, number: Int, kept: u64, stops: u64, next: Int) {
       prove has_bit(due, i - 64 * number) == (i >= first)
     }
 
-    prove every i in 64 * number + next..stop { not has_stretch(plan.marks, i) } by {
-      prove not is_stop(block, i - 64 * number)
-    }
+    prove every i in 64 * number + next..stop { not has_stretch(plan.marks, i) }
 
     between_stops(plan, 64 * number + from, first, stop)
   }

@@ -43,13 +43,8 @@ pub proof fn start(operation: Operation, left: [Pair], right: [Pair]) {
   require is_valid(left), is_valid(right)
   claim has_reached(operation, left, right, [], 0, 0)
 
-  unfold has_reached(operation, left, right, [], 0, 0)
-  unfold is_valid([])
-  fills_combine(operation, 0, 0)
   model.clear_before_start(left)
   model.clear_before_start(right)
-  if left.size > 0 { model.pair_is_valid(left, 0) }
-  if right.size > 0 { model.pair_is_valid(right, 0) }
 }
 
 pub proof fn look_back(
@@ -69,8 +64,6 @@ pub proof fn look_back(
   claim group_before(output, output.size) <= done
   claim fill_after(output, output.size)
     == operation.apply(fill_after(left, i), fill_after(right, j))
-
-  unfold has_reached(operation, left, right, output, i, j)
 }
 
 // Takes in the next group that has a literal on either side.
@@ -93,11 +86,6 @@ pub proof fn step(
 
   claim has_reached(operation, left, right, longer, next_i, next_j)
 
-  unfold has_reached(operation, left, right, output, i, j)
-  if i < left.size { model.pair_is_valid(left, i) }
-  if j < right.size { model.pair_is_valid(right, j) }
-  if i + 1 < left.size { model.pair_is_valid(left, i + 1) }
-  if j + 1 < right.size { model.pair_is_valid(right, j + 1) }
   model.add_group(output, group, literal)
   prove every other: Int {
     if other <= group {
@@ -107,15 +95,11 @@ pub proof fn step(
     if other > max(group_before(left, i), group_before(right, j)) {
       model.read_at(left, other, i)
       model.read_at(right, other, j)
-      model.read_at(output, other, output.size)
     }
   }
 
   model.fill_after_group(left, group, i)
-  model.fill_after_group(right, group, j)
   fills_combine(operation, seconds_at(left, group, i), seconds_at(right, group, j))
-  prove max(group_before(left, next_i), group_before(right, next_j)) == group
-  unfold has_reached(operation, left, right, longer, next_i, next_j)
 }
 
 pub proof fn finish(operation: Operation, left: [Pair], right: [Pair], output: [Pair]) {
@@ -123,7 +107,4 @@ pub proof fn finish(operation: Operation, left: [Pair], right: [Pair], output: [
   require fill_after(left, left.size) == all_clear, fill_after(right, right.size) == all_clear
   claim is_valid(output), fill_after(output, output.size) == all_clear
   claim operation.gives(left, right, output)
-
-  unfold has_reached(operation, left, right, output, left.size, right.size)
-  fills_combine(operation, 0, 0)
 }
