@@ -113,20 +113,7 @@ fn windows_by_edges(mask: Pairs, min_length: Int) -> List<Interval> {
 
     first_second = mask.group(at) * group_size
     spec var from = 0
-    proof {
-      model.read_run(list, at)
-      by_edges.pass(
-        list,
-        min_length,
-        found,
-        model.run_start(list, at),
-        is_open,
-        start,
-        first_second,
-      )
-      by_edges.all_are_left(literal, is_open)
-    }
-
+    proof by_edges.enter_literal(list, min_length, found, at, is_open, start)
     var edges = word.edges(literal, is_open)
     while edges != 0 {
       // So has every one that ends before bit `from` of its literal.
@@ -160,16 +147,7 @@ fn windows_by_edges(mask: Pairs, min_length: Int) -> List<Interval> {
       is_open = not is_open
     }
 
-    proof by_edges.next_edge(list, at, from, is_open, edges)
-    proof by_edges.pass(
-      list,
-      min_length,
-      found,
-      first_second + from,
-      is_open,
-      start,
-      first_second + group_size,
-    )
+    proof by_edges.leave_literal(list, min_length, found, at, is_open, start, from)
   }
 
   proof by_edges.finish(list, min_length, found, start)

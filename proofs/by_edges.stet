@@ -78,7 +78,7 @@ pub spec fn are_left(literal: u32, from: Int, is_open: Bool, edges: u32) -> Bool
     }
 }
 
-pub proof fn all_are_left(literal: u32, is_open: Bool) {
+proof fn all_are_left(literal: u32, is_open: Bool) {
   claim are_left(literal, 0, is_open, word.edges(literal, is_open))
   claim (word.edges(literal, is_open) == 0)
     == (literal == if is_open { word.all_set } else { all_clear }) by bits
@@ -107,4 +107,49 @@ pub proof fn next_edge(list: [Pair], at: Int, from: Int, is_open: Bool, edges: u
   } by bits
 
   prove every k in from..bit { has_bit32(literal, k) == is_open }
+}
+
+// A run has no edges, so reading can go straight on to its literal.
+pub proof fn enter_literal(
+  list: [Pair],
+  min_length: Int,
+  found: [Interval],
+  at: Int,
+  is_open: Bool,
+  start: Int,
+) {
+  spec first = list[at].group * group_size
+  spec edges = word.edges(list[at].literal, is_open)
+
+  require is_valid(list), 0 <= at < list.size, is_open == (fill_after(list, at) != all_clear)
+  require has_read(list, min_length, found, model.run_start(list, at), is_open, start)
+
+  claim has_read(list, min_length, found, first, is_open, start)
+  claim are_left(list[at].literal, 0, is_open, edges), edges != 0
+
+  model.read_run(list, at)
+  pass(list, min_length, found, model.run_start(list, at), is_open, start, first)
+  all_are_left(list[at].literal, is_open)
+}
+
+// With no edges left, it can go on to the next run.
+pub proof fn leave_literal(
+  list: [Pair],
+  min_length: Int,
+  found: [Interval],
+  at: Int,
+  is_open: Bool,
+  start: Int,
+  from: Int,
+) {
+  spec until = list[at].group * group_size + from
+
+  require is_valid(list), 0 <= at < list.size, are_left(list[at].literal, from, is_open, 0)
+  require has_read(list, min_length, found, until, is_open, start)
+
+  claim has_read(list, min_length, found, model.run_start(list, at + 1), is_open, start)
+  claim is_open == (fill_after(list, at + 1) != all_clear)
+
+  next_edge(list, at, from, is_open, 0)
+  pass(list, min_length, found, until, is_open, start, model.run_start(list, at + 1))
 }
