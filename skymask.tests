@@ -358,6 +358,11 @@ fn expect_same_at(offset: Int, mask: Mask, bits: [Bool]) {
 
 // Callers
 
+test "an interval's length is exact, up to the largest Int" {
+  expect span(10, 25).length() == 15 and span(5, 4).length() == -1
+  expect span(-1, Int.max_value() - 1).length() == Int.max_value()
+}
+
 const first_hour = Mask.full(3600)
 
 test "a mask can be a constant, and is still there after it's been merged" {
