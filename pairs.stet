@@ -116,11 +116,10 @@ pub inline fn Pairs.seconds(self, at: Int, group: Int) -> u32 {
   if @group(at) == group { @literals()[at] } else { word.fill_of(@runs()[at]) }
 }
 
+pub spec fn Pairs.stored_bytes(self) -> Int { 4 * (@words.size + @eras.size) }
+
 // The size without the padding, in words of eight bytes.
 pub fn Pairs.word_count(self) -> Size {
-  // It leaves out no more than the padding.
-  claim 8 * result <= 4 * (@words.size + @eras.size) <= 8 * result + 8 * padding + 4
-
   if @has_eras() { @count + @count.ceil_div(2) } else { @count }
 }
 

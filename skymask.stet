@@ -262,5 +262,8 @@ pub fn Mask.word_count(self) -> Size {
   claim never panics
   claim terminates
 
+  // It leaves out just the padding.
+  claim 8 * result <= @pairs.stored_bytes() <= 8 * result + 324
+
   @pairs.word_count()
 }
