@@ -20,4 +20,5 @@
 ## Other rules
 - A second outside a mask is never set, so `has` returns false for it.
 - A window is never empty, so a minimum length below 1 is the same as 1.
+- `Interval.length` is negative for a backward interval, and panics if it doesn't fit in an Int.
 - An empty interval sets nothing, but is still refused if it lies outside the mask.

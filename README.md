@@ -57,11 +57,21 @@ These times are for year-long masks, from bench/main.stet. Intersecting two plai
 So a mask that changes every few minutes, all year, is faster as a plain bitmap, and one that doesn't compress at all is twice as large as that bitmap. Masks of two intervals intersect in 80 ns (bench/tiny.stet). The demo plans 3,000 targets in 0.02 s and 14 MB, and 100,000 in 0.8 s and 450 MB.
 
 ## What's proved, and what's tested
-Proved, for every call that returns:
-- `from_intervals` refuses exactly the lists that have a backward or outside interval, and `intersect`, `merge` and `subtract` refuse exactly the masks of different sizes. Their results have the size that was given.
-- No window is shorter than the minimum that was asked for.
-- Within one word, a run reads back with the value and end that it was written with, each operation gives the bit-by-bit answer, and the edges that are found are just where a second differs from the one before.
+These are proved for masks of every size, whichever of the fast and plain ways a call takes. The claims are in skymask.stet.
+- **Building.** A mask has exactly the seconds of its intervals. `from_intervals` refuses exactly the lists that have a backward or outside interval.
+- **Combining.** `intersect`, `merge`, `subtract` and `complement` give the second-by-second answer, in a mask of the same size. The first three refuse exactly the masks of different sizes.
+- **Reading.** `has` says whether a second is set, and `count` gives the number that are. No second outside a mask is ever set.
+- **Windows.** `windows` gives each whole stretch of set seconds that's long enough, once and in order, and nothing else. So no window has a second that isn't set, and with no minimum, every set second is in one.
+- **Equality.** Two masks are `==` exactly when they have the same size and seconds.
+- **Size.** A mask's words take at most 16 bytes for each window, or 24 from 2^34 seconds on, and at most 324 more for padding. `word_count` leaves out only that padding.
+- **Panics and ending.** Each of `Mask`'s methods ends, and none panics, unless memory runs out. The package's one panic is in `Interval.length`, for an interval whose length doesn't fit in an Int. No window of a mask is that long.
 
-That whole masks have the right seconds, counts and windows is only tested. They're compared with plain arrays (tests/plain.stet) on generated masks of up to hundreds of words, on the same seconds moved far into a long mask, and on a whole year. Building is also tried on every interval in masks that end around a word's edge, and combining on every way that runs and literals can meet in three groups. The limits on words and time are only tested too, on masks of up to 2^56 seconds.
+They rest on a claim of `Mask` itself, that its words are valid: the groups are in order, each run carries on from the literal before it, each literal has an edge, and the padding is in place. model.stet says what those words mean, and the lemmas are in proofs/. About 30 indexes and sums that can't fail are still checked at run time. A program that adds the package proves some of these claims again, which takes about 10 seconds the first time.
 
-The walks over a mask's words aren't proved to end or to be free of panics. Their indexes and sums are checked at run time.
+These are only tested:
+- **That time follows the compressed size.** test/growth.stet times building, combining and reading on 64 times the windows and on 32 times the seconds, in masks that take the same ways as a year's. It fails if a window takes over 10 times as long, so it wouldn't notice a smaller slowdown, or a fast way that's no longer taken. test/scale.stet has a time limit for 5,000 targets, and for a million windows in masks of 2^56 seconds.
+- **Which interval or sizes a refusal names,** and its message.
+- **The compiled code,** since the proofs are about the source. Masks are compared with plain arrays (tests/plain.stet): generated ones of up to hundreds of words, chains of operations on those, the same seconds moved far into a long mask, and a whole year. Those tests aren't optimized, so they run the vector code a lane at a time.
+- **The demo** and its pretend sky.
+
+The memory that a call uses while it works is neither proved nor tested. The figures for it above were measured by hand.
