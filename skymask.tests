@@ -1,4 +1,5 @@
 import random
+import sim
 
 import ./tests/plain
 import ./tests/samples { Piece, Position, intervals_of, shifted, span, spells }
@@ -395,4 +396,31 @@ test "windows that are far apart take 16 bytes each, or 24 in the longest masks"
   for mask in [built, sorted, built.intersect(Mask.full(size)), built.complement().complement()] {
     expect 8 * mask.word_count() == bytes_per_window * stripes.size
   }
+}
+
+// This adds up all that a call allocates, with its scratch space and the lists that it outgrows.
+test "what a call allocates follows the windows, and not the seconds" {
+  count = 1000
+  spacing = each(200, year / count, (1 << 33) / count, largest_size / count)
+  size = count * spacing
+  early = List.filled_by(count, i => span(spacing * i + 10, spacing * i + spacing / 2))
+  late = shifted(early, spacing / 3).reversed()
+  (a, b) = (Mask.from_intervals(size, early), Mask.from_intervals(size, late))
+  allocated = [
+    allocated_by(() => Mask.from_intervals(size, early).count()),
+    allocated_by(() => Mask.from_intervals(size, late).count()),
+    allocated_by(() => a.intersect(b).count()),
+    allocated_by(() => a.merge(b).count()),
+    allocated_by(() => a.subtract(b).count()),
+    allocated_by(() => a.complement().count()),
+    allocated_by(() => a.windows().size),
+    allocated_by(() => a.windows(min_length: 50).size),
+  ]
+
+  expect allocated.all(bytes => bytes <= 100 * count)
+  expect allocated_by(() => a.count() + Int(a.has(10))) == 0
+}
+
+fn allocated_by<E>(call: fn() -> Int fails E) -> Int fails E {
+  sim.bytes_allocated(() => { expect call() > 0 })
 }
