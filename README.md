@@ -58,8 +58,8 @@ So a mask that changes every few minutes, all year, is faster as a plain bitmap,
 
 ## What's proved, and what's tested
 These are proved for masks of every size, whichever of the fast and plain ways a call takes. The claims are in skymask.stet.
-- **Building.** A mask has exactly the seconds of its intervals. `from_intervals` refuses exactly the lists that have a backward or outside interval.
-- **Combining.** `intersect`, `merge`, `subtract` and `complement` give the second-by-second answer, in a mask of the same size. The first three refuse exactly the masks of different sizes.
+- **Building.** A mask has exactly the seconds of its intervals. `from_intervals` refuses exactly the lists that have a backward or outside interval, and names the first such interval and its fault.
+- **Combining.** `intersect`, `merge`, `subtract` and `complement` give the second-by-second answer, in a mask of the same size. The first three refuse exactly the masks of different sizes, and name both sizes in order.
 - **Reading.** `has` says whether a second is set, and `count` gives the number that are. No second outside a mask is ever set.
 - **Windows.** `windows` gives each whole stretch of set seconds that's long enough, once and in order, and nothing else. So no window has a second that isn't set, and with no minimum, every set second is in one.
 - **Equality.** Two masks are `==` exactly when they have the same size and seconds.
@@ -71,6 +71,6 @@ They rest on a claim of `Mask` itself, that its words are valid: the groups are 
 These are only tested:
 - **That time follows the compressed size.** test/growth.stet times building, combining and reading on 64 times the windows and on 32 times the seconds, in masks that take the same ways as a year's. It fails if a window takes over 10 times as long, so it wouldn't notice a smaller slowdown, or a fast way that's no longer taken. test/scale.stet has a time limit for 5,000 targets, and for a million windows in masks of 2^56 seconds.
 - **The memory that a call works in.** On masks of 1,000 windows, from two days to 2^56 seconds long, no call allocates over 100 KB in all. The peaks above were measured by hand.
-- **Which interval or sizes a refusal names,** and its message.
+- **The wording of a refusal's message.**
 - **The compiled code,** since the proofs are about the source. Masks are compared with plain arrays (tests/plain.stet): generated ones of up to hundreds of words, chains of operations on those, the same seconds moved far into a long mask, and a whole year. Those tests aren't optimized, so they run the vector code a lane at a time.
 - **The demo** and its pretend sky.

@@ -116,6 +116,10 @@ pub fn Mask.from_intervals(size: Size, intervals: [Interval]) -> Mask fails BadI
     every second: Int { result.is_set(second) == covers(intervals, second) }
   }
 
+  // A refusal names the first bad interval, and calls it backward just when it is.
+  claim if fails :backward(bad) { is_first_bad(size, intervals, bad) and bad.end < bad.start }
+  claim if fails :outside(bad) { is_first_bad(size, intervals, bad) and bad.start <= bad.end }
+
   if not pairs.has_eras(size) and build.are_apart(size, intervals) {
     return Mask { size, pairs: build.from_apart(intervals) }
   }
@@ -134,6 +138,12 @@ pub fn Mask.from_intervals(size: Size, intervals: [Interval]) -> Mask fails BadI
   from_sorted(size, sorted)
 }
 
+spec fn is_first_bad(size: Size, intervals: [Interval], bad: Interval) -> Bool {
+  not (0 <= bad.start <= bad.end <= size) and any at in 0..intervals.size {
+    intervals[at] == bad and build.are_inside(size, intervals[..at])
+  }
+}
+
 fn from_sorted(size: Size, intervals: [Interval]) -> Mask {
   proved require build.are_inside(size, intervals), build.are_sorted(intervals)
   claim result.size == size
@@ -147,6 +157,7 @@ pub fn Mask.intersect(self, other: Mask) -> Mask fails SizeMismatch {
   claim never panics
   claim terminates
   claim if @size == other.size { succeeds and result.size == @size } else { fails }
+  claim if fails SizeMismatch { left, right } { left == @size and right == other.size }
   claim if succeeds {
     every second: Int {
       result.is_set(second) == (@is_set(second) and other.is_set(second))
@@ -163,6 +174,7 @@ pub fn Mask.merge(take self, other: Mask) -> Mask fails SizeMismatch {
   claim never panics
   claim terminates
   claim if @size == other.size { succeeds and result.size == @size } else { fails }
+  claim if fails SizeMismatch { left, right } { left == @size and right == other.size }
   claim if succeeds {
     every second: Int {
       result.is_set(second) == (@is_set(second) or other.is_set(second))
@@ -179,6 +191,7 @@ pub fn Mask.subtract(self, other: Mask) -> Mask fails SizeMismatch {
   claim never panics
   claim terminates
   claim if @size == other.size { succeeds and result.size == @size } else { fails }
+  claim if fails SizeMismatch { left, right } { left == @size and right == other.size }
   claim if succeeds {
     every second: Int {
       result.is_set(second) == (@is_set(second) and not other.is_set(second))
