@@ -21,9 +21,16 @@ pub data Interval { start: Int, end: Int }
 
 // Only an interval that no mask could hold is too long for an Int.
 pub fn Interval.length(self) -> Int {
+  claim never panics except [too_long]
   claim result == @end - @start
 
-  @end.checked_sub(@start) else panic("the interval's length doesn't fit in an Int")
+  @end.checked_sub(@start) else too_long(self)
+}
+
+fn too_long(interval: Interval) -> never {
+  proved require not (Int.min_value() <= interval.end - interval.start <= Int.max_value())
+
+  panic("the interval's length doesn't fit in an Int")
 }
 
 // Whether a second lies in any of the intervals.
@@ -242,6 +249,7 @@ pub fn Mask.count(self) -> Int {
 pub fn Mask.windows(self, min_length: Int = 1) -> List<Interval> {
   claim never panics
   claim terminates
+  claim every window in result { 0 <= window.start < window.end <= @size }
   claim every window in result { window.end - window.start >= min_length }
   claim every window: Interval {
     result.has(window) == (@is_window(window) and window.end - window.start >= min_length)
