@@ -22,6 +22,10 @@ pub fn combine(operation: Operation, left: Pairs, right: Pairs) -> Pairs? {
       == operation.keeps(model.is_set(left.list(), second), model.is_set(right.list(), second))
   }
 
+  // Either way gives the same answer, so only this would notice if a year's masks went the slow
+  // one.
+  claim if not left.has_eras() and left.count + right.count >= 100 { pair_by_pair never called }
+
   if left.has_eras() or left.count + right.count < fewest_for_rows {
     pair_by_pair(operation, left, right)
   } else if left.count < right.count {

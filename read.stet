@@ -32,6 +32,7 @@ pub fn has(mask: Pairs, second: Size) -> Bool {
 pub fn count(mask: Pairs) -> Int {
   proved require mask.is_valid()
   claim result == counting.in_pairs(mask.list(), mask.count)
+  claim if not mask.has_eras() { count_by_pairs never called }
 
   if mask.has_eras() { count_by_pairs(mask) } else { count_by_rows(mask) }
 }
@@ -87,6 +88,7 @@ pub fn windows(mask: Pairs, min_length: Int) -> List<Interval> {
   claim every window in result { window.end - window.start >= min_length }
   claim finding.has_all(mask.list(), min_length, result)
   claim if min_length <= 1 { mask.count <= 2 * result.size }
+  claim if not mask.has_eras() and 60 <= min_length < 1 << 34 { windows_by_edges never called }
 
   if not mask.has_eras() and group_size <= min_length < era_groups * group_size {
     windows_by_runs(mask, min_length)

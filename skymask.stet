@@ -127,6 +127,9 @@ pub fn Mask.from_intervals(size: Size, intervals: [Interval]) -> Mask fails BadI
   claim if fails :backward(bad) { is_first_bad(size, intervals, bad) and bad.end < bad.start }
   claim if fails :outside(bad) { is_first_bad(size, intervals, bad) and bad.start <= bad.end }
 
+  // Intervals like the sky's don't go the slow way.
+  claim if size < 1 << 34 and build.have_own_groups(intervals) { build.from_sorted never called }
+
   if not pairs.has_eras(size) and build.are_apart(size, intervals) {
     return Mask { size, pairs: build.from_apart(intervals) }
   }
