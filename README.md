@@ -26,13 +26,15 @@ Seconds are counted from 0, and an `Interval` includes its start but not its end
 |-|-|
 | `Mask.from_intervals(size, intervals)` | The seconds in any of the intervals, which may be in any order, overlap, touch or be empty. It fails with `BadInterval` if one ends before it starts, or reaches outside `0..size`. |
 | `Mask.empty(size)`, `Mask.full(size)` | No seconds, or all of them. |
-| `a.intersect(b)`, `a.merge(b)`, `a.subtract(b)` | The seconds in both, in either, or in `a` alone. They fail with `SizeMismatch` if the sizes differ. `merge` takes `a`, so `all = all.merge(b)` doesn't copy it. If you use `a` again, it's copied for you, and `stet check` points that out in a loop. |
+| `a.intersect(b)`, `a.merge(b)`, `a.subtract(b)` | The seconds in both, in either, or in `a` alone. They fail with `SizeMismatch` if the sizes differ. `merge` takes `a`. If you use `a` again, it's copied for you, and `stet check` points that out in a loop. |
 | `a.complement()` | The seconds that aren't set. |
 | `a.count()` | How many seconds are set. |
 | `a.windows(min_length)` | Each unbroken stretch of set seconds that's at least that long, in order. Leave out `min_length` to get them all. |
 | `a.has(second)` | Whether one second is set, by a binary search. |
 | `a.word_count()` | The compressed size, in words of 8 bytes. Each mask also has about 400 bytes that this leaves out. |
 | `a == b` | Whether they have the same size and the same seconds. |
+
+`all = all.merge(b)` writes the whole of `all` again whenever `b` adds a second. So to gather many intervals, give them to one `from_intervals`, since merging them one by one takes quadratic time. If `b` adds nothing and has fewer words, a large `all` keeps its words, unless its size is 2^34 seconds or more.
 
 ## The demo
 demo/main.stet plans a year for 3,000 made-up targets under a pretend sky, lists the first few, and draws the nights of one.

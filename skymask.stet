@@ -178,8 +178,9 @@ pub fn Mask.intersect(self, other: Mask) -> Mask fails SizeMismatch {
   Mask { size: @size, pairs: combine(:intersect, @pairs, other.pairs) else @pairs }
 }
 
-// The seconds that are set in either mask. It takes this one, so that `all = all.merge(one)` copies
-// nothing once `all` covers `one`.
+// The seconds that are set in either mask. It takes this one, so that `all = all.merge(one)` can
+// keep a large mask's words if `one` has fewer and adds nothing. Masks of 2^34 seconds or more are
+// always written again.
 pub fn Mask.merge(take self, other: Mask) -> Mask fails SizeMismatch {
   claim never panics
   claim terminates

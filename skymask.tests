@@ -421,6 +421,15 @@ test "what a call allocates follows the windows, and not the seconds" {
   expect allocated_by(() => a.count() + Int(a.has(10))) == 0
 }
 
+test "merging in what a large mask covers doesn't copy it" (seed: Int) {
+  var rng = random.new(seed)
+  var all = Mask.from_intervals(year, List.filled_by(500, i => span(200 * i + 40, 200 * i + 160)))
+  one = all.intersect(Mask.from_intervals(year, shifted(spells(edit rng, 2000), rng.below(99_000))))
+  allocated = sim.bytes_allocated(() => { all = replace(edit all, Mask.empty(0)).merge(one) })
+  expect all.count() == 500 * 120
+  expect allocated < 8 * all.word_count() / 2
+}
+
 fn allocated_by<E>(call: fn() -> Int fails E) -> Int fails E {
   sim.bytes_allocated(() => { expect call() > 0 })
 }
