@@ -421,6 +421,28 @@ test "what a call allocates follows the windows, and not the seconds" {
   expect allocated_by(() => a.count() + Int(a.has(10))) == 0
 }
 
+// No window of one mask touches one of the other, so each result has all the edges of both.
+test "shuffled intervals, and the largest results, stay within the same memory" {
+  count = 1000
+  spacing = each(200, year / count, largest_size / count)
+  size = count * spacing
+  early = List.filled_by(count, i => span(spacing * i + 10, spacing * i + spacing / 4))
+  var late = shifted(early, spacing / 2), rng = random.new(1)
+  rng.shuffle(edit late)
+  var a = Mask.from_intervals(size, early)
+  b = Mask.from_intervals(size, late)
+  (not_a, not_b) = (a.complement(), b.complement())
+  allocated = [
+    allocated_by(() => Mask.from_intervals(size, late).count()),
+    allocated_by(() => not_a.intersect(not_b).count()),
+    allocated_by(() => not_a.subtract(b).count()),
+    // This gives `a` away, so that a caller's copy of it isn't counted.
+    allocated_by(() => replace(edit a, Mask.empty(0)).merge(b).count()),
+  ]
+
+  expect allocated.all(bytes => bytes <= 100 * count)
+}
+
 test "merging in what a large mask covers doesn't copy it" (seed: Int) {
   var rng = random.new(seed)
   var all = Mask.from_intervals(year, List.filled_by(500, i => span(200 * i + 40, 200 * i + 160)))
