@@ -10,6 +10,10 @@ const many = 1 << 19
 const narrow = 1 << 9
 const wide = 1 << 14
 
+// A quick walk through the seconds could hide behind the work on `few` windows, but not on these.
+const fewest = 1 << 7
+const widest = 1 << 22
+
 // A window may take this many times as long in the larger masks, which don't fit in the cache. A
 // walk that went back over the words would take up to 64 times as long, and one through the
 // seconds 32.
@@ -41,9 +45,12 @@ fn main() {
   base = Load.new(few, narrow)
   more_windows = Load.new(many, narrow)
   more_seconds = Load.new(few, wide)
+  small = Load.new(fewest, narrow)
+  nearly_all_runs = Load.new(fewest, widest)
   for job in Job.all {
     compare(job, base, more_windows, "64 times the windows")
     compare(job, base, more_seconds, "32 times the seconds")
+    compare(job, small, nearly_all_runs, "8,192 times the seconds")
   }
 }
 
@@ -100,6 +107,6 @@ fn run(job: Job, load: Load, turn: Int) -> Int {
     :count => load.early.count()
     :long_windows => load.early.windows(min_length: 100).size
     :all_windows => load.early.windows().size
-    :has => load.intervals.count(interval => load.early.has(interval.start + turn))
+    :has => load.intervals.count(interval => load.early.has(interval.start + turn % 128))
   }
 }
