@@ -75,5 +75,5 @@ These are only tested:
 - **That time follows the compressed size.** test/growth.stet times building, combining and reading on 64 times the windows and on up to 8,192 times the seconds, in masks that take the same ways as a year's. It fails if a window takes over 10 times as long, so it wouldn't notice a smaller slowdown, or one that's the same at every size, as when a loop is no longer vectorized. test/scale.stet has a time limit for 5,000 targets, and for a million windows in masks of 2^56 seconds.
 - **The memory that a call works in.** On masks of 1,000 windows, from two days to 2^56 seconds long, no call allocates over 100 KB in all, apart from the copy of a mask that's used again after `merge`. `from_intervals` copies a list that isn't sorted, so its memory then follows the intervals, however few windows they make. The peaks above were measured by hand.
 - **The wording of a refusal's message.**
-- **The compiled code,** since the proofs are about the source. Masks are compared with plain arrays (tests/plain.stet): generated ones of up to hundreds of words, chains of operations on those, the same seconds moved far into a long mask, masks with edges all through 2^56 seconds, and a whole year. Those tests aren't optimized, so they run the vector code a lane at a time.
+- **The compiled code,** since the proofs are about the source. Masks are compared with plain arrays (tests/plain.stet): generated ones of up to hundreds of words, chains of operations on those, the same seconds moved far into a long mask, masks with edges all through 2^56 seconds, and a whole year. test/optimized.sh runs those tests again with the processor's vector instructions, and the last two also without AVX-512.
 - **The demo** and its pretend sky.
