@@ -37,6 +37,34 @@ test "a target is visible just when it's high enough" {
   }
 }
 
+// The altitude of a body on the sun's path, `angle` east of the sun.
+fn altitude_from_sun(angle: F64, second: Int) -> F64 {
+  longitude = sun_longitude(F64(second)) + angle
+  altitude_of(Target { right_ascension: longitude, declination: declination_at(longitude) }, second)
+}
+
+// The masks take a declination once a day. In half a day, the sun's changes by less than 0.004, and
+// the moon's by less than 0.05.
+test "it's dark just when the sun is low enough" {
+  dark = darkness()
+  for second in 0..year by 9973 {
+    margin = twilight_altitude - altitude_from_sun(0.0, second)
+    if margin.abs() > 0.004 { expect dark.has(second) == (margin > 0.0) }
+  }
+}
+
+test "it's moonlit just when the moon is up and over a quarter lit" {
+  moonlit = moonlight()
+  for second in 0..year by 9973 {
+    phase = moon_phase(F64(second))
+    altitude = altitude_from_sun(phase, second)
+    lit = (1.0 - phase.cos()) / 2.0
+    if altitude.abs() > 0.05 {
+      expect moonlit.has(second) == (altitude > 0.0 and lit > 0.25)
+    }
+  }
+}
+
 test "a body that never sets has no gaps, and one that never rises has no seconds" {
   motion = Motion { transit: 1234.5, period: 86_164.09 }
   expect above(0.0, motion, _ => -1.5) == Mask.full(year)
