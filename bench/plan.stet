@@ -1,5 +1,5 @@
-// The load in TICKET.md: a scheduler plans a year for a catalogue of targets, over and over, with
-// other weather and bookings each time. It prints totals, so that two builds can be compared.
+// A scheduler plans a year for a catalogue of targets, over and over, with other weather and
+// bookings each time. It prints totals, so that two builds can be compared.
 
 import cli
 import random
