@@ -59,7 +59,7 @@ These times are for year-long masks, from bench/main.stet. Intersecting two plai
 So a mask that changes every few minutes, all year, is faster as a plain bitmap, and one that doesn't compress at all is twice as large as that bitmap. Masks of two intervals intersect in 80 ns (bench/tiny.stet). The demo plans 3,000 targets in 0.02 s and 14 MB, and 100,000 in 0.8 s and 450 MB.
 
 ## What's proved, and what's tested
-These are proved for masks of every size, whichever of the fast and plain ways a call takes. The claims are in skymask.stet.
+These are proved for masks of every size, whichever of the fast and plain ways a call takes. The claims are in skymask.stet, apart from three on the fast ways, in combine.stet and read.stet.
 - **Building.** A mask has exactly the seconds of its intervals. `from_intervals` refuses exactly the lists that have a backward or outside interval, and names the first such interval and its fault.
 - **Combining.** `intersect`, `merge`, `subtract` and `complement` give the second-by-second answer, in a mask of the same size. The first three refuse exactly the masks of different sizes, and name both sizes in order.
 - **Reading.** `has` says whether a second is set, and `count` gives the number that are. No second outside a mask is ever set.
