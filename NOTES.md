@@ -1,15 +1,10 @@
 # Notes
 
 ## Open questions
-- The spec doesn't say what an interval that reaches outside the mask means. It's refused and not
-  trimmed, since it may have been counted from the wrong date. A caller who wants it trimmed, as for
-  the night that spans New Year, does that first.
-- Nor does it say how masks of different sizes combine. That's refused too, since padding would
-  guess at seconds that one of the masks knows nothing about.
-- Must a small change to a large mask be cheap? Today each result that differs is written whole, so
-  adding bookings one at a time takes quadratic time. An edit in place would need another layout.
-- Must the demo plan far more than a few thousand targets? It keeps every plan, at about 4.5 KB
-  each, as a scheduler would, so a huge `--targets` runs out of memory. It could keep just totals.
+- The booking ticket doesn't say whether a bad request's position counts from 0 or 1. It's the index
+  in the list, from 0, so that a caller can look the request up.
+- Nor does it say which fault is named if there are several. It's the first in the ticket's order:
+  length, period, setup, gap, visits, size. So a period is judged by the request's own mask.
 
 ## Rules that must always hold
 1. A mask has exactly the seconds of the intervals that I built it from.
@@ -19,12 +14,25 @@
    in a second that isn't.
 4. A window comes back whole, wherever the words divide it. So I lose none that's long enough, and
    get none that's too short.
-5. Time and memory follow the compressed size, and never the number of seconds.
+5. Time and memory follow the compressed sizes and the visits, and never the number of seconds.
+   Asking for a first fit in one night doesn't read through the whole year.
+6. No second is booked twice, or when the telescope isn't free. What's left is exactly the free time
+   less the visits, with their setups.
+7. A request gets none of its visits, or all of them: at full length, within its mask and period,
+   and at least its gap apart.
+8. A first fit or visit is the earliest allowed, and none is missed.
 
 ## Other rules
+- An interval that reaches outside the mask is refused and not trimmed, and masks of different sizes
+  are refused and not padded. A small change may rewrite a whole mask, and the demo need only plan a
+  few thousand targets. The owner has settled all four.
+- Booking 5,000 targets for four short visits each, in a year with bad weather, takes about a second
+  at most.
 - A size below 0 or above 2^56 isn't a `Size`, so it panics in the caller. Check one that comes from
   input with `Size.of`.
 - A second outside a mask is never set, so `has` returns false for it.
 - A window is never empty, so a minimum length below 1 is the same as 1.
 - `Interval.length` is negative for a backward interval, and panics if it doesn't fit in an Int.
-- An empty interval sets nothing, but is still refused if it lies outside the mask.
+- An empty interval sets nothing, and nothing fits in an empty period. Either is still refused if it
+  lies outside the mask.
+- A period that's both backward and outside the mask is called backward, as an interval is.
