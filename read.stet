@@ -17,6 +17,14 @@ pub fn has(mask: Pairs, second: Size) -> Bool {
   claim result == model.is_set(mask.list(), second)
 
   group = second / group_size
+  word.is_set(mask.seconds(find_pair(mask, group), group), second % group_size)
+}
+
+// The pair whose run or literal has this group, or `count` if it's after them all.
+pub inline fn find_pair(mask: Pairs, group: Size) -> Int {
+  proved require mask.is_valid()
+  claim model.falls_at(mask.list(), group, result)
+
   var low = 0, high = mask.count
   while low < high {
     invariant 0 <= low <= high <= mask.count, model.group_before(mask.list(), low) < group
@@ -26,7 +34,7 @@ pub fn has(mask: Pairs, second: Size) -> Bool {
     if mask.group(middle) < group { low = middle + 1 } else { high = middle }
   }
 
-  word.is_set(mask.seconds(low, group), second % group_size)
+  low
 }
 
 pub fn count(mask: Pairs) -> Int {

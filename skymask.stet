@@ -9,6 +9,7 @@ must only panic explicitly
 
 import ./build
 import ./combine { combine }
+import ./fit
 import ./model
 import ./pairs { Pairs }
 import ./proofs/counting
@@ -280,6 +281,34 @@ pub fn Mask.windows(self, min_length: Int = 1) -> List<Interval> {
   found = read.windows(@pairs, min_length)
   proof finding.cover(@pairs.list(), @size, min_length, found)
   found
+}
+
+// Why a length and a period can't be searched for.
+pub type BadFit = length(Int) | period(BadInterval)
+
+BadFit is Shown {
+  fn text(self) -> Text {
+    match self {
+      :length(length) => "the length {length} is below 1"
+      :period(bad) => "{bad}, so it can't be a period"
+    }
+  }
+}
+
+// The earliest interval of exactly this length that lies within the period, and has every second
+// set. It may begin partway through a window. A binary search finds the period's words, and the
+// rest aren't read.
+pub fn Mask.first_fit(self, length: Int, period: Interval) -> Interval? fails BadFit {
+  if find_bad_fit(@size, length, period) is some(bad) { fail bad }
+  room = try fit.first_room(@pairs, length, period)
+  Interval { start: room.start, end: room.start + length }
+}
+
+fn find_bad_fit(size: Size, length: Int, period: Interval) -> BadFit? {
+  if length < 1 { return :length(length) }
+  if period.end < period.start { return :period(:backward(period)) }
+  if period.start < 0 or period.end > size { return :period(:outside(period)) }
+  none
 }
 
 // The compressed size, in words of eight bytes.

@@ -31,6 +31,7 @@ type Job =
   | long_windows
   | all_windows
   | has
+  | first_fit
 
 // Each window of `early` overlaps one of `late`, and `sparse` has a window for every 64 of theirs.
 data Load {
@@ -93,7 +94,8 @@ fn time_per_window(job: Job, load: Load) -> F64 {
   (Clock.monotonic() - start).float_seconds() / F64(many)
 }
 
-// `has` asks about other seconds at each turn, or an optimizer could reuse its answers.
+// `has` and `first_fit` ask about other seconds at each turn, or an optimizer could reuse their
+// answers.
 fn run(job: Job, load: Load, turn: Int) -> Int {
   size = load.early.size
   match job {
@@ -108,5 +110,13 @@ fn run(job: Job, load: Load, turn: Int) -> Int {
     :long_windows => load.early.windows(min_length: 100).size
     :all_windows => load.early.windows().size
     :has => load.intervals.count(interval => load.early.has(interval.start + turn % 128))
+    :first_fit => load.intervals.count(night => just_fits(load.early, night, turn % 128))
   }
+}
+
+// The longer length fits in no later window either, so a search that ran on would read them all.
+fn just_fits(mask: Mask, night: Interval, delay: Int) -> Bool {
+  rest = Interval { start: night.start + delay, end: night.end }
+  wider = Interval { start: rest.start, end: night.end + 200 }
+  mask.first_fit(rest.length(), wider) == rest and mask.first_fit(night.length() + 1, wider) is none
 }

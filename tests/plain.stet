@@ -37,3 +37,15 @@ pub fn windows(bits: [Bool], min_length: Int) -> List<Interval> {
 
   found
 }
+
+pub fn first_fit(bits: [Bool], length: Int, period: Interval) -> Interval? {
+  for start in period.start..period.end {
+    if length <= period.end - start and are_set(bits, start, start + length) {
+      return Interval { start, end: start + length }
+    }
+  }
+
+  none
+}
+
+fn are_set(bits: [Bool], start: Int, end: Int) -> Bool { bits[start..end].all(is_set => is_set) }
