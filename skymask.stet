@@ -17,6 +17,8 @@ import ./proofs/equality
 import ./proofs/finding
 import ./read
 
+part booking
+
 // The seconds from `start` up to `end`, which isn't included.
 pub data Interval { start: Int, end: Int }
 

@@ -1,7 +1,7 @@
 // The model that the package is tested against: a mask as a plain array, with a Bool for each
 // second. It's written from the spec, and shares no code with the package.
 
-import ../skymask { Interval }
+import ../skymask { Interval, Outcome, Request, Visit }
 
 pub fn from_intervals(size: Size, intervals: [Interval]) -> List<Bool> {
   var bits = List.filled(size, false)
@@ -49,3 +49,28 @@ pub fn first_fit(bits: [Bool], length: Int, period: Interval) -> Interval? {
 }
 
 fn are_set(bits: [Bool], start: Int, end: Int) -> Bool { bits[start..end].all(is_set => is_set) }
+
+// Books one request, whose mask has the seconds of `visible`. Each visit tries every second from 0
+// against the ticket's rules, on a copy of the free time that's only kept if they all fit.
+pub fn book(edit free: List<Bool>, visible: [Bool], request: Request) -> Outcome {
+  period = request.period else Interval { start: 0, end: free.size }
+  var left = copy free, visits = List<Visit>()
+  for _ in 0..request.visits {
+    start = List.filled_by(free.size, second => second).find_where(second => {
+      period.start <= second
+        and request.length <= period.end - second
+        and request.setup <= second
+        and visits.all(earlier => second - earlier.exposure.end >= request.gap)
+        and are_set(visible, second, second + request.length)
+        and are_set(left, second - request.setup, second + request.length)
+    }) else return :unplaced(visits.size)
+
+    setup = Interval { start: start - request.setup, end: start }
+    exposure = Interval { start, end: start + request.length }
+    left[setup.start..exposure.end].fill(false)
+    visits.push(Visit { setup, exposure })
+  }
+
+  free = left
+  :placed(visits)
+}

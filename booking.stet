@@ -1,0 +1,117 @@
+// Books observations on one telescope.
+
+part of skymask
+
+pub const max_visits = 100_000
+
+pub data Request {
+  mask: Mask,                // when the target can be observed
+  length: Int,               // how long each exposure is
+  setup: Int = 0,            // how long the telescope slews before each exposure
+  visits: Int = 1,           // how many exposures it needs
+  gap: Int = 0,              // the least time from the end of one exposure to the start of the next
+  period: Interval? = none,  // when the exposures have to be, or none for the whole mask
+}
+
+// The setup ends as the exposure starts, and both use up the telescope.
+pub data Visit { setup: Interval, exposure: Interval }
+
+// All of a request's visits, earliest first, or else how many of them did fit.
+pub type Outcome = placed(List<Visit>) | unplaced(Int)
+
+// An outcome for each request, in order, and the time that's still free.
+pub data Schedule { outcomes: List<Outcome>, free: Mask }
+
+// The first request that was refused. Its position in the list counts from 0.
+pub data BadRequest { position: Int, fault: Fault }
+
+// If a request has several of these faults, the first is named.
+pub type Fault = fit(BadFit) | setup(Int) | gap(Int) | visits(Int) | size(SizeMismatch)
+
+BadRequest is Shown {
+  fn text(self) -> Text {
+    reason = match @fault {
+      :fit(bad) => "{bad}"
+      :setup(setup) => "the setup time {setup} is negative"
+      :gap(gap) => "the gap {gap} is negative"
+      :visits(visits) => "it has {visits} visits, and may have 1 to {max_visits}"
+      :size(sizes) => "its mask has {sizes.right} seconds, and the telescope's has {sizes.left}"
+    }
+
+    "the request at index {@position} is refused: {reason}"
+  }
+}
+
+// Books the requests in order, on a telescope that's free in this mask. Each visit goes as early as
+// it can, and a request gets all of its visits or none.
+//
+// Each request that's placed writes the free time again, however many visits it has.
+pub fn Mask.book(self, requests: [Request]) -> Schedule fails BadRequest {
+  for position, request in requests {
+    if request.find_fault(@size) is some(fault) { fail BadRequest { position, fault } }
+  }
+
+  var free = self, outcomes = List<Outcome>()
+  for request in requests {
+    visits = request.earliest_visits(free)
+    if visits.size == request.visits {
+      free.use_up(visits)
+      outcomes.push(:placed(visits))
+    } else {
+      outcomes.push(:unplaced(visits.size))
+    }
+  }
+
+  Schedule { outcomes, free }
+}
+
+fn Request.find_fault(self, size: Size) -> Fault? {
+  if find_bad_fit(@mask.size, @length, @period_or_all()) is some(bad) { return :fit(bad) }
+  if @setup < 0 { return :setup(@setup) }
+  if @gap < 0 { return :gap(@gap) }
+  if not (1 <= @visits <= max_visits) { return :visits(@visits) }
+  if @mask.size != size { return :size(SizeMismatch { left: size, right: @mask.size }) }
+  none
+}
+
+fn Request.period_or_all(self) -> Interval { @period else Interval { start: 0, end: @mask.size } }
+
+// As many of the request's visits as fit.
+fn Request.earliest_visits(self, free: Mask) -> List<Visit> {
+  period = @period_or_all()
+
+  // A setup can't begin before second 0, or before the last exposure has ended.
+  pause = max(@gap, @setup)
+  var visits = List<Visit>(), from = max(period.start, @setup)
+  while visits.size < @visits {
+    visit = @first_visit(free, from, period.end) else break
+    visits.push(visit)
+    if pause >= period.end - visit.exposure.end { break }
+    from = visit.exposure.end + pause
+  }
+
+  visits
+}
+
+// The earliest visit whose exposure lies in `from..until`. The free time is only read around the
+// target's windows that are long enough.
+fn Request.first_visit(self, free: Mask, from: Int, until: Int) -> Visit? {
+  var rest = Interval { start: from, end: until }
+  while rest.start < rest.end {
+    window = try fit.first_room(@mask.pairs, @length, rest)
+    with_setup = Interval { start: window.start - @setup, end: window.end }
+    if fit.first_room(free.pairs, @setup + @length, with_setup) is some(room) {
+      setup = Interval { start: room.start, end: room.start + @setup }
+      return Visit { setup, exposure: Interval { start: setup.end, end: setup.end + @length } }
+    }
+
+    rest.start = window.end
+  }
+
+  none
+}
+
+fn Mask.use_up(edit self, visits: [Visit]) {
+  used = visits.map(visit => Interval { start: visit.setup.start, end: visit.exposure.end })
+  @pairs = combine(:subtract, @pairs, from_sorted(@size, used).pairs) else return
+}

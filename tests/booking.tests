@@ -1,0 +1,191 @@
+import random
+import skymask { BadRequest, Fault, Mask, Outcome, Request, SizeMismatch, Visit }
+
+import ./plain
+import ./samples { span, spells }
+
+const always_free = Mask.full(1000)
+const huge = Int.max_value()
+
+fn mask_of(windows: [(Int, Int)]) -> Mask {
+  Mask.from_intervals(1000, windows.map(((start, end)) => span(start, end)))
+}
+
+// Each visit is its setup's start, its exposure's start and its end.
+fn placed(visits: [(Int, Int, Int)]) -> Outcome {
+  :placed(visits.map(((a, b, c)) => Visit { setup: span(a, b), exposure: span(b, c) }))
+}
+
+test "requests are taken in order, and a later one may go before the others" {
+  mask = mask_of([(100, 400)])
+  schedule = always_free.book([
+    Request { mask, length: 100, setup: 20 },
+    Request { mask, length: 100, setup: 30 },
+    Request { mask, length: 71 },
+    Request { mask: mask_of([(0, 400)]), length: 50, setup: 30 },
+  ])
+
+  expect schedule.outcomes
+    == [placed([(80, 100, 200)]), placed([(200, 230, 330)]), :unplaced(0), placed([(0, 30, 80)])]
+  expect schedule.free == mask_of([(330, 1000)])
+}
+
+test "a setup needs the telescope, but not the target's mask or period" {
+  schedule = mask_of([(0, 90), (95, 1000)]).book([
+    Request { mask: mask_of([(100, 300)]), length: 40, setup: 20 },
+    Request { mask: always_free, length: 40, setup: 20, period: span(500, 540) },
+    Request { mask: always_free, length: 10, setup: 5 },
+  ])
+
+  expect schedule.outcomes
+    == [placed([(95, 115, 155)]), placed([(480, 500, 540)]), placed([(0, 5, 15)])]
+  expect schedule.free == mask_of([(15, 90), (155, 480), (540, 1000)])
+}
+
+test "a series keeps its gap, in which setups and other visits may fall" {
+  schedule = always_free.book([
+    Request {
+      mask: mask_of([(100, 300), (600, 1000)]),
+      length: 50,
+      setup: 10,
+      visits: 3,
+      gap: 100,
+    },
+    Request { mask: mask_of([(100, 1000)]), length: 20, setup: 25, visits: 3, gap: 5 },
+  ])
+
+  expect schedule.outcomes == [
+    placed([(90, 100, 150), (240, 250, 300), (590, 600, 650)]),
+    placed([(150, 175, 195), (195, 220, 240), (300, 325, 345)]),
+  ]
+
+  expect schedule.free == mask_of([(0, 90), (345, 590), (650, 1000)])
+}
+
+test "a request that can't have all its visits uses no time" {
+  schedule = always_free.book([
+    Request { mask: mask_of([(0, 100), (500, 600)]), length: 60, visits: 3 },
+    Request { mask: mask_of([(0, 100)]), length: 100 },
+  ])
+
+  expect schedule.outcomes == [:unplaced(2), placed([(0, 0, 100)])]
+  expect schedule.free == mask_of([(100, 1000)])
+}
+
+test "a length, setup or gap may be as large as an Int" {
+  mask = always_free
+  schedule = always_free.book([
+    Request { mask, length: huge },
+    Request { mask, length: 1, setup: huge },
+    Request { mask, length: 1, visits: 2, gap: huge },
+    Request { mask, length: 1, gap: huge },
+    Request { mask, length: huge, setup: huge, visits: 100_000, gap: huge },
+  ])
+
+  expect schedule.outcomes
+    == [:unplaced(0), :unplaced(0), :unplaced(1), placed([(0, 0, 1)]), :unplaced(0)]
+  expect schedule.free == mask_of([(1, 1000)])
+}
+
+test "the longest masks are booked without expanding them" {
+  quarter = 1 << 54
+  full = Mask.full(4 * quarter)
+  schedule = full.book([Request { mask: full, length: quarter, visits: 2, gap: 2 * quarter }])
+  expect schedule.outcomes == [placed([(0, 0, quarter), (3 * quarter, 3 * quarter, 4 * quarter)])]
+  expect schedule.free == Mask.from_intervals(4 * quarter, [span(quarter, 3 * quarter)])
+}
+
+test "no requests, an empty period and a mask of no seconds are all fine" {
+  free = mask_of([(5, 700)])
+  expect free.book([]).outcomes == [] and free.book([]).free == free
+  expect free.book([Request { mask: free, length: 1, period: span(70, 70) }]).outcomes
+    == [:unplaced(0)]
+  expect Mask.full(0).book([Request { mask: Mask.full(0), length: 1 }]).outcomes == [:unplaced(0)]
+}
+
+test "a refusal names the first bad request" {
+  good = Request { mask: always_free, length: 10 }
+  short = Request { mask: Mask.full(999), length: 10 }
+  expect always_free.book([good, Request { ..good, visits: 0 }, short]) fails BadRequest {
+    position: 1,
+    fault: :visits(0),
+  }
+
+  expect always_free.book([good, short]) fails BadRequest {
+    position: 1,
+    fault: :size(SizeMismatch { left: 1000, right: 999 }),
+  }
+}
+
+fn expect_refusal(request: Request, fault: Fault, reason: Str) {
+  _ = always_free.book([request]) catch refusal {
+    expect refusal == BadRequest { position: 0, fault }
+    expect "{refusal}" == "the request at index 0 is refused: {reason}"
+    return
+  }
+
+  panic("it wasn't refused")
+}
+
+test "each of a request's faults is named, once those before it are mended" {
+  var request = Request {
+    mask: Mask.full(999),
+    length: 0,
+    setup: -1,
+    visits: 100_001,
+    gap: -2,
+    period: span(5, 4),
+  }
+
+  expect_refusal(request, :fit(:length(0)), "the length 0 is below 1")
+  request.length = 1
+  backward = "the interval 5..4 ends before it starts, so it can't be a period"
+  expect_refusal(request, :fit(:period(:backward(span(5, 4)))), backward)
+  request.period = span(0, 1000)
+  outside = "the interval 0..1000 reaches outside the mask, so it can't be a period"
+  expect_refusal(request, :fit(:period(:outside(span(0, 1000)))), outside)
+  request.period = none
+  expect_refusal(request, :setup(-1), "the setup time -1 is negative")
+  request.setup = 0
+  expect_refusal(request, :gap(-2), "the gap -2 is negative")
+  request.gap = 0
+  expect_refusal(request, :visits(100_001), "it has 100001 visits, and may have 1 to 100000")
+  request.visits = 100_000
+  sizes = SizeMismatch { left: 1000, right: 999 }
+  expect_refusal(request, :size(sizes), "its mask has 999 seconds, and the telescope's has 1000")
+}
+
+// The second round books from what the first left.
+test "booking agrees with plain arrays" (seed: Int) {
+  var rng = random.new(seed)
+  size = rng.below(2500)
+  open = if rng.below(3) == 0 { [span(0, size)] } else { spells(edit rng, size) }
+  var free = Mask.from_intervals(size, open), free_bits = plain.from_intervals(size, open)
+  for _ in 0..2 {
+    var requests = List<Request>(), expected = List<Outcome>()
+    for _ in 0..rng.below(12) {
+      visible = if rng.below(3) == 0 { [span(0, size)] } else { spells(edit rng, size) }
+      request = draw_request(edit rng, Mask.from_intervals(size, visible))
+      expected.push(plain.book(edit free_bits, plain.from_intervals(size, visible), request))
+      requests.push(request)
+    }
+
+    schedule = free.book(requests)
+    expect schedule.outcomes == expected
+    expect schedule.free == Mask.from_intervals(size, plain.windows(free_bits, 1))
+    free = schedule.free
+  }
+}
+
+fn draw_request(edit rng: random.Rng, take mask: Mask) -> Request {
+  start = rng.below(mask.size + 1)
+  period = span(start, start + rng.below(mask.size - start + 1))
+  Request {
+    mask,
+    length: 1 + rng.below(1 << rng.below(9)),
+    setup: rng.below(1 << rng.below(8)),
+    visits: 1 + rng.below(1 << rng.below(5)),
+    gap: rng.below(1 << rng.below(10)),
+    period: if rng.below(3) == 0 { period } else { none },
+  }
+}
