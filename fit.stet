@@ -9,7 +9,7 @@ import ./word { all_clear, all_set, group_size }
 pub fn first_room(mask: Pairs, length: Int, period: Interval) -> Interval? {
   var cursor = Cursor { second: period.start, at: read.find_pair(mask, period.start / group_size) }
   loop {
-    start = try cursor.after(mask, all_clear)
+    start = try cursor.after_crowd(mask, length, period.end).after(mask, all_clear)
     if period.end - start.second < length { return none }
     cursor = try start.after(mask, all_set)
     if cursor.second - start.second >= length {
@@ -33,4 +33,18 @@ inline fn Cursor.after(self, mask: Pairs, fill: u32) -> Cursor? {
   at = @at + Int(mask.group(@at) == group)
   if at >= mask.count { return none }
   Cursor { second: mask.group(at) * group_size + (mask.literals()[at] ^ fill).trailing_zeros(), at }
+}
+
+// Skips the pairs that are too close to the next edge for `length` seconds to start in them,
+// without reading their literals. In bad weather, that's most of them.
+inline fn Cursor.after_crowd(self, mask: Pairs, length: Int, until: Int) -> Cursor {
+  var second = @second, at = @at
+  while at + 1 < mask.count
+      and second < until
+      and (mask.group(at + 1) + 1) * group_size - second <= length {
+    second = (mask.group(at) + 1) * group_size
+    at += 1
+  }
+
+  Cursor { second, at }
 }
