@@ -44,14 +44,12 @@ BadRequest is Shown {
 
 // Books the requests in order, on a telescope that's free in this mask. Each visit goes as early as
 // it can, and a request gets all of its visits or none.
-//
-// Each request that's placed writes the free time again, however many visits it has.
 pub fn Mask.book(self, requests: [Request]) -> Schedule fails BadRequest {
   for position, request in requests {
     if request.find_fault(@size) is some(fault) { fail BadRequest { position, fault } }
   }
 
-  var free = self, outcomes = List<Outcome>()
+  var free = FreeTime.new(self), outcomes = List<Outcome>()
   for request in requests {
     visits = request.earliest_visits(free)
     if visits.size == request.visits {
@@ -62,7 +60,7 @@ pub fn Mask.book(self, requests: [Request]) -> Schedule fails BadRequest {
     }
   }
 
-  Schedule { outcomes, free }
+  Schedule { outcomes, free: free.to_mask() }
 }
 
 fn Request.find_fault(self, size: Size) -> Fault? {
@@ -77,7 +75,7 @@ fn Request.find_fault(self, size: Size) -> Fault? {
 fn Request.period_or_all(self) -> Interval { @period else Interval { start: 0, end: @mask.size } }
 
 // As many of the request's visits as fit.
-fn Request.earliest_visits(self, free: Mask) -> List<Visit> {
+fn Request.earliest_visits(self, free: FreeTime) -> List<Visit> {
   period = @period_or_all()
 
   // A setup can't begin before second 0, or before the last exposure has ended.
@@ -95,13 +93,13 @@ fn Request.earliest_visits(self, free: Mask) -> List<Visit> {
 
 // The earliest visit whose exposure lies in `from..until`. The free time is only read around the
 // target's windows that are long enough.
-fn Request.first_visit(self, free: Mask, from: Int, until: Int) -> Visit? {
+fn Request.first_visit(self, free: FreeTime, from: Int, until: Int) -> Visit? {
   var rest = Interval { start: from, end: until }
   while rest.start < rest.end {
     window = try fit.first_room(@mask.pairs, @length, rest)
     with_setup = Interval { start: window.start - @setup, end: window.end }
-    if fit.first_room(free.pairs, @setup + @length, with_setup) is some(room) {
-      setup = Interval { start: room.start, end: room.start + @setup }
+    if free.first_start(@setup + @length, with_setup) is some(start) {
+      setup = Interval { start, end: start + @setup }
       return Visit { setup, exposure: Interval { start: setup.end, end: setup.end + @length } }
     }
 
@@ -109,9 +107,4 @@ fn Request.first_visit(self, free: Mask, from: Int, until: Int) -> Visit? {
   }
 
   none
-}
-
-fn Mask.use_up(edit self, visits: [Visit]) {
-  used = visits.map(visit => Interval { start: visit.setup.start, end: visit.exposure.end })
-  @pairs = combine(:subtract, @pairs, from_sorted(@size, used).pairs) else return
 }

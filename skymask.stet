@@ -17,7 +17,7 @@ import ./proofs/equality
 import ./proofs/finding
 import ./read
 
-part booking
+part booking, free_time
 
 // The seconds from `start` up to `end`, which isn't included.
 pub data Interval { start: Int, end: Int }

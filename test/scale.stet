@@ -1,7 +1,8 @@
 // Checks that time follows the compressed size. Each job takes a fraction of a second, and would
 // take minutes or more if it worked through the seconds, or went back over the words.
 
-import skymask { Interval, Mask }
+import random
+import skymask { Interval, Mask, Request, Schedule }
 
 import ../demo/sky
 
@@ -10,6 +11,9 @@ const time_limit = 20s
 fn main() {
   timed("planning 5,000 targets", plan_targets)
   timed("combining a million windows", combine_many_windows)
+  timed("booking 5,000 targets in bad weather", book_targets)
+  timed("booking the longest series", book_longest_series)
+  timed("booking 100,000 requests", book_many_requests)
 }
 
 fn plan_targets() {
@@ -36,6 +40,58 @@ fn combine_many_windows() {
 
 fn repeated(start: Int, end: Int) -> List<Interval> {
   List.filled_by(window_count, i => Interval { start: i * spacing + start, end: i * spacing + end })
+}
+
+fn book_targets() {
+  var rng = random.new(1)
+  clouds = List.filled_by(200_000, _ => {
+    start = rng.below(sky.year - 60)
+    Interval { start, end: start + rng.below(60) }
+  })
+
+  free = Mask.from_intervals(sky.year, clouds).complement()
+  dark = sky.darkness()
+  requests = sky.made_up_targets(5000, seed: 1).map(target => {
+    mask = dark.intersect(sky.visibility(target))
+    Request { mask, length: 120, setup: 30, visits: 4, gap: sky.day }
+  })
+
+  schedule = free.book(requests)
+  placed = schedule.outcomes.count(outcome => outcome is :placed(_))
+  booked = booked_time(schedule)
+  if placed < 3500 { panic("too few targets were placed") }
+  if booked.intersect(free).count() != placed * 4 * 150 { panic("some visits clash") }
+  if schedule.free != free.subtract(booked) { panic("the wrong time is left") }
+}
+
+// The second series fills the gaps of the first.
+fn book_longest_series() {
+  full = Mask.full(window_count * spacing)
+  series = Request { mask: full, length: spacing, visits: 100_000, gap: spacing }
+  schedule = full.book([series, series])
+  expected = Mask.from_intervals(full.size, [Interval { start: 0, end: 200_000 * spacing }])
+  if booked_time(schedule) != expected { panic("the series are wrong") }
+  if schedule.free != expected.complement() { panic("the wrong time is left") }
+}
+
+// Each request cuts the free time again, so it would take minutes to write all of that for each.
+fn book_many_requests() {
+  size = window_count * spacing
+  windows = copy repeated(1000, 2000)[..100_000]
+  requests =
+    windows.map(window => Request { mask: Mask.from_intervals(size, [window]), length: 1000 })
+  left = Mask.full(size).book(requests.reversed()).free
+  if left.complement().windows() != windows { panic("the wrong time is left") }
+}
+
+fn booked_time(schedule: Schedule) -> Mask {
+  var booked = List<Interval>()
+  for outcome in schedule.outcomes {
+    :placed(visits) = outcome else continue
+    for visit in visits { booked.extend([visit.setup, visit.exposure]) }
+  }
+
+  Mask.from_intervals(schedule.free.size, booked)
 }
 
 fn timed<E>(name: Str, job: fn() fails E) fails E {

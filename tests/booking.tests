@@ -1,4 +1,5 @@
 import random
+import sim
 import skymask { BadRequest, Fault, Mask, Outcome, Request, SizeMismatch, Visit }
 
 import ./plain
@@ -188,4 +189,14 @@ fn draw_request(edit rng: random.Rng, take mask: Mask) -> Request {
     gap: rng.below(1 << rng.below(10)),
     period: if rng.below(3) == 0 { period } else { none },
   }
+}
+
+// This adds up all that the call allocates, with the masks and lists that it outgrows.
+test "what booking allocates follows the visits, and not the seconds" {
+  visits = 1000
+  spacing = each(200, 31_536, (1 << 56) / visits)
+  mask = Mask.full(visits * spacing)
+  requests = [Request { mask, length: spacing / 2, visits, gap: spacing / 2 }]
+  allocated = sim.bytes_allocated(() => { expect mask.book(requests).outcomes[0] is :placed(_) })
+  expect allocated <= 400 * visits
 }
