@@ -1,8 +1,9 @@
 // Plans a year of observing: for each made-up target, it finds the windows in which the sky is
-// dark, the moon is out of the way, the telescope is open and the target is high.
+// dark, the moon is out of the way, the telescope is open and the target is high. Then it books
+// the telescope for as many of them as it can.
 
 import cli
-import skymask { Interval, Mask }
+import skymask { Interval, Mask, Request, Schedule, Visit }
 import time
 
 import ./sky { day, hour, year }
@@ -10,7 +11,7 @@ import ./sky { day, hour, year }
 // Plans a year of observing for made-up targets.
 data Options {
   targets: Size = 3000,  // how many targets to make up
-  minutes: u32 = 60,     // the shortest window that's worth having
+  minutes: u32 = 60,     // the shortest window that's worth having, and each exposure's length
   seed: Int = 1,         // picks the targets
 }
 
@@ -21,7 +22,11 @@ data Plan { target: sky.Target, mask: Mask, windows: List<Interval> }
 // The masks that all targets share.
 data Site { dark: Mask, moonlit: Mask, closed: Mask }
 
+// Targets are numbered from 1.
+data Booking { target: Int, visit: Visit }
+
 const shown_plans = 5
+const slew_time = 120
 
 fn main() -> u8 {
   options = cli.read<Options>("demo") catch e { return cli.report(e) }
@@ -43,6 +48,14 @@ fn main() -> u8 {
     print_chart(site, plans[index].mask)
   }
 
+  // A window is never empty, and nor is an exposure. The telescope may slew in twilight.
+  length = max(60 * Int(options.minutes), 1)
+  var requests = List<Request>()
+  for plan in take plans {
+    requests.push(Request { mask: plan.mask, length, setup: slew_time })
+  }
+
+  print_schedule(site.closed.complement().book(requests))
   0
 }
 
@@ -99,6 +112,37 @@ fn mark(site: Site, observable: Mask, second: Int) -> Text {
   if not site.dark.has(second) { return " " }
   if site.closed.has(second) { "x" } else if site.moonlit.has(second) { "░" } else { "·" }
 }
+
+// Counts the targets that were placed, and lists the night of the first.
+fn print_schedule(schedule: Schedule) {
+  placed = schedule.outcomes.count(outcome => outcome is :placed(_)).with_commas()
+  Console.print("\n{placed} of {schedule.outcomes.size.with_commas()} targets were placed.")
+
+  var bookings = List<Booking>()
+  for index, outcome in schedule.outcomes {
+    :placed(visits) = outcome else continue
+    for visit in visits { bookings.push(Booking { target: index + 1, visit }) }
+  }
+
+  first = bookings.first() else return
+  print_timetable(bookings, night_of(first.visit))
+}
+
+fn print_timetable(bookings: [Booking], night: time.Date) {
+  Console.print("\nThe night of {month_name(night)} {night.day}:")
+  Console.print("Target  Setup  Exposure")
+  tonight = bookings.filter(booking => night_of(booking.visit) == night)
+  for booking in tonight.sorted_by(booking => booking.visit.setup.start) {
+    Visit { setup, exposure } = booking.visit
+    Console.print(
+      "{column(booking.target, 6)}  {clock_time(setup.start)}"
+        + "  {clock_time(exposure.start)} to {clock_time(exposure.end)}"
+    )
+  }
+}
+
+// A night runs from noon to noon, and has the date of its evening.
+fn night_of(visit: Visit) -> time.Date { date_of(visit.exposure.start - day / 2) }
 
 fn describe(window: Interval) -> Text {
   date = date_of(window.start)

@@ -15,8 +15,29 @@ test "it lists each target's windows, and draws the first target's nights" {
   expect lines.has("19:00                            ░·····░░░····░░░·████░░█████░░░█")
 }
 
-test "no night is twelve hours long, so there's nothing to draw" {
+test "no night is twelve hours long, so there's nothing to draw or book" {
   output = output_of(["--targets", "2", "--minutes", "720"])
   expect output.contains("0 of 2 targets can be observed.")
-  expect output.ends_with("     2  13.8h  -13°      0        0  -\n")
+  expect output.ends_with("     2  13.8h  -13°      0        0  -\n\n0 of 2 targets were placed.\n")
+}
+
+test "it books the targets, and lists the first one's night in order of time" {
+  timetable = """
+    1,274 of 3,000 targets were placed.
+
+    The night of Mar 2:
+    Target  Setup  Exposure
+       403  19:40  19:42 to 20:42
+       400  21:14  21:16 to 22:16
+       405  22:16  22:18 to 23:18
+       406  23:18  23:20 to 00:20
+       331  01:01  01:03 to 02:03
+         1  02:27  02:29 to 03:29
+    """
+  expect output_of([]).ends_with("{timetable}\n")
+}
+
+test "no targets, and no minimum length, are still fine" {
+  expect output_of(["--targets", "0"]).ends_with("0 of 0 targets were placed.\n")
+  expect output_of(["--targets", "2", "--minutes", "0"]).contains("2 of 2 targets were placed.")
 }
