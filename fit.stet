@@ -1,14 +1,33 @@
 // Searches part of a mask for a stretch of set seconds that's long enough.
 
+import ./model { Pair, are_set, is_set }
 import ./pairs { Pairs }
 import ./read
 import ./skymask { Interval }
 import ./word { all_clear, all_set, group_size }
 
+part proofs/fit
+
 // The first window that has at least `length` seconds in the period, trimmed to the period.
 pub fn first_room(mask: Pairs, length: Int, period: Interval) -> Interval? {
+  proved require mask.is_valid(), length >= 1, 0 <= period.start <= period.end <= 1 << 56
+  claim if result is some(room) {
+    period.start <= room.start
+      and room.start + length <= room.end <= period.end
+      and (every second in room.start..room.end { is_set(mask.list(), second) })
+      and (room.end == period.end or not is_set(mask.list(), room.end))
+  }
+
+  claim every start in period.start..period.end - length + 1 {
+    if are_set(mask.list(), start, length) { result is some(room) and room.start <= start }
+  }
+
   var cursor = Cursor { second: period.start, at: read.find_pair(mask, period.start / group_size) }
   loop {
+    invariant cursor.is_in(mask), period.start <= cursor.second
+    invariant has_no_fit(mask.list(), length, period.start, cursor.second)
+    decreases past_last_group - cursor.second
+
     start = try cursor.after_crowd(mask, length, period.end).after(mask, all_clear)
     if period.end - start.second < length { return none }
     cursor = try start.after(mask, all_set)
@@ -21,27 +40,58 @@ pub fn first_room(mask: Pairs, length: Int, period: Interval) -> Interval? {
 // A second, and the pair whose run or literal has it.
 data Cursor { second: Int, at: Int }
 
+const past_last_group = (model.last_group + 1) * group_size
+
+spec fn Cursor.is_in(self, mask: Pairs) -> Bool {
+  0 <= @second <= past_last_group and model.falls_at(mask.list(), @second / group_size, @at)
+}
+
 // Skips the seconds that are like `fill`, and returns none if they never end. Every literal has an
 // edge, so if they don't end in this group, they do in the next literal.
 inline fn Cursor.after(self, mask: Pairs, fill: u32) -> Cursor? {
+  proved require mask.is_valid(), @is_in(mask), fill == all_clear or fill == all_set
+  claim if result is some(next) {
+    next.is_in(mask)
+      and @second <= next.second
+      and is_set(mask.list(), next.second) != (fill == all_set)
+      and every second in @second..next.second { is_set(mask.list(), second) == (fill == all_set) }
+  } else {
+    fill == all_clear and every second: Int {
+      if second >= @second { not is_set(mask.list(), second) }
+    }
+  }
+
   group = @second / group_size
   others = (mask.seconds(@at, group) ^ fill) & word.set_from(@second % group_size)
+  proof rest_of_group(mask.list(), @second, fill)
   if others != 0 {
     return Cursor { second: group * group_size + others.trailing_zeros(), at: @at }
   }
 
   at = @at + Int(mask.group(@at) == group)
+  proof model.read_run(mask.list(), min(at, mask.count))
+  proof model.fill_after_group(mask.list(), group, @at)
+  prove model.fill_after(mask.list(), at) == fill
   if at >= mask.count { return none }
+  proof start_of_literal(mask.list(), at)
   Cursor { second: mask.group(at) * group_size + (mask.literals()[at] ^ fill).trailing_zeros(), at }
 }
 
 // Skips the pairs that are too close to the next edge for `length` seconds to start in them,
 // without reading their literals. In bad weather, that's most of them.
 inline fn Cursor.after_crowd(self, mask: Pairs, length: Int, until: Int) -> Cursor {
+  proved require mask.is_valid(), @is_in(mask)
+  claim result.is_in(mask), @second <= result.second
+  claim has_no_fit(mask.list(), length, @second, result.second)
+
   var second = @second, at = @at
   while at + 1 < mask.count
       and second < until
       and (mask.group(at + 1) + 1) * group_size - second <= length {
+    invariant Cursor { second, at }.is_in(mask), @second <= second
+    invariant has_no_fit(mask.list(), length, @second, second)
+
+    proof edge_in_the_way(mask.list(), at, length, second)
     second = (mask.group(at) + 1) * group_size
     at += 1
   }

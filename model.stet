@@ -25,6 +25,12 @@ pub spec fn is_set(list: [Pair], second: Int) -> Bool {
   second >= 0 and word.is_set(seconds(list, second / group_size), second % group_size)
 }
 
+pub spec fn are_set(list: [Pair], start: Int, length: Int) -> Bool {
+  opaque
+
+  every second in start..start + length { is_set(list, second) }
+}
+
 // Whether `start..end` is a whole stretch of set seconds.
 pub spec fn is_window(list: [Pair], start: Int, end: Int) -> Bool {
   opaque

@@ -297,13 +297,46 @@ BadFit is Shown {
   }
 }
 
+// Whether `length` seconds from `start` lie within the period, and are all set.
+pub spec fn Mask.fits(self, length: Int, period: Interval, start: Int) -> Bool {
+  period.start <= start <= period.end - length and model.are_set(@pairs.list(), start, length)
+}
+
 // The earliest interval of exactly this length that lies within the period, and has every second
 // set. It may begin partway through a window. A binary search finds the period's words, and the
 // rest aren't read.
 pub fn Mask.first_fit(self, length: Int, period: Interval) -> Interval? fails BadFit {
+  claim never panics
+  claim terminates
+  claim succeeds == (length >= 1 and 0 <= period.start <= period.end <= @size)
+  claim if fails BadFit(bad) { bad.describes(@size, length, period) }
+  claim if succeeds and result is some(found) {
+    found.end - found.start == length
+      and period.start <= found.start
+      and found.end <= period.end
+      and every second in found.start..found.end { @is_set(second) }
+  }
+
+  // It's the earliest, and none is missed.
+  claim if succeeds {
+    every start: Int {
+      if @fits(length, period, start) { result is some(found) and found.start <= start }
+    }
+  }
+
   if find_bad_fit(@size, length, period) is some(bad) { fail bad }
   room = try fit.first_room(@pairs, length, period)
   Interval { start: room.start, end: room.start + length }
+}
+
+// Whether this is the first thing that's wrong with a length and a period.
+pub spec fn BadFit.describes(self, size: Size, length: Int, period: Interval) -> Bool {
+  match self {
+    :length(bad) => bad == length and length < 1
+    :period(:backward(bad)) => length >= 1 and bad == period and bad.end < bad.start
+    :period(:outside(bad)) =>
+      length >= 1 and bad == period and bad.start <= bad.end and (bad.start < 0 or bad.end > size)
+  }
 }
 
 fn find_bad_fit(size: Size, length: Int, period: Interval) -> BadFit? {
