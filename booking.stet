@@ -45,25 +45,60 @@ BadRequest is Shown {
 // Books the requests in order, on a telescope that's free in this mask. Each visit goes as early as
 // it can, and a request gets all of its visits or none.
 pub fn Mask.book(self, requests: [Request]) -> Schedule fails BadRequest {
+  claim never panics
+  claim terminates
+  claim succeeds == every request in requests { request.is_valid(@size) }
+  claim if fails BadRequest { position, fault } {
+    0 <= position < requests.size
+      and fault.describes(requests[position], @size)
+      and every request in requests[..position] { request.is_valid(@size) }
+  }
+
+  // Each outcome is the one that rules.stet gives.
+  claim if succeeds {
+    result.outcomes.size == requests.size and every i, request in requests {
+      request.gets(self, result.outcomes[..i], result.outcomes[i])
+    }
+  }
+
+  claim if succeeds {
+    result.free.size == @size and every second: Int {
+      result.free.is_set(second) == @is_left(result.outcomes, second)
+    }
+  }
+
   for position, request in requests {
+    invariant every i in 0..position { requests[i].is_valid(@size) }
+
     if request.find_fault(@size) is some(fault) { fail BadRequest { position, fault } }
   }
 
   var free = FreeTime.new(self), outcomes = List<Outcome>()
-  for request in requests {
+  for position, request in requests {
+    invariant outcomes.size == position, free.is_left_of(self, outcomes)
+    invariant follow_rules(self, requests, outcomes)
+
     visits = request.earliest_visits(free)
+    proof series_follows_rules(request, self, outcomes, free, visits)
+    spec earlier = outcomes
     if visits.size == request.visits {
       free.use_up(visits)
       outcomes.push(:placed(visits))
     } else {
       outcomes.push(:unplaced(visits.size))
     }
+
+    prove request.gets(self, earlier, outcomes[position])
+    proof add_outcome(self, requests, earlier, outcomes[position])
   }
 
   Schedule { outcomes, free: free.to_mask() }
 }
 
 fn Request.find_fault(self, size: Size) -> Fault? {
+  claim (result is none) == @is_valid(size)
+  claim if result is some(fault) { fault.describes(self, size) }
+
   if find_bad_fit(@mask.size, @length, @period_or_all()) is some(bad) { return :fit(bad) }
   if @setup < 0 { return :setup(@setup) }
   if @gap < 0 { return :gap(@gap) }
@@ -76,12 +111,21 @@ fn Request.period_or_all(self) -> Interval { @period else Interval { start: 0, e
 
 // As many of the request's visits as fit.
 fn Request.earliest_visits(self, free: FreeTime) -> List<Visit> {
+  proved require @is_valid(free.settled.size)
+  claim @are_all_found(free, result), are_in_order(free.settled.size, result)
+
   period = @period_or_all()
 
   // A setup can't begin before second 0, or before the last exposure has ended.
   pause = max(@gap, @setup)
   var visits = List<Visit>(), from = max(period.start, @setup)
   while visits.size < @visits {
+    invariant visits.size <= @visits,
+      @are_found(free, visits),
+      are_in_order(free.settled.size, visits)
+    invariant from == @next_from(visits, visits.size), from >= period.start, from >= @setup
+    decreases @visits - visits.size
+
     visit = @first_visit(free, from, period.end) else break
     visits.push(visit)
     if pause >= period.end - visit.exposure.end { break }
@@ -94,8 +138,19 @@ fn Request.earliest_visits(self, free: FreeTime) -> List<Visit> {
 // The earliest visit whose exposure lies in `from..until`. The free time is only read around the
 // target's windows that are long enough.
 fn Request.first_visit(self, free: FreeTime, from: Int, until: Int) -> Visit? {
+  proved require @is_valid(free.settled.size)
+  proved require from >= @bounds().start, from >= @setup, until == @bounds().end
+  claim if result is some(visit) {
+    @is_first(free, from, visit)
+  } else {
+    @has_no_room(free, from, until)
+  }
+
   var rest = Interval { start: from, end: until }
   while rest.start < rest.end {
+    invariant from <= rest.start, rest.end == until, @has_no_room(free, from, rest.start)
+    decreases until - rest.start
+
     window = try fit.first_room(@mask.pairs, @length, rest)
     with_setup = Interval { start: window.start - @setup, end: window.end }
     if free.first_start(@setup + @length, with_setup) is some(start) {

@@ -5,20 +5,52 @@ part of skymask
 // A second is free if it's set in both masks. Bad weather can make `settled` too large to write
 // again for each request, so the latest visits are only taken out of `recent`, which stays small.
 type FreeTime { settled: Mask, recent: Mask }
+  claim @settled.size == @recent.size
+
+spec fn FreeTime.is_set(self, second: Int) -> Bool {
+  @settled.is_set(second) and @recent.is_set(second)
+}
+
+spec fn FreeTime.has_room(self, start: Int, length: Int) -> Bool {
+  model.are_set(@settled.pairs.list(), start, length)
+    and model.are_set(@recent.pairs.list(), start, length)
+}
 
 fn FreeTime.new(take free: Mask) -> FreeTime {
+  claim result.settled.size == free.size
+  claim every second: Int { result.is_set(second) == free.is_set(second) }
+
   FreeTime { recent: Mask.full(free.size), settled: free }
 }
 
 fn FreeTime.to_mask(self) -> Mask {
+  claim result.size == @settled.size
+  claim every second: Int { result.is_set(second) == @is_set(second) }
+
   pairs_left = combine(:intersect, @settled.pairs, @recent.pairs) else copy @settled.pairs
   Mask { size: @settled.size, pairs: pairs_left }
 }
 
 // The earliest start of `length` free seconds in the period.
 fn FreeTime.first_start(self, length: Int, period: Interval) -> Int? {
+  proved require length >= 1, 0 <= period.start <= period.end <= @settled.size
+  claim if result is some(first) {
+    period.start <= first <= period.end - length and @has_room(first, length)
+  }
+
+  claim every start in period.start..period.end - length + 1 {
+    if @has_room(start, length) { result is some(first) and first <= start }
+  }
+
   var rest = period
   loop {
+    invariant period.start <= rest.start <= rest.end, rest.end == period.end
+    invariant every start in period.start..min(rest.start, period.end - length + 1) {
+      not @has_room(start, length)
+    }
+
+    decreases rest.end - rest.start
+
     window = try fit.first_room(@settled.pairs, length, rest)
     if fit.first_room(@recent.pairs, length, window) is some(room) { return room.start }
     rest.start = window.end
@@ -26,6 +58,12 @@ fn FreeTime.first_start(self, length: Int, period: Interval) -> Int? {
 }
 
 fn FreeTime.use_up(edit self, visits: [Visit]) {
+  proved require are_in_order(@settled.size, visits)
+  claim @settled.size == old @settled.size
+  claim every second: Int {
+    @is_set(second) == ((old self).is_set(second) and not occupy(visits, second))
+  }
+
   spans = visits.map(visit => Interval { start: visit.setup.start, end: visit.exposure.end })
   used = from_sorted(@recent.size, spans)
   @recent.pairs = combine(:subtract, @recent.pairs, used.pairs) else return

@@ -17,7 +17,7 @@ import ./proofs/equality
 import ./proofs/finding
 import ./read
 
-part booking, free_time
+part booking, free_time, rules, proofs/booking
 
 // The seconds from `start` up to `end`, which isn't included.
 pub data Interval { start: Int, end: Int }

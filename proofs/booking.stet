@@ -1,0 +1,136 @@
+// Lemmas for booking. The search only knows the free time and a second to start from, and these
+// show that it follows rules.stet.
+
+part of skymask
+
+spec fn Request.has_room(self, free: FreeTime, start: Int) -> Bool {
+  @mask.fits(@length, @bounds(), start) and free.has_room(start - @setup, @setup + @length)
+}
+
+// No exposure can start in `from..until`.
+spec fn Request.has_no_room(self, free: FreeTime, from: Int, until: Int) -> Bool {
+  every start in from..until { not @has_room(free, start) }
+}
+
+spec fn Request.is_first(self, free: FreeTime, from: Int, visit: Visit) -> Bool {
+  @is_whole(visit)
+    and from <= visit.exposure.start
+    and @has_room(free, visit.exposure.start)
+    and @has_no_room(free, from, visit.exposure.start)
+}
+
+// Where the search starts after the first `count` visits.
+spec fn Request.next_from(self, visits: [Visit], count: Int) -> Int {
+  if 0 < count <= visits.size {
+    visits[count - 1].exposure.end + max(@gap, @setup)
+  } else {
+    max(@bounds().start, @setup)
+  }
+}
+
+spec fn Request.are_found(self, free: FreeTime, visits: [Visit]) -> Bool {
+  every i, visit in visits { @is_first(free, @next_from(visits, i), visit) }
+}
+
+spec fn Request.are_all_found(self, free: FreeTime, visits: [Visit]) -> Bool {
+  visits.size <= @visits
+    and @are_found(free, visits)
+    and (visits.size == @visits
+      or @has_no_room(free, @next_from(visits, visits.size), @bounds().end))
+}
+
+spec fn are_in_order(size: Size, visits: [Visit]) -> Bool {
+  (every visit in visits { 0 <= visit.setup.start < visit.exposure.end <= size })
+    and every j in 0..visits.size {
+      every i in 0..j { visits[i].exposure.end <= visits[j].setup.start }
+    }
+}
+
+spec fn FreeTime.is_left_of(self, given: Mask, outcomes: [Outcome]) -> Bool {
+  @settled.size == given.size
+    and every second: Int { @is_set(second) == given.is_left(outcomes, second) }
+}
+
+spec fn follow_rules(given: Mask, requests: [Request], outcomes: [Outcome]) -> Bool {
+  outcomes.size <= requests.size
+    and every i, outcome in outcomes { requests[i].gets(given, outcomes[..i], outcome) }
+}
+
+// After its first `count` visits, a request may start wherever the search would find room.
+proof fn may_start_in_room(
+  request: Request,
+  given: Mask,
+  earlier: [Outcome],
+  free: FreeTime,
+  visits: [Visit],
+  count: Int,
+  start: Int,
+) {
+  require request.is_valid(given.size), free.is_left_of(given, earlier)
+  require are_in_order(given.size, visits), 0 <= count <= visits.size
+  claim request.may_start(given, earlier, visits[..count], start)
+    == (start >= request.next_from(visits, count) and request.has_room(free, start))
+
+  first = start - request.setup
+  if request.may_start(given, earlier, visits[..count], start) {
+    prove every second in first..start + request.length {
+      given.is_left(earlier, second) and not occupy(visits[..count], second)
+    }
+
+    prove given.is_left(earlier, first), first >= 0
+    prove free.has_room(first, request.setup + request.length)
+    if count > 0 {
+      last = visits[..count][count - 1].exposure.end - 1
+      prove occupy(visits[..count], last), last + request.gap < start, last < first
+    }
+  } else if start >= request.next_from(visits, count) and request.has_room(free, start) {
+    prove every visit in visits[..count] {
+      visit.exposure.end + max(request.gap, request.setup) <= start
+    }
+
+    prove every second in first..start + request.length { free.is_set(second) }
+    unfold request.may_start(given, earlier, visits[..count], start)
+  }
+}
+
+proof fn series_follows_rules(
+  request: Request,
+  given: Mask,
+  earlier: [Outcome],
+  free: FreeTime,
+  visits: [Visit],
+) {
+  require request.is_valid(given.size), free.is_left_of(given, earlier)
+  require are_in_order(given.size, visits), request.are_all_found(free, visits)
+  claim request.is_series(given, earlier, visits)
+
+  prove every i, visit in visits { request.is_next(given, earlier, visits[..i], visit) } by {
+    may_start_in_room(request, given, earlier, free, visits, i, visit.exposure.start)
+    prove every start: Int {
+      if request.may_start(given, earlier, visits[..i], start) { visit.exposure.start <= start }
+    } by {
+      may_start_in_room(request, given, earlier, free, visits, i, start)
+    }
+  }
+
+  if visits.size < request.visits {
+    prove every start: Int { not request.may_start(given, earlier, visits, start) } by {
+      may_start_in_room(request, given, earlier, free, visits, visits.size, start)
+    }
+  }
+}
+
+proof fn add_outcome(given: Mask, requests: [Request], earlier: [Outcome], outcome: Outcome) {
+  spec outcomes = earlier + [outcome]
+
+  require follow_rules(given, requests, earlier), earlier.size < requests.size
+  require requests[earlier.size].gets(given, earlier, outcome)
+
+  claim follow_rules(given, requests, outcomes)
+  claim every second: Int {
+    given.is_left(outcomes, second)
+      == (given.is_left(earlier, second) and not occupy(outcome.visits(), second))
+  }
+
+  prove every i in 0..earlier.size + 1 { identical(outcomes[..i], earlier[..i]) }
+}
