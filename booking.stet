@@ -67,6 +67,12 @@ pub fn Mask.book(self, requests: [Request]) -> Schedule fails BadRequest {
     }
   }
 
+  // Whatever those rules say, no visits clash, and none is useless.
+  claim if succeeds { never_clash(result.outcomes) }
+  claim if succeeds {
+    every i, request in requests { request.is_served(self, result.outcomes[i].visits()) }
+  }
+
   for position, request in requests {
     invariant every i in 0..position { requests[i].is_valid(@size) }
 
@@ -92,6 +98,7 @@ pub fn Mask.book(self, requests: [Request]) -> Schedule fails BadRequest {
     proof add_outcome(self, requests, earlier, outcomes[position])
   }
 
+  proof rules_do_no_harm(self, requests, outcomes)
   Schedule { outcomes, free: free.to_mask() }
 }
 

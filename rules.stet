@@ -103,3 +103,35 @@ pub spec fn Request.gets(self, free: Mask, earlier: [Outcome], outcome: Outcome)
       and any visits: List<Visit> { visits.size == count and @is_series(free, earlier, visits) }
   }
 }
+
+// The last two say what must never go wrong, without using the rules above.
+
+// No two visits share a second, whether they're of one request or of two.
+pub spec fn never_clash(outcomes: [Outcome]) -> Bool {
+  opaque
+
+  every i, one in outcomes {
+    every j, other in outcomes {
+      every m, a in one.visits() {
+        every n, b in other.visits() {
+          (i == j and m == n) or a.exposure.end <= b.setup.start or b.exposure.end <= a.setup.start
+        }
+      }
+    }
+  }
+}
+
+// The request has no visits or all of them. Each is whole, has the telescope and the target, lies
+// in the period, and keeps the gap.
+pub spec fn Request.is_served(self, free: Mask, visits: [Visit]) -> Bool {
+  opaque
+
+  (visits.size == 0 or visits.size == @visits) and every i, visit in visits {
+    @is_whole(visit)
+      and (every second in visit.setup.start..visit.exposure.end { free.is_set(second) })
+      and (every second in visit.exposure.start..visit.exposure.end { @mask.is_set(second) })
+      and @bounds().start <= visit.exposure.start
+      and visit.exposure.end <= @bounds().end
+      and (i == 0 or visit.exposure.start - visits[i - 1].exposure.end >= @gap)
+  }
+}

@@ -134,3 +134,93 @@ proof fn add_outcome(given: Mask, requests: [Request], earlier: [Outcome], outco
 
   prove every i in 0..earlier.size + 1 { identical(outcomes[..i], earlier[..i]) }
 }
+
+spec fn is_apart_from(visit: Visit, others: [Visit]) -> Bool {
+  every other in others {
+    other.exposure.end <= other.setup.start
+      or other.exposure.end <= visit.setup.start
+      or visit.exposure.end <= other.setup.start
+  }
+}
+
+// Two visits that overlapped would share the later one's first second.
+proof fn shares_no_second(visit: Visit, others: [Visit]) {
+  require visit.setup.start < visit.exposure.end
+  require every second in visit.setup.start..visit.exposure.end { not occupy(others, second) }
+  claim is_apart_from(visit, others)
+
+  prove every other in others {
+    max(visit.setup.start, other.setup.start) >= min(visit.exposure.end, other.exposure.end)
+  } by {
+    second = max(visit.setup.start, other.setup.start)
+    prove if second < visit.exposure.end { not occupy(others, second) }
+  }
+}
+
+spec fn is_clear_of(earlier: [Outcome], own: [Visit], visit: Visit) -> Bool {
+  visit.setup.start < visit.exposure.end
+    and is_apart_from(visit, own)
+    and every outcome in earlier { is_apart_from(visit, outcome.visits()) }
+}
+
+proof fn visit_does_no_harm(
+  request: Request,
+  given: Mask,
+  earlier: [Outcome],
+  own: [Visit],
+  visit: Visit,
+) {
+  require request.is_valid(given.size), request.is_next(given, earlier, own, visit)
+  claim request.is_whole(visit), is_clear_of(earlier, own, visit)
+  claim every second in visit.setup.start..visit.exposure.end { given.is_set(second) }
+  claim every second in visit.exposure.start..visit.exposure.end { request.mask.is_set(second) }
+  claim request.bounds().start <= visit.exposure.start, visit.exposure.end <= request.bounds().end
+  claim every other in own { other.exposure.end + request.gap <= visit.exposure.start }
+
+  prove request.is_whole(visit), request.may_start(given, earlier, own, visit.exposure.start)
+  prove every second in visit.setup.start..visit.exposure.end {
+    given.is_left(earlier, second) and not occupy(own, second)
+  }
+
+  shares_no_second(visit, own)
+  prove every outcome in earlier { is_apart_from(visit, outcome.visits()) } by {
+    shares_no_second(visit, outcome.visits())
+  }
+}
+
+proof fn outcome_does_no_harm(request: Request, given: Mask, earlier: [Outcome], outcome: Outcome) {
+  spec visits = outcome.visits()
+
+  require request.is_valid(given.size), request.gets(given, earlier, outcome)
+
+  claim request.is_served(given, visits)
+  claim every i, visit in visits { is_clear_of(earlier, visits[..i], visit) }
+
+  prove every i, visit in visits { request.is_next(given, earlier, visits[..i], visit) }
+  prove every i, visit in visits {
+    is_clear_of(earlier, visits[..i], visit)
+      and request.is_whole(visit)
+      and (every second in visit.setup.start..visit.exposure.end { given.is_set(second) })
+      and (every second in visit.exposure.start..visit.exposure.end { request.mask.is_set(second) })
+      and request.bounds().start <= visit.exposure.start
+      and visit.exposure.end <= request.bounds().end
+      and (i == 0 or visit.exposure.start - visits[..i][i - 1].exposure.end >= request.gap)
+  } by {
+    visit_does_no_harm(request, given, earlier, visits[..i], visit)
+  }
+}
+
+proof fn rules_do_no_harm(given: Mask, requests: [Request], outcomes: [Outcome]) {
+  require every request in requests { request.is_valid(given.size) }
+  require follow_rules(given, requests, outcomes)
+  claim never_clash(outcomes)
+  claim every i, outcome in outcomes { requests[i].is_served(given, outcome.visits()) }
+
+  prove every i, outcome in outcomes {
+    requests[i].is_served(given, outcome.visits()) and every m, visit in outcome.visits() {
+      is_clear_of(outcomes[..i], outcome.visits()[..m], visit)
+    }
+  } by {
+    outcome_does_no_harm(requests[i], given, outcomes[..i], outcome)
+  }
+}
