@@ -81,8 +81,9 @@ pub fn Mask.book(self, requests: [Request]) -> Schedule fails BadRequest {
 
   var free = FreeTime.new(self), outcomes = List<Outcome>()
   for position, request in requests {
-    invariant outcomes.size == position, free.is_left_of(self, outcomes)
+    // The outcomes so far follow the rules, and `free` is what they've left.
     invariant follow_rules(self, requests, outcomes)
+    invariant outcomes.size == position, free.is_left_of(self, outcomes)
 
     visits = request.earliest_visits(free)
     proof series_follows_rules(request, self, outcomes, free, visits)
@@ -94,7 +95,6 @@ pub fn Mask.book(self, requests: [Request]) -> Schedule fails BadRequest {
       outcomes.push(:unplaced(visits.size))
     }
 
-    prove request.gets(self, earlier, outcomes[position])
     proof add_outcome(self, requests, earlier, outcomes[position])
   }
 
@@ -127,9 +127,8 @@ fn Request.earliest_visits(self, free: FreeTime) -> List<Visit> {
   pause = max(@gap, @setup)
   var visits = List<Visit>(), from = max(period.start, @setup)
   while visits.size < @visits {
-    invariant visits.size <= @visits,
-      @are_found(free, visits),
-      are_in_order(free.settled.size, visits)
+    // Each visit is the first that has room after the one before it.
+    invariant @are_found(free, visits), are_in_order(free.settled.size, visits)
     invariant from == @next_from(visits, visits.size), from >= period.start, from >= @setup
     decreases @visits - visits.size
 

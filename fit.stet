@@ -71,7 +71,6 @@ inline fn Cursor.after(self, mask: Pairs, fill: u32) -> Cursor? {
   at = @at + Int(mask.group(@at) == group)
   proof model.read_run(mask.list(), min(at, mask.count))
   proof model.fill_after_group(mask.list(), group, @at)
-  prove model.fill_after(mask.list(), at) == fill
   if at >= mask.count { return none }
   proof start_of_literal(mask.list(), at)
   Cursor { second: mask.group(at) * group_size + (mask.literals()[at] ^ fill).trailing_zeros(), at }
@@ -88,7 +87,7 @@ inline fn Cursor.after_crowd(self, mask: Pairs, length: Int, until: Int) -> Curs
   while at + 1 < mask.count
       and second < until
       and (mask.group(at + 1) + 1) * group_size - second <= length {
-    invariant Cursor { second, at }.is_in(mask), @second <= second
+    // Nothing fits in what's been skipped.
     invariant has_no_fit(mask.list(), length, @second, second)
 
     proof edge_in_the_way(mask.list(), at, length, second)

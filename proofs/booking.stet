@@ -73,23 +73,11 @@ proof fn may_start_in_room(
 
   first = start - request.setup
   if request.may_start(given, earlier, visits[..count], start) {
-    prove every second in first..start + request.length {
-      given.is_left(earlier, second) and not occupy(visits[..count], second)
-    }
-
-    prove given.is_left(earlier, first), first >= 0
     prove free.has_room(first, request.setup + request.length)
     if count > 0 {
       last = visits[..count][count - 1].exposure.end - 1
       prove occupy(visits[..count], last), last + request.gap < start, last < first
     }
-  } else if start >= request.next_from(visits, count) and request.has_room(free, start) {
-    prove every visit in visits[..count] {
-      visit.exposure.end + max(request.gap, request.setup) <= start
-    }
-
-    prove every second in first..start + request.length { free.is_set(second) }
-    unfold request.may_start(given, earlier, visits[..count], start)
   }
 }
 
@@ -131,8 +119,6 @@ proof fn add_outcome(given: Mask, requests: [Request], earlier: [Outcome], outco
     given.is_left(outcomes, second)
       == (given.is_left(earlier, second) and not occupy(outcome.visits(), second))
   }
-
-  prove every i in 0..earlier.size + 1 { identical(outcomes[..i], earlier[..i]) }
 }
 
 spec fn is_apart_from(visit: Visit, others: [Visit]) -> Bool {
@@ -178,14 +164,8 @@ proof fn visit_does_no_harm(
   claim every other in own { other.exposure.end + request.gap <= visit.exposure.start }
 
   prove request.is_whole(visit), request.may_start(given, earlier, own, visit.exposure.start)
-  prove every second in visit.setup.start..visit.exposure.end {
-    given.is_left(earlier, second) and not occupy(own, second)
-  }
 
   shares_no_second(visit, own)
-  prove every outcome in earlier { is_apart_from(visit, outcome.visits()) } by {
-    shares_no_second(visit, outcome.visits())
-  }
 }
 
 proof fn outcome_does_no_harm(request: Request, given: Mask, earlier: [Outcome], outcome: Outcome) {
@@ -196,7 +176,6 @@ proof fn outcome_does_no_harm(request: Request, given: Mask, earlier: [Outcome],
   claim request.is_served(given, visits)
   claim every i, visit in visits { is_clear_of(earlier, visits[..i], visit) }
 
-  prove every i, visit in visits { request.is_next(given, earlier, visits[..i], visit) }
   prove every i, visit in visits {
     is_clear_of(earlier, visits[..i], visit)
       and request.is_whole(visit)

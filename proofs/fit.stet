@@ -52,7 +52,6 @@ proof fn start_of_literal(list: [Pair], at: Int) {
 
   model.pair_is_valid(list, at)
   model.read_literal(list, at)
-  lowest_other(list[at].literal, fill, 0)
 }
 
 // A stretch that reaches past the next pair's literal has to cross its edge.
@@ -63,12 +62,7 @@ proof fn edge_in_the_way(list: [Pair], at: Int, length: Int, from: Int) {
 
   model.pair_is_valid(list, at + 1)
   model.read_literal(list, at)
-  start_of_literal(list, at + 1)
-  clear = if model.fill_after(list, at + 1) == all_clear {
-    model.run_start(list, at + 1) - 1
-  } else {
-    list[at + 1].group * group_size + (list[at + 1].literal ^ all_set).trailing_zeros()
-  }
 
-  prove not is_set(list, clear)
+  // Either the run between the literals is clear, or the second at the edge is.
+  start_of_literal(list, at + 1)
 }
