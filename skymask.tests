@@ -419,6 +419,7 @@ test "what a call allocates follows the windows, and not the seconds" {
 
   expect allocated.all(bytes => bytes <= 100 * count)
   expect allocated_by(() => a.count() + Int(a.has(10))) == 0
+  expect allocated_by(() => Int(a.first_fit(spacing, span(0, size)) is none)) == 0
 }
 
 // No window of one mask touches one of the other, so each result has all the edges of both.
