@@ -122,7 +122,7 @@ These are proved for masks of every size, whichever of the fast and plain ways a
 - **The fast ways.** In masks of under 2^34 seconds, the plain ways aren't used to count, to find windows with a minimum from a minute to 544 years, to combine masks of 100 words or more in all, or to build from sorted intervals with no two edges in one group.
 - **Panics and ending.** Each of `Mask`'s methods ends, and none panics, unless memory runs out. The package's one panic is in `Interval.length`, for an interval whose length doesn't fit in an Int. No window of a mask is that long.
 
-They rest on a claim of `Mask` itself, that its words are valid: the groups are in order, each run carries on from the literal before it, each literal has an edge, and the padding is in place. model.stet says what those words mean, and the lemmas are in proofs/. About 30 indexes and sums that can't fail are still checked at run time. A program that adds the package proves some of these claims again, so `stet add` takes about half a minute, and the first proof 10 to 20 seconds.
+They rest on a claim of `Mask` itself, that its words are valid: the groups are in order, each run carries on from the literal before it, each literal has an edge, and the padding is in place. model.stet says what those words mean, and the lemmas are in proofs/. About 45 indexes and sums that can't fail are still checked at run time. A program that adds the package proves some of these claims again, so `stet add` takes about half a minute, and the first proof 10 to 20 seconds.
 
 These are only tested:
 - **That time follows the compressed size.** test/growth.stet times building, combining, reading and one night's first fit on 64 times the windows and on up to 8,192 times the seconds, in masks that take the same ways as a year's. It fails if a window takes over 10 times as long, so it wouldn't notice a smaller slowdown, or one that's the same at every size, as when a loop is no longer vectorized. test/scale.stet allows 20 s each to plan 5,000 targets and to book them, and, in masks of 2^56 seconds, for a million windows, 100,000 visits and 100,000 requests. That booking takes under a second was measured by hand.
