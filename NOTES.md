@@ -1,10 +1,9 @@
 # Notes
 
 ## Open questions
-- The booking ticket doesn't say whether a bad request's position counts from 0 or 1. It's the index
-  in the list, from 0, so that a caller can look the request up.
-- Nor does it say which fault is named if there are several. It's the first in the ticket's order:
-  length, period, setup, gap, visits, size. So a period is judged by the request's own mask.
+- Callers needn't change for the step, yet a bad step is refused like the other faults. That takes
+  a new case of `BadFit`, so a caller whose `match` lists every case, with no `else`, needs one more
+  arm. `Fault` has no new case, since a request's bad step is `:fit(:step(…))`.
 
 ## Rules that must always hold
 1. A mask has exactly the seconds of the intervals that I built it from.
@@ -21,13 +20,18 @@
 7. A request gets none of its visits, or all of them: at full length, within its mask and period,
    and at least its gap apart.
 8. A first fit or visit is the earliest allowed, and none is missed.
+9. Every exposure and first fit starts on a multiple of its step, counted from second 0 of the mask.
+   The time spent waiting for one stays free.
+10. A step of 1, or none, rules out no start, and a caller needn't give one.
 
 ## Other rules
 - An interval that reaches outside the mask is refused and not trimmed, and masks of different sizes
   are refused and not padded. A small change may rewrite a whole mask, and the demo need only plan a
   few thousand targets. The owner has settled all four.
 - Booking 5,000 targets for four short visits each, in a year with bad weather, takes about a second
-  at most.
+  at most. The owner accepts some seconds if they're observable day and night under 200,000 clouds.
+- Of several faults, the first in this order is named: length, period, setup, gap, visits, size,
+  step. So a period is judged by the request's own mask.
 - A size below 0 or above 2^56 isn't a `Size`, so it panics in the caller. Check one that comes from
   input with `Size.of`.
 - A second outside a mask is never set, so `has` returns false for it.
