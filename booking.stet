@@ -157,7 +157,7 @@ fn Request.first_visit(self, free: FreeTime, from: Int, until: Int) -> Visit? {
     invariant from <= rest.start, rest.end == until, @has_no_room(free, from, rest.start)
     decreases until - rest.start
 
-    window = try fit.first_room(@mask.pairs, @length, rest)
+    window = try fit.first_room(@mask.pairs, @length, rest, Grid { step: 1 })
     with_setup = Interval { start: window.start - @setup, end: window.end }
     if free.first_start(@setup + @length, with_setup) is some(start) {
       setup = Interval { start, end: start + @setup }

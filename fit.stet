@@ -8,9 +8,23 @@ import ./word { all_clear, all_set, group_size }
 
 part proofs/fit
 
-// The first window that has at least `length` seconds in the period, trimmed to the period.
-pub fn first_room(mask: Pairs, length: Int, period: Interval) -> Interval? {
+// The seconds at which a stretch may start: those that are `lead` before a multiple of `step`.
+pub data Grid { step: Int, lead: Int = 0 }
+
+// The first of them from this second on.
+fn Grid.next(self, second: Int) -> Int {
+  proved require @is_valid(), 0 <= second <= 1 << 56
+
+  (second + @lead).round_up(@step) - @lead
+}
+
+pub spec fn Grid.is_valid(self) -> Bool { @step >= 1 and 0 <= @lead <= 1 << 56 }
+
+// The first window that has at least `length` seconds in the period, from a second of the grid.
+// It's trimmed to that second and to the period.
+pub fn first_room(mask: Pairs, length: Int, period: Interval, grid: Grid) -> Interval? {
   proved require mask.is_valid(), length >= 1, 0 <= period.start <= period.end <= 1 << 56
+  proved require grid.is_valid()
   claim if result is some(room) {
     period.start <= room.start
       and room.start + length <= room.end <= period.end
@@ -31,8 +45,12 @@ pub fn first_room(mask: Pairs, length: Int, period: Interval) -> Interval? {
     start = try cursor.after_crowd(mask, length, period.end).after(mask, all_clear)
     if period.end - start.second < length { return none }
     cursor = try start.after(mask, all_set)
-    if cursor.second - start.second >= length {
-      return Interval { start: start.second, end: min(cursor.second, period.end) }
+    if cursor.second - start.second < length { continue }
+
+    first = grid.next(start.second)
+    if period.end - first < length { return none }
+    if cursor.second - first >= length {
+      return Interval { start: first, end: min(cursor.second, period.end) }
     }
   }
 }

@@ -51,8 +51,11 @@ fn FreeTime.first_start(self, length: Int, period: Interval) -> Int? {
 
     decreases rest.end - rest.start
 
-    window = try fit.first_room(@settled.pairs, length, rest)
-    if fit.first_room(@recent.pairs, length, window) is some(room) { return room.start }
+    window = try fit.first_room(@settled.pairs, length, rest, Grid { step: 1 })
+    if fit.first_room(@recent.pairs, length, window, Grid { step: 1 }) is some(room) {
+      return room.start
+    }
+
     rest.start = window.end
   }
 }

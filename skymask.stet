@@ -9,7 +9,7 @@ must only panic explicitly
 
 import ./build
 import ./combine { combine }
-import ./fit
+import ./fit { Grid }
 import ./model
 import ./pairs { Pairs }
 import ./proofs/counting
@@ -285,14 +285,15 @@ pub fn Mask.windows(self, min_length: Int = 1) -> List<Interval> {
   found
 }
 
-// Why a length and a period can't be searched for.
-pub type BadFit = length(Int) | period(BadInterval)
+// Why a length, a period and a step can't be searched for.
+pub type BadFit = length(Int) | period(BadInterval) | step(Int)
 
 BadFit is Shown {
   fn text(self) -> Text {
     match self {
       :length(length) => "the length {length} is below 1"
       :period(bad) => "{bad}, so it can't be a period"
+      :step(step) => "the step {step} is below 1"
     }
   }
 }
@@ -302,14 +303,22 @@ pub spec fn Mask.fits(self, length: Int, period: Interval, start: Int) -> Bool {
   period.start <= start <= period.end - length and model.are_set(@pairs.list(), start, length)
 }
 
-// The earliest interval of exactly this length that lies within the period, and has every second
-// set. It may begin partway through a window. A binary search finds the period's words, and the
-// rest aren't read.
-pub fn Mask.first_fit(self, length: Int, period: Interval) -> Interval? fails BadFit {
+// The earliest interval of exactly this length that lies within the period, starts on a multiple of
+// the step, and has every second set. It may begin partway through a window. A binary search finds
+// the period's words, and the rest aren't read.
+pub fn Mask.first_fit(self, length: Int, period: Interval, step: Int = 1) -> Interval?
+    fails BadFit {
   claim never panics
   claim terminates
-  claim succeeds == (length >= 1 and 0 <= period.start <= period.end <= @size)
-  claim if fails BadFit(bad) { bad.describes(@size, length, period) }
+  claim succeeds == (length >= 1 and 0 <= period.start <= period.end <= @size and step >= 1)
+  claim if fails BadFit(bad) {
+    if length >= 1 and 0 <= period.start <= period.end <= @size {
+      bad == :step(step)
+    } else {
+      bad.describes(@size, length, period)
+    }
+  }
+
   claim if succeeds and result is some(found) {
     found.end - found.start == length
       and period.start <= found.start
@@ -325,7 +334,8 @@ pub fn Mask.first_fit(self, length: Int, period: Interval) -> Interval? fails Ba
   }
 
   if find_bad_fit(@size, length, period) is some(bad) { fail bad }
-  room = try fit.first_room(@pairs, length, period)
+  if step < 1 { fail :step(step) }
+  room = try fit.first_room(@pairs, length, period, Grid { step })
   Interval { start: room.start, end: room.start + length }
 }
 
@@ -336,6 +346,7 @@ pub spec fn BadFit.describes(self, size: Size, length: Int, period: Interval) ->
     :period(:backward(bad)) => length >= 1 and bad == period and bad.end < bad.start
     :period(:outside(bad)) =>
       length >= 1 and bad == period and bad.start <= bad.end and (bad.start < 0 or bad.end > size)
+    :step(_) => false
   }
 }
 

@@ -46,6 +46,39 @@ test "a first fit can reach the last second of the longest masks" {
   expect Mask.empty(size).first_fit(1, span(0, size)) is none
 }
 
+test "a first fit starts on a multiple of its step, counted from second 0" {
+  mask = Mask.from_intervals(1000, [span(100, 400)])
+  expect mask.first_fit(30, span(0, 1000), step: 60) == span(120, 150)
+  expect mask.first_fit(30, span(120, 1000), step: 60) == span(120, 150)
+  expect mask.first_fit(30, span(130, 1000), step: 60) == span(180, 210)
+  expect mask.first_fit(30, span(130, 209), step: 60) is none
+  expect mask.first_fit(30, span(0, 1000), step: 7) == span(105, 135)
+  expect mask.first_fit(30, span(0, 1000), step: 1) == span(100, 130)
+  expect mask.first_fit(30, span(0, 1000)) == span(100, 130)
+  expect Mask.full(1000).first_fit(30, span(0, 1000), step: 60) == span(0, 30)
+}
+
+test "a first fit refuses a step below 1, after its other faults" {
+  mask = three_windows()
+  expect mask.first_fit(30, span(0, 1000), step: 0) fails :step(0)
+  expect mask.first_fit(30, span(0, 1000), step: -60) fails :step(-60)
+  expect mask.first_fit(30, span(70, 70), step: Int.min_value()) fails :step(_)
+  expect mask.first_fit(0, span(0, 1000), step: 0) fails :length(0)
+  expect mask.first_fit(30, span(0, 1001), step: 0) fails :period(_)
+  expect "{BadFit.step(-60)}" == "the step -60 is below 1"
+}
+
+test "a first fit's step may be as large as an Int" {
+  full = Mask.full(largest_size)
+  last = largest_size - 1
+  expect full.first_fit(1, span(1, largest_size), step: last) == span(last, largest_size)
+  for step in [largest_size, Int.max_value() - 1, Int.max_value()] {
+    expect full.first_fit(30, span(0, largest_size), step) == span(0, 30)
+    expect full.first_fit(30, span(1, largest_size), step) is none
+    expect full.first_fit(1, span(last, largest_size), step) is none
+  }
+}
+
 test "first fits agree with plain arrays" (end: Position, pieces: List<Piece>, until: Position) {
   size = end.second()
   intervals = intervals_of(pieces, size)
@@ -76,5 +109,24 @@ test "first fits among hundreds of words agree with plain arrays, in any era" (s
       expect found.map(fit => span(fit.start - offset, fit.end - offset))
         == plain.first_fit(bits, length, period)
     }
+  }
+}
+
+// The seconds are moved by a multiple of the step, so that the same ones are round.
+test "first fits with a step agree with plain arrays, in any era" (seed: Int) {
+  var rng = random.new(seed)
+  size = rng.below(6000)
+  step = 1 + rng.below(1 << rng.below(12))
+  offset = [0, (1 << 34) - size / 2, largest_size - size][rng.below(3)] / step * step
+  intervals = spells(edit rng, size)
+  mask = Mask.from_intervals(offset + size, shifted(intervals, offset))
+  bits = plain.from_intervals(size, intervals)
+  for _ in 0..20 {
+    length = 1 + rng.below(1 << rng.below(9))
+    start = rng.below(size + 1)
+    end = start + rng.below(size - start + 1)
+    found = mask.first_fit(length, span(offset + start, offset + end), step)
+    expect found.map(fit => span(fit.start - offset, fit.end - offset))
+      == plain.first_fit(bits, length, span(start, end), step)
   }
 }

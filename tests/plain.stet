@@ -38,9 +38,9 @@ pub fn windows(bits: [Bool], min_length: Int) -> List<Interval> {
   found
 }
 
-pub fn first_fit(bits: [Bool], length: Int, period: Interval) -> Interval? {
+pub fn first_fit(bits: [Bool], length: Int, period: Interval, step: Int = 1) -> Interval? {
   for start in period.start..period.end {
-    if length <= period.end - start and are_set(bits, start, start + length) {
+    if start % step == 0 and length <= period.end - start and are_set(bits, start, start + length) {
       return Interval { start, end: start + length }
     }
   }
