@@ -11,6 +11,7 @@ pub data Request {
   visits: Int = 1,           // how many exposures it needs
   gap: Int = 0,              // the least time from the end of one exposure to the start of the next
   period: Interval? = none,  // when the exposures have to be, or none for the whole mask
+  step: Int = 1,             // each exposure starts on a multiple of this
 }
 
 // The setup ends as the exposure starts, and both use up the telescope.
@@ -25,7 +26,7 @@ pub data Schedule { outcomes: List<Outcome>, free: Mask }
 // The first request that was refused. Its position in the list counts from 0.
 pub data BadRequest { position: Int, fault: Fault }
 
-// If a request has several of these faults, the first is named.
+// If a request has several of these faults, the first is named, except that a bad step comes last.
 pub type Fault = fit(BadFit) | setup(Int) | gap(Int) | visits(Int) | size(SizeMismatch)
 
 BadRequest is Shown {
@@ -111,6 +112,7 @@ fn Request.find_fault(self, size: Size) -> Fault? {
   if @gap < 0 { return :gap(@gap) }
   if not (1 <= @visits <= max_visits) { return :visits(@visits) }
   if @mask.size != size { return :size(SizeMismatch { left: size, right: @mask.size }) }
+  if @step < 1 { return :fit(:step(@step)) }
   none
 }
 
@@ -152,14 +154,15 @@ fn Request.first_visit(self, free: FreeTime, from: Int, until: Int) -> Visit? {
     @has_no_room(free, from, until)
   }
 
+  setup_starts = Grid { step: @step, lead: @setup }
   var rest = Interval { start: from, end: until }
   while rest.start < rest.end {
     invariant from <= rest.start, rest.end == until, @has_no_room(free, from, rest.start)
     decreases until - rest.start
 
-    window = try fit.first_room(@mask.pairs, @length, rest, Grid { step: 1 })
+    window = try fit.first_room(@mask.pairs, @length, rest, Grid { step: @step })
     with_setup = Interval { start: window.start - @setup, end: window.end }
-    if free.first_start(@setup + @length, with_setup) is some(start) {
+    if free.first_start(@setup + @length, with_setup, setup_starts) is some(start) {
       setup = Interval { start, end: start + @setup }
       return Visit { setup, exposure: Interval { start: setup.end, end: setup.end + @length } }
     }

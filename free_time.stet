@@ -31,9 +31,9 @@ fn FreeTime.to_mask(self) -> Mask {
   Mask { size: @settled.size, pairs: pairs_left }
 }
 
-// The earliest start of `length` free seconds in the period.
-fn FreeTime.first_start(self, length: Int, period: Interval) -> Int? {
-  proved require length >= 1, 0 <= period.start <= period.end <= @settled.size
+// The earliest second of the grid that starts `length` free seconds in the period.
+fn FreeTime.first_start(self, length: Int, period: Interval, grid: Grid) -> Int? {
+  proved require length >= 1, 0 <= period.start <= period.end <= @settled.size, grid.is_valid()
   claim if result is some(first) {
     period.start <= first <= period.end - length and @has_room(first, length)
   }
@@ -51,10 +51,8 @@ fn FreeTime.first_start(self, length: Int, period: Interval) -> Int? {
 
     decreases rest.end - rest.start
 
-    window = try fit.first_room(@settled.pairs, length, rest, Grid { step: 1 })
-    if fit.first_room(@recent.pairs, length, window, Grid { step: 1 }) is some(room) {
-      return room.start
-    }
+    window = try fit.first_room(@settled.pairs, length, rest, grid)
+    if fit.first_room(@recent.pairs, length, window, grid) is some(room) { return room.start }
 
     rest.start = window.end
   }

@@ -12,10 +12,13 @@ pub spec fn Request.is_valid(self, size: Size) -> Bool {
     and @gap >= 0
     and 1 <= @visits <= 100_000
     and @mask.size == size
+    and @step >= 1
 }
 
 pub spec fn Fault.describes(self, request: Request, size: Size) -> Bool {
   match self {
+    :fit(:step(bad)) =>
+      bad == request.step and bad < 1 and Request { ..request, step: 1 }.is_valid(size)
     :fit(bad) => bad.describes(request.mask.size, request.length, request.bounds())
     :setup(bad) => bad == request.setup and bad < 0
     :gap(bad) => bad == request.gap and bad < 0
@@ -62,6 +65,7 @@ pub spec fn Request.may_start(
   opaque
 
   @mask.fits(@length, @bounds(), start)
+    and start % @step == 0
     and (every visit in own { visit.exposure.end + @gap <= start })
     and every second in start - @setup..start + @length {
       free.is_left(earlier, second) and not occupy(own, second)

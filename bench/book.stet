@@ -10,6 +10,7 @@ import ../demo/sky { day, hour, year }
 data Options {
   targets: Size = 5000,   // how many targets to make up
   seconds: Int = 300,     // how long each exposure is
+  step: Int = 1,          // each exposure starts on a multiple of this
   clouds: Size = 20_000,  // how many clouds pass, each for up to a minute
   spells: u16 = 100,      // how many spells of 8 hours they come in
 }
@@ -22,7 +23,7 @@ fn main() -> u8 {
   dark = sky.darkness()
   requests = sky.made_up_targets(options.targets, seed: 1).map(target => {
     mask = dark.intersect(sky.visibility(target))
-    Request { mask, length: options.seconds, setup: 30, visits: 4, gap: day }
+    Request { mask, length: options.seconds, setup: 30, visits: 4, gap: day, step: options.step }
   })
 
   start = Clock.monotonic()

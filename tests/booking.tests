@@ -73,6 +73,52 @@ test "a request that can't have all its visits uses no time" {
   expect schedule.free == mask_of([(100, 1000)])
 }
 
+test "the exposure starts on a multiple of the step, and its setup comes at once before" {
+  schedule =
+    always_free.book([Request { mask: mask_of([(100, 400)]), length: 50, setup: 15, step: 60 }])
+  expect schedule.outcomes == [placed([(105, 120, 170)])]
+  expect schedule.free == mask_of([(0, 105), (170, 1000)])
+}
+
+test "the wait for a multiple of the step stays free" {
+  mask = mask_of([(100, 900)])
+  round = Request { mask, length: 50, setup: 15, step: 60 }
+  schedule = always_free.book([round, round, Request { mask, length: 40, setup: 10 }])
+  expect schedule.outcomes
+    == [placed([(105, 120, 170)]), placed([(225, 240, 290)]), placed([(170, 180, 220)])]
+  expect schedule.free == mask_of([(0, 105), (220, 225), (290, 1000)])
+}
+
+test "the step holds for each visit of a series" {
+  mask = mask_of([(100, 900)])
+  schedule =
+    always_free.book([Request { mask, length: 50, setup: 10, visits: 3, gap: 100, step: 60 }])
+  expect schedule.outcomes == [placed([(110, 120, 170), (290, 300, 350), (470, 480, 530)])]
+  expect schedule.free == mask_of([(0, 110), (170, 290), (350, 470), (530, 1000)])
+}
+
+test "second 0 is a multiple of the step, but leaves no time for a setup" {
+  request = Request { mask: always_free, length: 20, step: 60 }
+  schedule = always_free.book([Request { ..request, setup: 70 }, request])
+  expect schedule.outcomes == [placed([(50, 120, 140)]), placed([(0, 0, 20)])]
+  expect schedule.free == mask_of([(20, 50), (140, 1000)])
+}
+
+test "a request's step may be as large as an Int" {
+  request = Request { mask: always_free, length: 10, step: huge }
+  schedule = always_free.book([
+    Request { ..request, setup: 1 },
+    Request { ..request, visits: 2 },
+    Request { ..request, length: huge, setup: huge, gap: huge },
+    request,
+    request,
+  ])
+
+  expect schedule.outcomes
+    == [:unplaced(0), :unplaced(1), :unplaced(0), placed([(0, 0, 10)]), :unplaced(0)]
+  expect schedule.free == mask_of([(10, 1000)])
+}
+
 test "a length, setup or gap may be as large as an Int" {
   mask = always_free
   schedule = always_free.book([
@@ -118,6 +164,16 @@ test "a refusal names the first bad request" {
   }
 }
 
+test "a step below 1 is refused, unless the request has another fault" {
+  good = Request { mask: always_free, length: 10 }
+  bad = Request { ..good, step: 0 }
+  expect always_free.book([good, bad]) fails BadRequest { position: 1, fault: :fit(:step(0)) }
+  expect always_free.book([good, Request { ..bad, visits: 0 }]) fails BadRequest {
+    position: 1,
+    fault: :visits(0),
+  }
+}
+
 fn expect_refusal(request: Request, fault: Fault, reason: Str) {
   _ = always_free.book([request]) catch refusal {
     expect refusal == BadRequest { position: 0, fault }
@@ -136,6 +192,7 @@ test "each of a request's faults is named, once those before it are mended" {
     visits: 100_001,
     gap: -2,
     period: span(5, 4),
+    step: -60,
   }
 
   expect_refusal(request, :fit(:length(0)), "the length 0 is below 1")
@@ -154,6 +211,8 @@ test "each of a request's faults is named, once those before it are mended" {
   request.visits = 100_000
   sizes = SizeMismatch { left: 1000, right: 999 }
   expect_refusal(request, :size(sizes), "its mask has 999 seconds, and the telescope's has 1000")
+  request.mask = always_free
+  expect_refusal(request, :fit(:step(-60)), "the step -60 is below 1")
 }
 
 // The second round books from what the first left.
@@ -188,6 +247,7 @@ fn draw_request(edit rng: random.Rng, take mask: Mask) -> Request {
     visits: 1 + rng.below(1 << rng.below(5)),
     gap: rng.below(1 << rng.below(10)),
     period: if rng.below(3) == 0 { period } else { none },
+    step: if rng.below(2) == 0 { 1 } else { 1 + rng.below(2 << rng.below(10)) },
   }
 }
 

@@ -58,6 +58,7 @@ pub fn book(edit free: List<Bool>, visible: [Bool], request: Request) -> Outcome
   for _ in 0..request.visits {
     start = List.filled_by(free.size, second => second).find_where(second => {
       period.start <= second
+        and second % request.step == 0
         and request.length <= period.end - second
         and request.setup <= second
         and visits.all(earlier => second - earlier.exposure.end >= request.gap)
