@@ -52,6 +52,8 @@ pub fn first_room(mask: Pairs, length: Int, period: Interval, grid: Grid) -> Int
     if cursor.second - first >= length {
       return Interval { start: first, end: min(cursor.second, period.end) }
     }
+
+    if cursor.second < first { cursor = cursor.moved_to(mask, first) }
   }
 }
 
@@ -62,6 +64,16 @@ const past_last_group = (model.last_group + 1) * group_size
 
 spec fn Cursor.is_in(self, mask: Pairs) -> Bool {
   0 <= @second <= past_last_group and model.falls_at(mask.list(), @second / group_size, @at)
+}
+
+// Skips to a later second, without reading the literals on the way.
+inline fn Cursor.moved_to(self, mask: Pairs, second: Int) -> Cursor {
+  proved require mask.is_valid(), @is_in(mask), @second <= second <= 1 << 56
+  claim result.is_in(mask), result.second == second
+
+  var at = @at
+  while at < mask.count and mask.group(at) < second / group_size { at += 1 }
+  Cursor { second, at }
 }
 
 // Skips the seconds that are like `fill`, and returns none if they never end. Every literal has an

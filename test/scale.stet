@@ -11,9 +11,13 @@ const time_limit = 20s
 fn main() {
   timed("planning 5,000 targets", plan_targets)
   timed("combining a million windows", combine_many_windows)
-  timed("booking 5,000 targets in bad weather", book_targets)
+  timed("booking 5,000 targets in bad weather", () => book_targets(step: 1))
+  timed("booking them on whole minutes", () => book_targets(step: 60))
   timed("booking the longest series", book_longest_series)
   timed("booking 100,000 requests", book_many_requests)
+  for step in [2, spacing, (window_count - 1) * spacing] {
+    timed("passing a million windows that miss step {step}", () => miss_many_windows(step))
+  }
 }
 
 fn plan_targets() {
@@ -42,7 +46,7 @@ fn repeated(start: Int, end: Int) -> List<Interval> {
   List.filled_by(window_count, i => Interval { start: i * spacing + start, end: i * spacing + end })
 }
 
-fn book_targets() {
+fn book_targets(step: Int) {
   var rng = random.new(1)
   clouds = List.filled_by(200_000, _ => {
     start = rng.below(sky.year - 60)
@@ -53,7 +57,7 @@ fn book_targets() {
   dark = sky.darkness()
   requests = sky.made_up_targets(5000, seed: 1).map(target => {
     mask = dark.intersect(sky.visibility(target))
-    Request { mask, length: 120, setup: 30, visits: 4, gap: sky.day }
+    Request { mask, length: 120, setup: 30, visits: 4, gap: sky.day, step }
   })
 
   schedule = free.book(requests)
@@ -82,6 +86,22 @@ fn book_many_requests() {
     windows.map(window => Request { mask: Mask.from_intervals(size, [window]), length: 1000 })
   left = Mask.full(size).book(requests.reversed()).free
   if left.complement().windows() != windows { panic("the wrong time is left") }
+}
+
+// Each window is long enough, but only the last has an even second. There are up to 2^55 multiples
+// of the step, so they can't be tried one by one.
+fn miss_many_windows(step: Int) {
+  size = window_count * spacing
+  full = Mask.full(size)
+  last = Interval { start: size - spacing, end: size - spacing + 1 }
+  mask = Mask.from_intervals(size, repeated(1001, 1002) + [last])
+  if mask.first_fit(1, Interval { start: 0, end: size }, step) != last { panic("the fit is wrong") }
+
+  as_target = full.book([Request { mask, length: 1, step }])
+  as_telescope = mask.book([Request { mask: full, length: 1, step }])
+  for schedule in [as_target, as_telescope] {
+    if booked_time(schedule).windows() != [last] { panic("the visit is wrong") }
+  }
 }
 
 fn booked_time(schedule: Schedule) -> Mask {
