@@ -28,6 +28,9 @@ data Booking { target: Int, visit: Visit }
 const shown_plans = 5
 const slew_time = 120
 
+// The timetable is in hours and minutes, so exposures start on whole minutes.
+const start_step = 60
+
 fn main() -> u8 {
   options = cli.read<Options>("demo") catch e { return cli.report(e) }
 
@@ -52,7 +55,7 @@ fn main() -> u8 {
   length = max(60 * Int(options.minutes), 1)
   var requests = List<Request>()
   for plan in take plans {
-    requests.push(Request { mask: plan.mask, length, setup: slew_time })
+    requests.push(Request { mask: plan.mask, length, setup: slew_time, step: start_step })
   }
 
   print_schedule(site.closed.complement().book(requests))

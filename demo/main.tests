@@ -21,18 +21,19 @@ test "no night is twelve hours long, so there's nothing to draw or book" {
   expect output.ends_with("     2  13.8h  -13°      0        0  -\n\n0 of 2 targets were placed.\n")
 }
 
+// The first exposure could start at 19:42:11, and waits for the whole minute.
 test "it books the targets, and lists the first one's night in order of time" {
   timetable = """
-    1,274 of 3,000 targets were placed.
+    1,276 of 3,000 targets were placed.
 
     The night of Mar 2:
     Target  Setup  Exposure
-       403  19:40  19:42 to 20:42
-       400  21:14  21:16 to 22:16
-       405  22:16  22:18 to 23:18
-       406  23:18  23:20 to 00:20
-       331  01:01  01:03 to 02:03
-         1  02:27  02:29 to 03:29
+       399  19:41  19:43 to 20:43
+       400  21:15  21:17 to 22:17
+       403  22:17  22:19 to 23:19
+       405  23:19  23:21 to 00:21
+       331  01:02  01:04 to 02:04
+         1  02:28  02:30 to 03:30
     """
   expect output_of([]).ends_with("{timetable}\n")
 }
