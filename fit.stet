@@ -11,14 +11,22 @@ part proofs/fit
 // The seconds at which a stretch may start: those that are `lead` before a multiple of `step`.
 pub data Grid { step: Int, lead: Int = 0 }
 
-// The first of them from this second on.
+pub spec fn Grid.is_valid(self) -> Bool { @step >= 1 and 0 <= @lead <= 1 << 56 }
+
+pub spec fn Grid.has(self, second: Int) -> Bool {
+  opaque
+
+  @step >= 1 and (second + @lead) % @step == 0
+}
+
+// The grid's first second, from this one on.
 fn Grid.next(self, second: Int) -> Int {
   proved require @is_valid(), 0 <= second <= 1 << 56
+  claim second <= result, @has(result)
+  claim every other in second..result { not @has(other) }
 
   (second + @lead).round_up(@step) - @lead
 }
-
-pub spec fn Grid.is_valid(self) -> Bool { @step >= 1 and 0 <= @lead <= 1 << 56 }
 
 // The first window that has at least `length` seconds in the period, from a second of the grid.
 // It's trimmed to that second and to the period.
@@ -27,19 +35,25 @@ pub fn first_room(mask: Pairs, length: Int, period: Interval, grid: Grid) -> Int
   proved require grid.is_valid()
   claim if result is some(room) {
     period.start <= room.start
+      and grid.has(room.start)
       and room.start + length <= room.end <= period.end
       and (every second in room.start..room.end { is_set(mask.list(), second) })
       and (room.end == period.end or not is_set(mask.list(), room.end))
   }
 
   claim every start in period.start..period.end - length + 1 {
-    if are_set(mask.list(), start, length) { result is some(room) and room.start <= start }
+    if grid.has(start) and are_set(mask.list(), start, length) {
+      result is some(room) and room.start <= start
+    }
   }
 
   var cursor = Cursor { second: period.start, at: read.find_pair(mask, period.start / group_size) }
   loop {
     invariant cursor.is_in(mask), period.start <= cursor.second
-    invariant has_no_fit(mask.list(), length, period.start, cursor.second)
+    invariant every second in period.start..cursor.second {
+      not (grid.has(second) and are_set(mask.list(), second, length))
+    }
+
     decreases past_last_group - cursor.second
 
     start = try cursor.after_crowd(mask, length, period.end).after(mask, all_clear)

@@ -35,18 +35,18 @@ fn FreeTime.to_mask(self) -> Mask {
 fn FreeTime.first_start(self, length: Int, period: Interval, grid: Grid) -> Int? {
   proved require length >= 1, 0 <= period.start <= period.end <= @settled.size, grid.is_valid()
   claim if result is some(first) {
-    period.start <= first <= period.end - length and @has_room(first, length)
+    period.start <= first <= period.end - length and grid.has(first) and @has_room(first, length)
   }
 
   claim every start in period.start..period.end - length + 1 {
-    if @has_room(start, length) { result is some(first) and first <= start }
+    if grid.has(start) and @has_room(start, length) { result is some(first) and first <= start }
   }
 
   var rest = period
   loop {
     invariant period.start <= rest.start <= rest.end, rest.end == period.end
     invariant every start in period.start..min(rest.start, period.end - length + 1) {
-      not @has_room(start, length)
+      not (grid.has(start) and @has_room(start, length))
     }
 
     decreases rest.end - rest.start

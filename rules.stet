@@ -53,6 +53,8 @@ pub spec fn Request.is_whole(self, visit: Visit) -> Bool {
     and visit.exposure.end - visit.exposure.start == @length
 }
 
+pub spec fn is_round(second: Int, step: Int) -> Bool { step >= 1 and second % step == 0 }
+
 // Whether an exposure may start at this second, given the earlier requests' outcomes and this
 // request's own visits so far.
 pub spec fn Request.may_start(
@@ -65,7 +67,7 @@ pub spec fn Request.may_start(
   opaque
 
   @mask.fits(@length, @bounds(), start)
-    and start % @step == 0
+    and is_round(start, @step)
     and (every visit in own { visit.exposure.end + @gap <= start })
     and every second in start - @setup..start + @length {
       free.is_left(earlier, second) and not occupy(own, second)
@@ -126,7 +128,7 @@ pub spec fn never_clash(outcomes: [Outcome]) -> Bool {
 }
 
 // The request has no visits or all of them. Each is whole, has the telescope and the target, lies
-// in the period, and keeps the gap.
+// in the period, starts on a multiple of the step, and keeps the gap.
 pub spec fn Request.is_served(self, free: Mask, visits: [Visit]) -> Bool {
   opaque
 
@@ -136,6 +138,7 @@ pub spec fn Request.is_served(self, free: Mask, visits: [Visit]) -> Bool {
       and (every second in visit.exposure.start..visit.exposure.end { @mask.is_set(second) })
       and @bounds().start <= visit.exposure.start
       and visit.exposure.end <= @bounds().end
+      and is_round(visit.exposure.start, @step)
       and (i == 0 or visit.exposure.start - visits[i - 1].exposure.end >= @gap)
   }
 }

@@ -321,6 +321,7 @@ pub fn Mask.first_fit(self, length: Int, period: Interval, step: Int = 1) -> Int
 
   claim if succeeds and result is some(found) {
     found.end - found.start == length
+      and found.start % step == 0
       and period.start <= found.start
       and found.end <= period.end
       and every second in found.start..found.end { @is_set(second) }
@@ -329,7 +330,9 @@ pub fn Mask.first_fit(self, length: Int, period: Interval, step: Int = 1) -> Int
   // It's the earliest, and none is missed.
   claim if succeeds {
     every start: Int {
-      if @fits(length, period, start) { result is some(found) and found.start <= start }
+      if @fits(length, period, start) and start % step == 0 {
+        result is some(found) and found.start <= start
+      }
     }
   }
 

@@ -4,7 +4,9 @@
 part of skymask
 
 spec fn Request.has_room(self, free: FreeTime, start: Int) -> Bool {
-  @mask.fits(@length, @bounds(), start) and free.has_room(start - @setup, @setup + @length)
+  @mask.fits(@length, @bounds(), start)
+    and is_round(start, @step)
+    and free.has_room(start - @setup, @setup + @length)
 }
 
 // No exposure can start in `from..until`.
@@ -161,6 +163,7 @@ proof fn visit_does_no_harm(
   claim every second in visit.setup.start..visit.exposure.end { given.is_set(second) }
   claim every second in visit.exposure.start..visit.exposure.end { request.mask.is_set(second) }
   claim request.bounds().start <= visit.exposure.start, visit.exposure.end <= request.bounds().end
+  claim is_round(visit.exposure.start, request.step)
   claim every other in own { other.exposure.end + request.gap <= visit.exposure.start }
 
   prove request.is_whole(visit), request.may_start(given, earlier, own, visit.exposure.start)
@@ -183,6 +186,7 @@ proof fn outcome_does_no_harm(request: Request, given: Mask, earlier: [Outcome],
       and (every second in visit.exposure.start..visit.exposure.end { request.mask.is_set(second) })
       and request.bounds().start <= visit.exposure.start
       and visit.exposure.end <= request.bounds().end
+      and is_round(visit.exposure.start, request.step)
       and (i == 0 or visit.exposure.start - visits[..i][i - 1].exposure.end >= request.gap)
   } by {
     visit_does_no_harm(request, given, earlier, visits[..i], visit)
