@@ -4,6 +4,8 @@
 - Callers needn't change for the step, yet a bad step is refused like the other faults. That takes
   a new case of `BadFit`, so a caller whose `match` lists every case, with no `else`, needs one more
   arm. `Fault` has no new case, since a request's bad step is `:fit(:step(…))`.
+- The owner accepted "some seconds" for targets that are observable day and night under 200,000
+  clouds, when that took up to 5 s. I take it to cover the 9 s that they take on quarter hours.
 
 ## Rules that must always hold
 1. A mask has exactly the seconds of the intervals that I built it from.

@@ -30,7 +30,7 @@ Seconds are counted from 0, and an `Interval` includes its start but not its end
 | `a.complement()` | The seconds that aren't set. |
 | `a.count()` | How many seconds are set. |
 | `a.windows(min_length)` | Each unbroken stretch of set seconds that's at least that long, in order. Leave out `min_length` to get them all. |
-| `a.first_fit(length, period)` | The earliest interval of exactly that length that lies within the period and has every second set, or none. It reads just the period's words, after a binary search. It fails with `BadFit` if the length is below 1, or the period is backward or reaches outside `0..size`. |
+| `a.first_fit(length, period, step)` | The earliest interval of exactly that length that lies within the period, starts on a multiple of the step and has every second set, or none. Leave out `step` to start on any second. It reads just the period's words, after a binary search. It fails with `BadFit` if the length or the step is below 1, or the period is backward or reaches outside `0..size`. |
 | `free.book(requests)` | A schedule for one telescope, as below. |
 | `a.has(second)` | Whether one second is set, by a binary search. |
 | `a.word_count()` | The compressed size, in words of 8 bytes. Each mask also has about 400 bytes that this leaves out. |
@@ -77,16 +77,27 @@ fn main() {
 | `visits` | How many exposures it needs, from 1 to 100,000. | 1 |
 | `gap` | The least time from the end of one exposure to the start of the next, from 0. | 0 |
 | `period` | An interval of the mask that the exposures have to lie within. It may be empty. | The whole mask |
+| `step` | Each exposure starts on a multiple of this many seconds, from 1. | 1 |
 
 - A visit is a setup, followed at once by an unbroken exposure. The telescope has to be free for both, and both use it up. Visits may touch.
 - Only the exposure has to lie within the request's mask and period. Setups, and other requests' visits, may fall in a gap.
 - Requests are taken in order, and each visit goes as early as it can, even before those already booked. Nothing booked is moved.
 - A request gets all its visits or none, and one that gets none uses no time.
 
-`schedule.free` is an ordinary mask that you can book from again. If a request has a field outside those limits, nothing is booked, and `book` fails with `BadRequest`. That has the first bad request's `position`, counted from 0, and its `fault`.
+`schedule.free` is an ordinary mask that you can book from again. If a request has a field outside those limits, nothing is booked, and `book` fails with `BadRequest`. That has the first bad request's `position`, counted from 0, and its `fault`. A step below 1 is `:fit(:step(step))`, and is only named if the request has no other fault.
+
+### Round times
+A step of 60 starts exposures and first fits on whole minutes, and 900 on quarter hours. Multiples are counted from second 0 of the mask, whatever the period, and a start between two of them waits for the next. With `high` as above:
+
+```stet
+fit = high.first_fit(30, Interval { start: 130, end: 1000 }, step: 60)  // 180..210
+request = Request { mask: high, length: 50, setup: 15, step: 60 }  // slews at 105, exposes 120..170
+```
+
+Only the exposure's start is round. Its length stays as asked, and its setup still comes at once before it. The time spent waiting stays free for other requests.
 
 ## The demo
-demo/main.stet plans a year for 3,000 made-up targets under a pretend sky, lists the first few, and draws the nights of one. Then it books an exposure of `--minutes` for each, with two minutes to slew, says how many were placed, and prints the timetable of the first one's night.
+demo/main.stet plans a year for 3,000 made-up targets under a pretend sky, lists the first few, and draws the nights of one. Then it books an exposure of `--minutes` for each, on a whole minute and with two minutes to slew, says how many were placed, and prints the timetable of the first one's night.
 
     stet build demo/main.stet -o tmp/demo
     tmp/demo
@@ -109,14 +120,16 @@ So a mask that changes every few minutes, all year, is faster as a plain bitmap,
 
 bench/book.stet books 5,000 targets for four visits each, of 1 to 30 minutes. That takes 0.05 to 0.25 s in a year with 20,000 passing clouds, and 0.2 to 0.9 s with 200,000 all through the year. Each request searches the free time under its own windows, and passes over the scraps that are too short for it. So the worst case is the number of requests times the free mask's words: if every target can be observed day and night, all year, those 200,000 clouds take 1 to 5 s. One call of `book` is faster than many, since each call writes the whole free mask.
 
+Those times are with no step. With one (`--step`), each wait can leave another scrap, and a window that's long enough can miss the round times. Steps from 7 seconds to a day take up to 0.4 s with 20,000 clouds, and 1.3 s with 200,000. Targets that can be observed day and night take 1 to 1.4 s with few clouds or none, and up to 9 s with 200,000. That grows with the square of the visits that share a mask: 50,000 requests for the same time, on whole minutes, take 23 s.
+
 ## What's proved, and what's tested
 These are proved for masks of every size, whichever of the fast and plain ways a call takes. The claims are in skymask.stet and booking.stet, apart from three on the fast ways, in combine.stet and read.stet.
 - **Building.** A mask has exactly the seconds of its intervals. `from_intervals` refuses exactly the lists that have a backward or outside interval, and names the first such interval and its fault.
 - **Combining.** `intersect`, `merge`, `subtract` and `complement` give the second-by-second answer, in a mask of the same size. The first three refuse exactly the masks of different sizes, and name both sizes in order.
 - **Reading.** `has` says whether a second is set, and `count` gives the number that are. No second outside a mask is ever set.
 - **Windows.** `windows` gives each whole stretch of set seconds that's long enough, once and in order, and nothing else. So no window has a second that isn't set, and with no minimum, every set second is in one.
-- **First fits.** `first_fit` gives an interval of exactly that length, within the period and with every second set. It's the earliest, and there's none only if nothing fits. It refuses exactly the bad lengths and periods, and names the fault.
-- **Booking.** No second is booked twice, or when the telescope isn't free, and what's left is exactly the free time less the visits. A request gets none of its visits, or all of them: in order, each with its whole setup and exposure, within its mask and period, and at least its gap apart. Each visit is the earliest that the rules allow, as rules.stet states them. A request is only unplaced if no further visit fits, and its count is of those that did. `book` refuses exactly the lists that have a bad request, and names the first one and a fault that it has.
+- **First fits.** `first_fit` gives an interval of exactly that length, within the period, starting on a multiple of the step and with every second set. It's the earliest such interval, and there's none only if nothing fits. It refuses exactly the bad lengths, periods and steps, and names the first fault.
+- **Booking.** No second is booked twice, or when the telescope isn't free, and what's left is exactly the free time less the visits. A request gets none of its visits, or all of them: in order, each with its whole setup and exposure, within its mask and period, and at least its gap apart. Each exposure starts on a multiple of its request's step. Each visit is the earliest that the rules allow, as rules.stet states them. A request is only unplaced if no further visit fits, and its count is of those that did. `book` refuses exactly the lists that have a bad request, and names the first one and a fault that it has, which is its step only if it has no other.
 - **Equality.** Two masks are `==` exactly when they have the same size and seconds.
 - **Size.** A mask's words take at most 16 bytes for each window, or 24 from 2^34 seconds on, and at most 324 more for padding. `word_count` leaves out only that padding.
 - **The fast ways.** In masks of under 2^34 seconds, the plain ways aren't used to count, to find windows with a minimum from a minute to 544 years, to combine masks of 100 words or more in all, or to build from sorted intervals with no two edges in one group.
@@ -125,8 +138,8 @@ These are proved for masks of every size, whichever of the fast and plain ways a
 They rest on a claim of `Mask` itself, that its words are valid: the groups are in order, each run carries on from the literal before it, each literal has an edge, and the padding is in place. model.stet says what those words mean, and the lemmas are in proofs/. About 45 indexes and sums that can't fail are still checked at run time. A program that adds the package proves some of these claims again, so `stet add` takes about half a minute, and the first proof 10 to 20 seconds.
 
 These are only tested:
-- **That time follows the compressed size.** test/growth.stet times building, combining, reading and one night's first fit on 64 times the windows and on up to 8,192 times the seconds, in masks that take the same ways as a year's. It fails if a window takes over 10 times as long, so it wouldn't notice a smaller slowdown, or one that's the same at every size, as when a loop is no longer vectorized. test/scale.stet allows 20 s each to plan 5,000 targets and to book them, and, in masks of 2^56 seconds, for a million windows, 100,000 visits and 100,000 requests. That booking takes under a second was measured by hand.
+- **That time follows the compressed size.** test/growth.stet times building, combining, reading and one night's first fit on 64 times the windows and on up to 8,192 times the seconds, in masks that take the same ways as a year's. It fails if a window takes over 10 times as long, so it wouldn't notice a smaller slowdown, or one that's the same at every size, as when a loop is no longer vectorized. test/scale.stet allows 20 s each to plan 5,000 targets and to book them, with and without a step, and, in masks of 2^56 seconds, for a million windows, searches past a million that miss the step, 100,000 visits and 100,000 requests. That booking takes about a second at most was measured by hand.
 - **The memory that a call works in.** On masks of 1,000 windows, from two days to 2^56 seconds long, no call that builds, combines or reads them allocates over 100 KB in all, apart from the copy of a mask that's used again after `merge`. `first_fit` allocates nothing, and booking a series of 1,000 visits on a free telescope at most 400 KB. `from_intervals` copies a list that isn't sorted, so its memory then follows the intervals, however few windows they make. The peaks above were measured by hand.
-- **The wording of a refusal's message,** and which fault is named if a request has several.
-- **The compiled code,** since the proofs are about the source. Masks are compared with plain arrays (tests/plain.stet): generated ones of up to hundreds of words, chains of operations on those, the same seconds moved far into a long mask, masks with edges all through 2^56 seconds, and a whole year. So are first fits and schedules, on generated masks. test/optimized.sh runs those tests again with the processor's vector instructions, and those on 2^56 seconds and the whole year also without AVX-512.
+- **The wording of a refusal's message,** and which fault is named if a request has several besides its step.
+- **The compiled code,** since the proofs are about the source. Masks are compared with plain arrays (tests/plain.stet): generated ones of up to hundreds of words, chains of operations on those, the same seconds moved far into a long mask, masks with edges all through 2^56 seconds, and a whole year. So are first fits and schedules, on generated masks and steps. test/optimized.sh runs those tests again with the processor's vector instructions, and those on 2^56 seconds and the whole year also without AVX-512.
 - **The demo** and its pretend sky.
