@@ -123,22 +123,23 @@ bench/book.stet books 5,000 targets for four visits each, of 1 to 30 minutes. Th
 Those times are with no step. With one (`--step`), each wait can leave another scrap, and a window that's long enough can miss the round times. Steps from 7 seconds to a day take up to 0.4 s with 20,000 clouds, and 1.3 s with 200,000. Targets that can be observed day and night take 1 to 1.4 s with few clouds or none, and up to 9 s with 200,000. That grows with the square of the visits that share a mask: 50,000 requests for the same time, on whole minutes, take 23 s.
 
 ## What's proved, and what's tested
-These are proved for masks of every size, whichever of the fast and plain ways a call takes. The claims are in skymask.stet and booking.stet, apart from three on the fast ways, in combine.stet and read.stet.
+These are proved for masks of every size. None of them says how long a call takes. The claims are in skymask.stet and booking.stet, apart from three on which code is used, in combine.stet and read.stet.
 - **Building.** A mask has exactly the seconds of its intervals. `from_intervals` refuses exactly the lists that have a backward or outside interval, and names the first such interval and its fault.
 - **Combining.** `intersect`, `merge`, `subtract` and `complement` give the second-by-second answer, in a mask of the same size. The first three refuse exactly the masks of different sizes, and name both sizes in order.
 - **Reading.** `has` says whether a second is set, and `count` gives the number that are. No second outside a mask is ever set.
 - **Windows.** `windows` gives each whole stretch of set seconds that's long enough, once and in order, and nothing else. So no window has a second that isn't set, and with no minimum, every set second is in one.
-- **First fits.** `first_fit` gives an interval of exactly that length, within the period, starting on a multiple of the step and with every second set. It's the earliest such interval, and there's none only if nothing fits. It refuses exactly the bad lengths, periods and steps, and names the first fault.
-- **Booking.** No second is booked twice, or when the telescope isn't free, and what's left is exactly the free time less the visits. A request gets none of its visits, or all of them: in order, each with its whole setup and exposure, within its mask and period, and at least its gap apart. Each exposure starts on a multiple of its request's step. Each visit is the earliest that the rules allow, as rules.stet states them. A request is only unplaced if no further visit fits, and its count is of those that did. `book` refuses exactly the lists that have a bad request, and names the first one and a fault that it has, which is its step only if it has no other.
+- **First fits.** `first_fit` gives an interval of exactly that length, within the period, starting on a multiple of the step and with every second set. It's the earliest such interval, and there's none only if nothing fits. It refuses exactly the bad lengths, periods and steps, and names the first of those three that's bad.
+- **Booking.** No second is booked twice, or when the telescope isn't free, and what's left is exactly the free time less the visits. A request gets none of its visits, or all of them: in order, each with its whole setup and exposure, within its mask and period, and at least its gap apart. Each exposure starts on a multiple of its request's step. Each visit is the earliest that these rules allow in the time that earlier requests have left. A request is only unplaced if too few visits fit in that time, and it says how many did.
+- **Bad requests.** `book` refuses exactly the lists that have a bad request, and names the first one and a fault that it has. It only names the step if that request has no other fault.
 - **Equality.** Two masks are `==` exactly when they have the same size and seconds.
 - **Size.** A mask's words take at most 16 bytes for each window, or 24 from 2^34 seconds on, and at most 324 more for padding. `word_count` leaves out only that padding.
-- **The fast ways.** In masks of under 2^34 seconds, the plain ways aren't used to count, to find windows with a minimum from a minute to 544 years, to combine masks of 100 words or more in all, or to build from sorted intervals with no two edges in one group.
-- **Panics and ending.** Each of `Mask`'s methods ends, and none panics, unless memory runs out. The package's one panic is in `Interval.length`, for an interval whose length doesn't fit in an Int. No window of a mask is that long.
+- **Which code is used.** Four jobs have both vector code and slower, plain code, and the rules above hold for both. In masks of under 2^34 seconds (544 years), the plain code is never used to count, to find windows with a minimum from a minute to 544 years, to combine masks of 100 words or more in all, or to build from sorted intervals whose starts and ends each fall in a later group of 32 seconds than the last.
+- **Panics and ending.** Each of `Mask`'s methods ends, and none panics, unless memory runs out. But a size below 0 or above 2^56 panics in your own code, as you pass it, so check one that comes from input with `Size.of`. `Interval.length` panics if the length doesn't fit in an Int, and no window of a mask is that long.
 
 They rest on a claim of `Mask` itself, that its words are valid: the groups are in order, each run carries on from the literal before it, each literal has an edge, and the padding is in place. model.stet says what those words mean, and the lemmas are in proofs/. About 45 indexes and sums that can't fail are still checked at run time. A program that adds the package proves some of these claims again, so `stet add` takes about half a minute, and the first proof 10 to 20 seconds.
 
 These are only tested:
-- **That time follows the compressed size.** test/growth.stet times building, combining, reading and one night's first fit on 64 times the windows and on up to 8,192 times the seconds, in masks that take the same ways as a year's. It fails if a window takes over 10 times as long, so it wouldn't notice a smaller slowdown, or one that's the same at every size, as when a loop is no longer vectorized. test/scale.stet allows 20 s each to plan 5,000 targets and to book them, with and without a step, and, in masks of 2^56 seconds, for a million windows, searches past a million that miss the step, 100,000 visits and 100,000 requests. That booking takes about a second at most was measured by hand.
+- **That time follows the compressed size.** test/growth.stet times building, combining, reading and one night's first fit on 64 times the windows and on up to 8,192 times the seconds, in masks that take the same ways as a year's. It fails if a window takes over 10 times as long, so it wouldn't notice a smaller slowdown, or one that's the same at every size, as when a loop is no longer vectorized. test/scale.stet allows 20 s each to plan 5,000 targets and to book them, with and without a step, and, in masks of 2^56 seconds, for a million windows, searches past a million that miss the step, 100,000 visits and 100,000 requests. The booking times above were measured by hand, with the clouds only in the telescope's mask. If they're in the targets' masks too, booking 5,000 targets can take from seconds to minutes (REVIEWS.md).
 - **The memory that a call works in.** On masks of 1,000 windows, from two days to 2^56 seconds long, no call that builds, combines or reads them allocates over 100 KB in all, apart from the copy of a mask that's used again after `merge`. `first_fit` allocates nothing, and booking a series of 1,000 visits on a free telescope at most 400 KB. `from_intervals` copies a list that isn't sorted, so its memory then follows the intervals, however few windows they make. The peaks above were measured by hand.
 - **The wording of a refusal's message,** and which fault is named if a request has several besides its step.
 - **The compiled code,** since the proofs are about the source. Masks are compared with plain arrays (tests/plain.stet): generated ones of up to hundreds of words, chains of operations on those, the same seconds moved far into a long mask, masks with edges all through 2^56 seconds, and a whole year. So are first fits and schedules, on generated masks and steps. test/optimized.sh runs those tests again with the processor's vector instructions, and those on 2^56 seconds and the whole year also without AVX-512.
