@@ -37,3 +37,21 @@ README.md or NOTES.md names each of these gaps. I tried them, and they could hur
 
 1. **Whole minutes can turn an instant booking into a minute and a half.** Take a clear year, a telescope that's always free, and requests with a full mask, length 50 and setup 15. 100,000 of them take 0.04 s with no step, and 92 s with step 60. 5,000 with 50 visits a day apart take 0.05 s and 12 s. README.md gives 23 s for 50,000, which I confirmed, but you haven't been asked to accept it. On quarter hours, the day-and-night case that NOTES.md puts at 9 s took 10 to 11 s, with exposures of five minutes.
 2. **Some callers do have to change,** though the ticket says that they needn't. A `match` on `first_fit`'s failure with the arms `:length` and `:period` compiled before the step, and is now refused. So is a pattern that lists the six old fields of a `Request`, which NOTES.md doesn't mention. The compiler reports both, so neither gives a wrong answer.
+
+## 2027-01-07, a second review, of commit 704f2fd
+I found no new bug. The code hasn't changed since the review above, so its bug is still open.
+
+### What I tried
+- **Other builds.** A program that adds the package built, combined, read, searched and booked 3,000 random pairs of masks, ending around 2^31, 2^32, 2^34, 2^53 and 2^56. Its answers agreed with my own bit-by-bit model in Python. They were the same from a release, `--dev`, `--min`, JavaScript and Wasm, and under valgrind, which reported nothing. It builds for 64-bit ARM Linux, but I couldn't run that, or build it for a Mac or Windows.
+- **Other callers.** Masks and a schedule as constants, 64 tasks that share masks, a mask combined with itself, and a program that gets the package both directly and through another one. A caller can also prove claims of its own from those of `complement`, `count` and `first_fit`.
+- **The densest mask that the vector code takes:** 2^34 - 1 seconds, with an edge in each of its 2^29 groups. It was built, counted, combined, searched and booked correctly, in 24 s and 13 GB.
+- **About 65 timed bookings** of other kinds: series of 30 to 100,000 visits, mixed lengths, a fixed cadence before ordinary targets, and 400,000 requests for one night each, which took about a second.
+- **The demo,** with 100 seeds and six lengths. Every timetable was in order, with whole setups and exposures and no overlap. The benchmarks' best times were within twice the README's.
+
+### For the owner to decide
+None of these gives a wrong answer. README.md or NOTES.md names the gap behind each of the first three, but not what it costs.
+
+1. **A program that says `must not panic` can't be released with the package.** `fn main() { Console.print("{Mask.full(1000).count()}") }` is enough: `stet release --thorough` says that `full` and `count` "may panic". Building from intervals, `complement`, `windows` and `book` are refused too. README.md says that no method panics, and that some checks that can't fail remain, and it's those checks that are reported. `must only panic explicitly` and `must terminate` both release.
+2. **A large size makes the same seconds 40 to 280 times slower to intersect.** Someone might choose 2^56 for a calendar with no end. With a year of 200,000 clouds, intersecting and counting 5,000 targets takes 0.24 s at size 2^34 - 1, and 10 s at 2^34 or 2^56. Cutting out one day 5,000 times takes 0.04 s, and 9 to 11 s. Booking takes at most twice as long.
+3. **Long series are slow, even when nothing is booked.** Take the 5,000 targets of bench/book.stet, a telescope that's always free, length 10, setup 2 and gap 60. With 1,000 visits each, booking takes 6 s. With 100,000 it takes 23 s, and places none. NOTES.md lets time follow the visits, but README.md gives the worst case as the requests times the free mask's words, of which there are 2 here at the start.
+4. **The demo has two nights called "Dec 31".** `--seed 5 --minutes 1` prints "The night of Dec 31", with an exposure at 00:02. That's two minutes into January 1, at the start of the year, but it reads as the year's last night.
