@@ -1,11 +1,7 @@
 # Notes
 
 ## Open questions
-- Callers needn't change for the step, yet a bad step is refused like the other faults. That takes
-  a new case of `BadFit`, so a caller whose `match` lists every case, with no `else`, needs one more
-  arm. `Fault` has no new case, since a request's bad step is `:fit(:step(…))`.
-- The owner accepted "some seconds" for targets that are observable day and night under 200,000
-  clouds, when that took up to 5 s. I take it to cover the 9 s that they take on quarter hours.
+None.
 
 ## Rules that must always hold
 1. A mask has exactly the seconds of the intervals that I built it from.
@@ -31,7 +27,10 @@
   are refused and not padded. A small change may rewrite a whole mask, and the demo need only plan a
   few thousand targets. The owner has settled all four.
 - Booking 5,000 targets for four short visits each, in a year with bad weather, takes about a second
-  at most. The owner accepts some seconds if they're observable day and night under 200,000 clouds.
+  at most. The owner accepts some seconds, up to 12 on quarter hours, if they're observable day and
+  night under 200,000 clouds.
+- A long series takes time for each visit that's tried, even if it ends up unplaced. The owner
+  accepts that, and that a caller who lists every fault or field of a request changed for the step.
 - Of several faults, the first in this order is named: length, period, setup, gap, visits, size,
   step. So a period is judged by the request's own mask.
 - A size below 0 or above 2^56 isn't a `Size`, so it panics in the caller. Check one that comes from
