@@ -42,3 +42,10 @@ test "no targets, and no minimum length, are still fine" {
   expect output_of(["--targets", "0"]).ends_with("0 of 0 targets were placed.\n")
   expect output_of(["--targets", "2", "--minutes", "0"]).contains("2 of 2 targets were placed.")
 }
+
+test "the year's first hours are the morning of January 1" {
+  output = output_of(["--seed", "5", "--minutes", "1"])
+  expect output.contains(
+    "\nThe morning of Jan 1:\nTarget  Setup  Exposure\n     1  00:00  00:02 to 00:03\n"
+  )
+}
