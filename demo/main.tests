@@ -49,3 +49,29 @@ test "the year's first hours are the morning of January 1" {
     "\nThe morning of Jan 1:\nTarget  Setup  Exposure\n     1  00:00  00:02 to 00:03\n"
   )
 }
+
+fn heading_over(second: Int) -> Text {
+  exposure = Interval { start: second, end: second + 1 }
+  visit = Visit { setup: Interval { start: second, end: second }, exposure }
+  schedule = Schedule { outcomes: [:placed([visit])], free: Mask.empty(year) }
+  var stdout = FakeStdout.new()
+  with Console = edit stdout { print_schedule(schedule) }
+  stdout.out.utf8_lossy().lines()[3]
+}
+
+// This walks through the calendar by itself, so it can only name days of the year that's planned.
+test "each half of each day is headed by the latest noon of this year, if there's been one" {
+  month_lengths = [31, 28, 31, 30, 31, 30, 31, 31, 30, 31, 30, 31]
+  var heading = "The morning of Jan 1:", midnight = 0
+  for month, name in "Jan Feb Mar Apr May Jun Jul Aug Sep Oct Nov Dec".words().list() {
+    for date in 1..=month_lengths[month] {
+      noon = midnight + day / 2
+      for second in [midnight, noon - 1] { expect heading_over(second) == heading }
+      heading = "The night of {name} {date}:"
+      midnight += day
+      for second in [noon, midnight - 1] { expect heading_over(second) == heading }
+    }
+  }
+
+  expect midnight == year
+}
