@@ -41,3 +41,5 @@ None.
 - An empty interval sets nothing, and nothing fits in an empty period. Either is still refused if it
   lies outside the mask.
 - A period that's both backward and outside the mask is called backward, as an interval is.
+- The demo's night runs from noon to noon, and has the date of its evening. The hours before noon on
+  January 1 are headed "The morning of Jan 1:".

@@ -131,8 +131,8 @@ fn print_schedule(schedule: Schedule) {
   print_timetable(bookings, night_of(first.visit))
 }
 
-fn print_timetable(bookings: [Booking], night: time.Date) {
-  Console.print("\nThe night of {month_name(night)} {night.day}:")
+fn print_timetable(bookings: [Booking], night: Int) {
+  Console.print("\n{heading_of(night)}:")
   Console.print("Target  Setup  Exposure")
   tonight = bookings.filter(booking => night_of(booking.visit) == night)
   for booking in tonight.sorted_by(booking => booking.visit.setup.start) {
@@ -144,8 +144,15 @@ fn print_timetable(bookings: [Booking], night: time.Date) {
   }
 }
 
-// A night runs from noon to noon, and has the date of its evening.
-fn night_of(visit: Visit) -> time.Date { date_of(visit.exposure.start - day / 2) }
+// A night runs from noon to noon, and has the number of its evening's day, counted from 0.
+fn night_of(visit: Visit) -> Int { (visit.exposure.start - day / 2).floor_div(day) }
+
+// The year's first hours have no evening in it.
+fn heading_of(night: Int) -> Text {
+  if night < 0 { return "The morning of Jan 1" }
+  date = date_of(night * day)
+  "The night of {month_name(date)} {date.day}"
+}
 
 fn describe(window: Interval) -> Text {
   date = date_of(window.start)
