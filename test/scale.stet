@@ -1,10 +1,10 @@
 // Checks that time follows the compressed size. Each job takes a fraction of a second, and would
 // take minutes or more if it worked through the seconds, or went back over the words.
 
-import random
 import skymask { Interval, Mask, Request, Schedule }
 
 import ../demo/sky
+import ../tests/weather
 
 const time_limit = 20s
 
@@ -47,13 +47,7 @@ fn repeated(start: Int, end: Int) -> List<Interval> {
 }
 
 fn book_targets(step: Int) {
-  var rng = random.new(1)
-  clouds = List.filled_by(200_000, _ => {
-    start = rng.below(sky.year - 60)
-    Interval { start, end: start + rng.below(60) }
-  })
-
-  free = Mask.from_intervals(sky.year, clouds).complement()
+  free = Mask.from_intervals(sky.year, weather.clouds()).complement()
   dark = sky.darkness()
   requests = sky.made_up_targets(5000, seed: 1).map(target => {
     mask = dark.intersect(sky.visibility(target))

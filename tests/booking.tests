@@ -43,6 +43,15 @@ test "a setup needs the telescope, but not the target's mask or period" {
   expect schedule.free == mask_of([(15, 90), (155, 480), (540, 1000)])
 }
 
+test "a setup may lie outside the target's mask, where the telescope has nearly the same windows" {
+  mask = mask_of([(100, 160), (300, 360), (500, 600)])
+  schedule = mask_of([(0, 110), (280, 360), (440, 1000)])
+    .book([Request { mask, length: 60, setup: 30 }, Request { mask, length: 60, setup: 20 }])
+
+  expect schedule.outcomes == [placed([(470, 500, 560)]), placed([(280, 300, 360)])]
+  expect schedule.free == mask_of([(0, 110), (440, 470), (560, 1000)])
+}
+
 test "a series keeps its gap, in which setups and other visits may fall" {
   schedule = always_free.book([
     Request {

@@ -1,0 +1,41 @@
+// Checks that booking isn't much slower when the targets' masks have the telescope's clouds too.
+
+import skymask { Mask, Request }
+
+import ../demo/sky { day, year }
+import ../tests/stopwatch
+import ../tests/weather
+
+const most_slowdown = 3
+
+fn main() {
+  free = Mask.from_intervals(year, weather.clouds()).complement()
+  dark = sky.darkness()
+  masks = sky.made_up_targets(5000, seed: 1).map(target => dark.intersect(sky.visibility(target)))
+  for (setup, placed, left) in [(300, 1786, 23_585_144), (600, 259, 25_473_224)] {
+    requests = masks.map(mask => Request { mask, length: 60, setup, visits: 4, gap: day })
+    schedule = free.book(requests)
+    if schedule.outcomes.count(outcome => outcome is :placed(_)) != placed
+        or schedule.free.count() != left {
+      panic("with setup {setup}, the schedule is wrong")
+    }
+
+    compare("setup {setup}", free, requests)
+  }
+}
+
+// No exposure could be under a cloud anyway, so the schedule has to stay the same.
+fn compare(name: Str, free: Mask, requests: [Request]) {
+  expected = free.book(requests)
+  clouded = requests.map(request => Request { ..request, mask: request.mask.intersect(free) })
+  stopwatch.expect_within(
+    "{name}, with the clouds in both",
+    most_slowdown,
+    () => {
+      if free.book(requests) != expected { panic("{name}: the schedule varies") }
+    },
+    () => {
+      if free.book(clouded) != expected { panic("{name}: the clouds change the schedule") }
+    },
+  )
+}
