@@ -1,5 +1,6 @@
 // Checks that booking isn't much slower when the targets' masks have the telescope's clouds too.
 
+import random
 import skymask { Mask, Request }
 
 import ../demo/sky { day, year }
@@ -22,6 +23,28 @@ fn main() {
 
     compare("setup {setup}", free, requests)
   }
+
+  for seed in 0..8 {
+    compare("seed {seed}", free, draw_requests(seed, if seed % 2 == 0 { masks } else { [dark] }))
+  }
+}
+
+// The requests are all alike, or each has its own length and setup.
+fn draw_requests(seed: Int, masks: [Mask]) -> List<Request> {
+  var rng = random.new(seed)
+  spread = if seed % 4 < 2 { 1 } else { 100 }
+  length = 1 + rng.below(120)
+  setup = 200 + rng.below(1000)
+  step = [1, 7, 60, 900][rng.below(4)]
+  visits = 1 + rng.below(8)
+  List.filled_by(500, i => Request {
+    mask: masks[i % masks.size],
+    length: length + rng.below(spread),
+    setup: setup + rng.below(spread),
+    visits,
+    gap: day,
+    step,
+  })
 }
 
 // No exposure could be under a cloud anyway, so the schedule has to stay the same.
