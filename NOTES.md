@@ -29,6 +29,7 @@ None.
 - Booking 5,000 targets for four short visits each, in a year with bad weather, takes about a second
   at most. The owner accepts some seconds, up to 12 on quarter hours, if they're observable day and
   night under 200,000 clouds.
+- Booking takes at most three times as long if the targets' masks have the telescope's clouds too.
 - A long series takes time for each visit that's tried, even if it ends up unplaced. The owner
   accepts that, and that a caller who lists every fault or field of a request changed for the step.
 - Of several faults, the first in this order is named: length, period, setup, gap, visits, size,

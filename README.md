@@ -139,7 +139,7 @@ These are proved for masks of every size. None of them says how long a call take
 They rest on a claim of `Mask` itself, that its words are valid: the groups are in order, each run carries on from the literal before it, each literal has an edge, and the padding is in place. model.stet says what those words mean, and the lemmas are in proofs/. About 45 indexes and sums that can't fail are still checked at run time. A program that adds the package proves some of these claims again, so `stet add` takes about half a minute, and the first proof 10 to 20 seconds.
 
 These are only tested:
-- **That time follows the compressed size.** test/growth.stet times building, combining, reading and one night's first fit on 64 times the windows and on up to 8,192 times the seconds, in masks that take the same ways as a year's. It fails if a window takes over 10 times as long, so it wouldn't notice a smaller slowdown, or one that's the same at every size, as when a loop is no longer vectorized. test/scale.stet allows 20 s each to plan 5,000 targets and to book them, with and without a step, and, in masks of 2^56 seconds, for a million windows, searches past a million that miss the step, 100,000 visits and 100,000 requests. The booking times above were measured by hand, with the clouds only in the telescope's mask. If they're in the targets' masks too, booking 5,000 targets can take from seconds to minutes (REVIEWS.md).
+- **That time follows the compressed size.** test/growth.stet times building, combining, reading and one night's first fit on 64 times the windows and on up to 8,192 times the seconds, in masks that take the same ways as a year's. It fails if a window takes over 10 times as long, so it wouldn't notice a smaller slowdown, or one that's the same at every size, as when a loop is no longer vectorized. test/scale.stet allows 20 s each to plan 5,000 targets and to book them, with and without a step, and, in masks of 2^56 seconds, for a million windows, searches past a million that miss the step, 100,000 visits and 100,000 requests. test/clouds_in_both.stet fails if booking takes over three times as long when the targets' masks have the telescope's clouds too. The booking times above were measured by hand.
 - **The memory that a call works in.** On masks of 1,000 windows, from two days to 2^56 seconds long, no call that builds, combines or reads them allocates over 100 KB in all, apart from the copy of a mask that's used again after `merge`. `first_fit` allocates nothing, and booking a series of 1,000 visits on a free telescope at most 400 KB. `from_intervals` copies a list that isn't sorted, so its memory then follows the intervals, however few windows they make. The peaks above were measured by hand.
 - **The wording of a refusal's message,** and which fault is named if a request has several besides its step.
 - **The compiled code,** since the proofs are about the source. Masks are compared with plain arrays (tests/plain.stet): generated ones of up to hundreds of words, chains of operations on those, the same seconds moved far into a long mask, masks with edges all through 2^56 seconds, and a whole year. So are first fits and schedules, on generated masks and steps. test/optimized.sh runs those tests again with the processor's vector instructions, and those on 2^56 seconds and the whole year also without AVX-512.

@@ -118,6 +118,8 @@ fn Request.find_fault(self, size: Size) -> Fault? {
 
 fn Request.period_or_all(self) -> Interval { @period else Interval { start: 0, end: @mask.size } }
 
+fn Request.shape(self) -> Shape { Shape { setup: @setup, length: @length, step: @step } }
+
 // As many of the request's visits as fit.
 fn Request.earliest_visits(self, free: FreeTime) -> List<Visit> {
   proved require @is_valid(free.settled.size)
@@ -143,8 +145,8 @@ fn Request.earliest_visits(self, free: FreeTime) -> List<Visit> {
   visits
 }
 
-// The earliest visit whose exposure lies in `from..until`. The free time is only read around the
-// target's windows that are long enough.
+// The earliest visit whose exposure lies in `from..until`. The target's mask and the free time take
+// turns, and each skips what the other has ruled out.
 fn Request.first_visit(self, free: FreeTime, from: Int, until: Int) -> Visit? {
   proved require @is_valid(free.settled.size)
   proved require from >= @bounds().start, from >= @setup, until == @bounds().end
@@ -154,20 +156,20 @@ fn Request.first_visit(self, free: FreeTime, from: Int, until: Int) -> Visit? {
     @has_no_room(free, from, until)
   }
 
-  setup_starts = Grid { step: @step, lead: @setup }
-  var rest = Interval { start: from, end: until }
+  var rest = Interval { start: from, end: until }, target = Bookmark {}, telescope = Bookmarks {}
   while rest.start < rest.end {
     invariant from <= rest.start, rest.end == until, @has_no_room(free, from, rest.start)
     decreases until - rest.start
 
-    window = try fit.first_room(@mask.pairs, @length, rest, Grid { step: @step })
-    with_setup = Interval { start: window.start - @setup, end: window.end }
-    if free.first_start(@setup + @length, with_setup, setup_starts) is some(start) {
+    window = try fit.first_room(@mask.pairs, @length, rest, Grid { step: @step }, edit target)
+    starts = Interval { start: window.start - @setup, end: window.end - @length - @setup + 1 }
+    start = free.first_chance(@shape(), starts, target.second_after(@mask.pairs, 2), edit telescope)
+    if start < starts.end {
       setup = Interval { start, end: start + @setup }
       return Visit { setup, exposure: Interval { start: setup.end, end: setup.end + @length } }
     }
 
-    rest.start = window.end
+    rest.start = max(window.end, start + @setup)
   }
 
   none

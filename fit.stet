@@ -1,8 +1,8 @@
 // Searches part of a mask for a stretch of set seconds that's long enough.
 
+import ./bookmark { Bookmark }
 import ./model { Pair, are_set, is_set }
 import ./pairs { Pairs }
-import ./read
 import ./skymask { Interval }
 import ./word { all_clear, all_set, group_size }
 
@@ -25,12 +25,19 @@ fn Grid.next(self, second: Int) -> Int {
   claim second <= result, @has(result)
   claim every other in second..result { not @has(other) }
 
+  if @step == 1 { return second }
   (second + @lead).round_up(@step) - @lead
 }
 
 // The first window that has at least `length` seconds in the period, from a second of the grid.
-// It's trimmed to that second and to the period.
-pub fn first_room(mask: Pairs, length: Int, period: Interval, grid: Grid) -> Interval? {
+// It's trimmed to that second and to the period. The bookmark is left at its start.
+pub fn first_room(
+  mask: Pairs,
+  length: Int,
+  period: Interval,
+  grid: Grid,
+  edit bookmark: Bookmark,
+) -> Interval? {
   proved require mask.is_valid(), length >= 1, 0 <= period.start <= period.end <= 1 << 56
   proved require grid.is_valid()
   claim if result is some(room) {
@@ -47,7 +54,8 @@ pub fn first_room(mask: Pairs, length: Int, period: Interval, grid: Grid) -> Int
     }
   }
 
-  var cursor = Cursor { second: period.start, at: read.find_pair(mask, period.start / group_size) }
+  bookmark.move_to(mask, period.start)
+  var cursor = Cursor { second: period.start, at: bookmark.at }
   loop {
     invariant cursor.is_in(mask), period.start <= cursor.second
     invariant every second in period.start..cursor.second {
@@ -61,6 +69,7 @@ pub fn first_room(mask: Pairs, length: Int, period: Interval, grid: Grid) -> Int
     cursor = try start.after(mask, all_set)
     if cursor.second - start.second < length { continue }
 
+    bookmark.at = start.at
     first = grid.next(start.second)
     if period.end - first < length { return none }
     if cursor.second - first >= length {

@@ -31,28 +31,75 @@ fn FreeTime.to_mask(self) -> Mask {
   Mask { size: @settled.size, pairs: pairs_left }
 }
 
-// The earliest second of the grid that starts `length` free seconds in the period.
-fn FreeTime.first_start(self, length: Int, period: Interval, grid: Grid) -> Int? {
-  proved require length >= 1, 0 <= period.start <= period.end <= @settled.size, grid.is_valid()
-  claim if result is some(first) {
-    period.start <= first <= period.end - length and grid.has(first) and @has_room(first, length)
-  }
+// All that the telescope has to know of a request, to say where a visit can go.
+data Shape { setup: Int, length: Int, step: Int }
 
-  claim every start in period.start..period.end - length + 1 {
-    if grid.has(start) and @has_room(start, length) { result is some(first) and first <= start }
-  }
+spec fn Shape.is_valid(self) -> Bool {
+  0 <= @setup <= 1 << 56 and 1 <= @length <= 1 << 56 and @step >= 1
+}
 
-  var rest = period
+// Whether the telescope has time for a visit whose setup starts at this second.
+spec fn FreeTime.can_start(self, shape: Shape, start: Int) -> Bool {
+  Grid { step: shape.step, lead: shape.setup }.has(start)
+    and @has_room(start, shape.setup + shape.length)
+}
+
+spec fn FreeTime.has_no_start(self, shape: Shape, from: Int, until: Int) -> Bool {
+  every start in from..until { not @can_start(shape, start) }
+}
+
+data Bookmarks { settled: Bookmark = Bookmark {}, recent: Bookmark = Bookmark {} }
+
+// Reading this many pairs takes longer than starting a search.
+const look_ahead = 128
+
+// The first of `starts` that a visit's setup can have. If there's none, it's a later second, before
+// which there's still none.
+//
+// `next_window` is about when the target can next be observed. If that's soon, this looks further
+// ahead, since searching once for each of many small windows would be slower.
+fn FreeTime.first_chance(
+  self,
+  shape: Shape,
+  starts: Interval,
+  next_window: Int,
+  edit bookmarks: Bookmarks,
+) -> Int {
+  proved require shape.is_valid(), 0 <= starts.start < starts.end <= @settled.size
+  claim starts.start <= result <= @settled.size, @has_no_start(shape, starts.start, result)
+  claim if result < starts.end { @can_start(shape, result) }
+
+  bookmarks.settled.move_to(@settled.pairs, starts.start)
+  horizon = min(bookmarks.settled.second_after(@settled.pairs, look_ahead), @settled.size)
+  end = if next_window < horizon { max(starts.end, horizon) } else { starts.end }
+  @first_start(shape, Interval { start: starts.start, end }, edit bookmarks)
+}
+
+// The first of `starts` that a visit's setup can have, or their end.
+inline fn FreeTime.first_start(
+  self,
+  shape: Shape,
+  starts: Interval,
+  edit bookmarks: Bookmarks,
+) -> Int {
+  proved require shape.is_valid(), 0 <= starts.start <= starts.end <= @settled.size
+  claim starts.start <= result <= starts.end, @has_no_start(shape, starts.start, result)
+  claim if result < starts.end { @can_start(shape, result) }
+
+  length = shape.setup + shape.length
+  grid = Grid { step: shape.step, lead: shape.setup }
+  end = min(starts.end + length - 1, @settled.size)
+  var rest = Interval { start: starts.start, end }
   loop {
-    invariant period.start <= rest.start <= rest.end, rest.end == period.end
-    invariant every start in period.start..min(rest.start, period.end - length + 1) {
-      not (grid.has(start) and @has_room(start, length))
+    invariant starts.start <= rest.start <= end, rest.end == end
+    invariant @has_no_start(shape, starts.start, min(rest.start, starts.end))
+    decreases end - rest.start
+
+    window = fit.first_room(@settled.pairs, length, rest, grid, edit bookmarks.settled)
+      else return starts.end
+    if fit.first_room(@recent.pairs, length, window, grid, edit bookmarks.recent) is some(room) {
+      return room.start
     }
-
-    decreases rest.end - rest.start
-
-    window = try fit.first_room(@settled.pairs, length, rest, grid)
-    if fit.first_room(@recent.pairs, length, window, grid) is some(room) { return room.start }
 
     rest.start = window.end
   }

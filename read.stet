@@ -17,15 +17,18 @@ pub fn has(mask: Pairs, second: Size) -> Bool {
   claim result == model.is_set(mask.list(), second)
 
   group = second / group_size
-  word.is_set(mask.seconds(find_pair(mask, group), group), second % group_size)
+  word.is_set(mask.seconds(find_pair(mask, group, 0, mask.count), group), second % group_size)
 }
 
-// The pair whose run or literal has this group, or `count` if it's after them all.
-pub inline fn find_pair(mask: Pairs, group: Size) -> Int {
-  proved require mask.is_valid()
+// The pair whose run or literal has this group, or `count` if it's after them all. It's known to be
+// from `first` to `last`.
+pub inline fn find_pair(mask: Pairs, group: Size, first: Size, last: Size) -> Size {
+  proved require mask.is_valid(), first <= last <= mask.count
+  proved require model.group_before(mask.list(), first) < group
+  proved require last == mask.count or group <= mask.list()[last].group
   claim model.falls_at(mask.list(), group, result)
 
-  var low = 0, high = mask.count
+  var low = first, high = last
   while low < high {
     invariant 0 <= low <= high <= mask.count, model.group_before(mask.list(), low) < group
     invariant high == mask.count or group <= mask.list()[high].group

@@ -7,6 +7,7 @@ pub module
 
 must only panic explicitly
 
+import ./bookmark { Bookmark }
 import ./build
 import ./combine { combine }
 import ./fit { Grid }
@@ -338,7 +339,8 @@ pub fn Mask.first_fit(self, length: Int, period: Interval, step: Int = 1) -> Int
 
   if find_bad_fit(@size, length, period) is some(bad) { fail bad }
   if step < 1 { fail :step(step) }
-  room = try fit.first_room(@pairs, length, period, Grid { step })
+  var bookmark = Bookmark {}
+  room = try fit.first_room(@pairs, length, period, Grid { step }, edit bookmark)
   Interval { start: room.start, end: room.start + length }
 }
 

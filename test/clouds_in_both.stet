@@ -24,8 +24,9 @@ fn main() {
     compare("setup {setup}", free, requests)
   }
 
+  nights: List<Mask> = [dark]
   for seed in 0..8 {
-    compare("seed {seed}", free, draw_requests(seed, if seed % 2 == 0 { masks } else { [dark] }))
+    compare("seed {seed}", free, draw_requests(seed, if seed % 2 == 0 { masks } else { nights }))
   }
 }
 

@@ -1,0 +1,41 @@
+// Finds a place in a mask quickly, if it's a little after the last one.
+
+import ./model
+import ./pairs { Pairs }
+import ./read
+import ./word { group_size }
+
+// The position of a pair. It only saves time, so any will do for any mask. A new one is past the
+// end.
+pub data Bookmark { at: Size = 1 << 56 }
+
+// Moves to the pair whose run or literal has this second.
+pub inline fn Bookmark.move_to(edit self, mask: Pairs, second: Size) {
+  proved require mask.is_valid()
+  claim model.falls_at(mask.list(), second / group_size, @at)
+
+  group = second / group_size
+  var low = 0, high = mask.count
+  if @at <= mask.count and (@at == 0 or mask.group(@at - 1) < group) {
+    // A large mask is seldom in the cache. These reads needn't wait for each other, as a binary
+    // search's do, so the stride grows slowly.
+    (low, high) = (@at, @at)
+    while high < mask.count and mask.group(high) < group {
+      invariant @at <= low <= high <= mask.count, model.group_before(mask.list(), low) < group
+      decreases mask.count - high
+
+      low = high + 1
+      high = min(low + (low - @at) / 4, mask.count)
+      mask.literals().prefetch(high)
+    }
+  }
+
+  @at = read.find_pair(mask, group, low, high)
+}
+
+// Where the literal begins that's this many pairs further on, or the largest size if there's none.
+pub inline fn Bookmark.second_after(self, mask: Pairs, count: u8) -> Size {
+  proved require mask.is_valid()
+
+  if @at + count < mask.count { mask.group(@at + count) * group_size } else { 1 << 56 }
+}
