@@ -1,0 +1,71 @@
+// Checks that booking stays quick as visits on round times cut the free time into scraps.
+
+import skymask { Interval, Mask, Request, Visit }
+
+import ../demo/sky { day, year }
+import ../tests/stopwatch
+
+const full = Mask.full(year)
+
+// The owner allows 2 s for jobs that took 0.05 s with no step, and for one that took 0.4 s.
+const most_slowdown = 40
+const most_slowdown_at_night = 5
+
+fn main() {
+  round = Request { mask: full, length: 50, setup: 15, step: 60 }
+  many = List.filled(100_000, round) + [Request { mask: full, length: 55 }]
+  series = List.filled(5000, Request { ..round, visits: 50, gap: day })
+  check_many(many)
+  check_series(series)
+
+  nightly = List.filled(50_000, Request { ..round, mask: sky.darkness() })
+  compare("100,000 requests", many, most_slowdown)
+  compare("5,000 series", series, most_slowdown)
+  compare("50,000 requests at night", nightly, most_slowdown_at_night)
+}
+
+fn check_many(requests: [Request]) {
+  schedule = full.book(requests)
+  for (position, start, setup, length) in [
+    (0, 60, 15, 50),
+    (1, 180, 15, 50),
+    (99_999, 11_999_940, 15, 50),
+    (100_000, 110, 0, 55),
+  ] {
+    if schedule.outcomes[position] != :placed([visit_at(start, setup, length)]) {
+      panic("a request has the wrong visit")
+    }
+  }
+
+  if schedule.free.count() != 25_035_945 { panic("the requests leave the wrong time") }
+}
+
+fn check_series(requests: [Request]) {
+  schedule = full.book(requests)
+  for (position, first, last) in [(0, 60, 4_236_600), (4999, 26_019_180, 30_255_720)] {
+    expected = List.filled_by(50, i => visit_at(first + i * (last - first) / 49, 15, 50))
+    if schedule.outcomes[position] != :placed(expected) { panic("a series has the wrong visits") }
+  }
+
+  if schedule.free.count() != 15_286_000 { panic("the series leave the wrong time") }
+}
+
+fn visit_at(start: Int, setup: Int, length: Int) -> Visit {
+  Visit {
+    setup: Interval { start: start - setup, end: start },
+    exposure: Interval { start, end: start + length },
+  }
+}
+
+// The requests are timed as they are, and with every 2,000th one short enough for the scraps.
+fn compare(name: Str, requests: [Request], factor: Int) {
+  var mixed = copy requests
+  for at in 1000..mixed.size by 2000 { mixed[at].length = 1 + at / 2000 % 30 }
+  unstepped = requests.map(request => Request { ..request, step: 1 })
+  stopwatch.expect_within(name, factor, () => book(unstepped), () => book(requests))
+  stopwatch.expect_within("{name}, some shorter", factor, () => book(unstepped), () => book(mixed))
+}
+
+fn book(requests: [Request]) {
+  if full.book(requests).free == full { panic("nothing was booked") }
+}
