@@ -1,5 +1,6 @@
 // Checks that booking stays quick as visits on round times cut the free time into scraps.
 
+import random
 import skymask { Interval, Mask, Request, Visit }
 
 import ../demo/sky { day, year }
@@ -22,6 +23,7 @@ fn main() {
   compare("100,000 requests", many, most_slowdown)
   compare("5,000 series", series, most_slowdown)
   compare("50,000 requests at night", nightly, most_slowdown_at_night)
+  for seed in 0..12 { check_growth(seed) }
 }
 
 fn check_many(requests: [Request]) {
@@ -68,4 +70,37 @@ fn compare(name: Str, requests: [Request], factor: Int) {
 
 fn book(requests: [Request]) {
   if full.book(requests).free == full { panic("nothing was booked") }
+}
+
+// If time grew with the square of the requests, each would take 16 times as long in the long list.
+fn check_growth(seed: Int) {
+  few = draw_requests(seed, 3000)
+  many = draw_requests(seed, 16 * 3000)
+  stopwatch.expect_within(
+    "seed {seed}, each of 16 times the requests",
+    5,
+    () => {
+      for _ in 0..16 { book(few) }
+    },
+    () => book(many),
+  )
+}
+
+// A mix of a few kinds of request. The scraps that they leave may be too short for a kind, or miss
+// its step. Their periods may begin together, ever earlier or anywhere.
+fn draw_requests(seed: Int, count: Size) -> List<Request> {
+  var rng = random.new(seed)
+  kinds = List.filled_by(1 + rng.below(6), kind => Request {
+    mask: full,
+    length: 1 + rng.below(100),
+    setup: rng.below(30),
+    visits: 1 + rng.below(3),
+    gap: rng.below(day),
+    step: [60, 100, 37, 1][rng.below(if kind == 0 { 3 } else { 4 })],
+  })
+
+  List.filled_by(count, i => {
+    start = [0, 10 * (count - i), rng.below(10 * count)][seed % 3]
+    Request { ..kinds[rng.below(kinds.size)], period: Interval { start, end: year } }
+  })
 }
