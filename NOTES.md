@@ -30,6 +30,9 @@ None.
   at most. The owner accepts some seconds, up to 12 on quarter hours, if they're observable day and
   night under 200,000 clouds.
 - Booking takes at most three times as long if the targets' masks have the telescope's clouds too.
+- On whole minutes, 100,000 requests, 50,000 that are observable all night, or 5,000 series of 50
+  visits take about two seconds at most, also with a few shorter requests among them. README.md has
+  to name each mix whose time grows with the square of the requests.
 - A long series takes time for each visit that's tried, even if it ends up unplaced. The owner
   accepts that, and that a caller who lists every fault or field of a request changed for the step.
 - Of several faults, the first in this order is named: length, period, setup, gap, visits, size,

@@ -120,7 +120,11 @@ So a mask that changes every few minutes, all year, is faster as a plain bitmap,
 
 bench/book.stet books 5,000 targets for four visits each, of 1 to 30 minutes. That takes 0.05 to 0.25 s in a year with 20,000 passing clouds, and 0.2 to 0.9 s with 200,000 all through the year. Each request searches the free time under its own windows, and passes over the scraps that are too short for it. So the worst case is the number of requests times the free mask's words: if every target can be observed day and night, all year, those 200,000 clouds take 1 to 5 s. One call of `book` is faster than many, since each call writes the whole free mask.
 
-Those times are with no step. With one (`--step`), each wait can leave another scrap, and a window that's long enough can miss the round times. Steps from 7 seconds to a day take up to 0.4 s with 20,000 clouds, and 1.3 s with 200,000. Targets that can be observed day and night take 1 to 1.4 s with few clouds or none, and up to 9 s with 200,000. That grows with the square of the visits that share a mask: 50,000 requests for the same time, on whole minutes, take 23 s.
+Those times are with no step. With one (`--step`), each wait can leave another scrap, and a window that's long enough can miss the round times. Steps from 7 seconds to a day take up to 0.4 s with 20,000 clouds, and 1.3 s with 200,000. Targets that can be observed day and night take 1 to 1.4 s with few clouds or none, and up to 9 s with 200,000.
+
+Requests of one *shape*, meaning the same length, setup and step, skip the free time that earlier ones searched in vain. So on a free year, 100,000 requests on whole minutes take 0.1 s, and 5,000 series of 50 visits 0.25 s. **Two mixes still take time that grows with the square of the requests:**
+- **Nearly every request has its own shape,** and the earlier ones leave scraps, as they do on round times. Each new shape passes over those scraps once. 30,000 requests of 30,000 shapes take 6.5 s on whole minutes, where 50,000 of 100 shapes take 0.1 s.
+- **The requests fill their masks' windows one after another.** Each takes a step for each of its own windows that's full, so the growth ends once they all are. 50,000 requests that can be observed all night take 1 s on whole minutes, and 0.25 s with no step.
 
 ## What's proved, and what's tested
 These are proved for masks of every size. None of them says how long a call takes. The claims are in skymask.stet and booking.stet, apart from three on which code is used, in combine.stet and read.stet.
@@ -139,7 +143,7 @@ These are proved for masks of every size. None of them says how long a call take
 They rest on a claim of `Mask` itself, that its words are valid: the groups are in order, each run carries on from the literal before it, each literal has an edge, and the padding is in place. model.stet says what those words mean, and the lemmas are in proofs/. About 45 indexes and sums that can't fail are still checked at run time. A program that adds the package proves some of these claims again, so `stet add` takes about half a minute, and the first proof 10 to 20 seconds.
 
 These are only tested:
-- **That time follows the compressed size.** test/growth.stet times building, combining, reading and one night's first fit on 64 times the windows and on up to 8,192 times the seconds, in masks that take the same ways as a year's. It fails if a window takes over 10 times as long, so it wouldn't notice a smaller slowdown, or one that's the same at every size, as when a loop is no longer vectorized. test/scale.stet allows 20 s each to plan 5,000 targets and to book them, with and without a step, and, in masks of 2^56 seconds, for a million windows, searches past a million that miss the step, 100,000 visits and 100,000 requests. test/clouds_in_both.stet fails if booking takes over three times as long when the targets' masks have the telescope's clouds too. The booking times above were measured by hand.
+- **That time follows the compressed size.** test/growth.stet times building, combining, reading and one night's first fit on 64 times the windows and on up to 8,192 times the seconds, in masks that take the same ways as a year's. It fails if a window takes over 10 times as long, so it wouldn't notice a smaller slowdown, or one that's the same at every size, as when a loop is no longer vectorized. test/scale.stet allows 20 s each to plan 5,000 targets and to book them, with and without a step, and, in masks of 2^56 seconds, for a million windows, searches past a million that miss the step, 100,000 visits and 100,000 requests. test/clouds_in_both.stet fails if booking takes over three times as long when the targets' masks have the telescope's clouds too. test/round_times.stet fails if whole minutes make 100,000 requests or 5,000 series over 40 times as slow, or 50,000 at night over 5 times, or if a request in a mix of a few shapes takes over 5 times as long among 16 times as many. The booking times above were measured by hand.
 - **The memory that a call works in.** On masks of 1,000 windows, from two days to 2^56 seconds long, no call that builds, combines or reads them allocates over 100 KB in all, apart from the copy of a mask that's used again after `merge`. `first_fit` allocates nothing, and booking a series of 1,000 visits on a free telescope at most 400 KB. `from_intervals` copies a list that isn't sorted, so its memory then follows the intervals, however few windows they make. The peaks above were measured by hand.
 - **The wording of a refusal's message,** and which fault is named if a request has several besides its step.
 - **The compiled code,** since the proofs are about the source. Masks are compared with plain arrays (tests/plain.stet): generated ones of up to hundreds of words, chains of operations on those, the same seconds moved far into a long mask, masks with edges all through 2^56 seconds, and a whole year. So are first fits and schedules, on generated masks and steps. test/optimized.sh runs those tests again with the processor's vector instructions, and those on 2^56 seconds and the whole year also without AVX-512.

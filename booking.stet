@@ -81,16 +81,28 @@ pub fn Mask.book(self, requests: [Request]) -> Schedule fails BadRequest {
   }
 
   var free = FreeTime.new(self), outcomes = List<Outcome>()
+
+  // Requests of one shape share their dead ends, or each would pass all the scraps of free time
+  // again.
+  var searched = Map<Shape, DeadEnds>()
   for position, request in requests {
     // The outcomes so far follow the rules, and `free` is what they've left.
     invariant follow_rules(self, requests, outcomes)
     invariant outcomes.size == position, free.is_left_of(self, outcomes)
+    invariant every shape, dead_ends in searched { free.agrees_with(shape, dead_ends) }
 
-    visits = request.earliest_visits(free)
+    var dead_ends = searched.swap_remove(request.shape()) else DeadEnds.new()
+    visits = request.earliest_visits(free, edit dead_ends)
+    if not dead_ends.is_empty() { searched[request.shape()] = dead_ends }
     proof series_follows_rules(request, self, outcomes, free, visits)
     spec earlier = outcomes
     if visits.size == request.visits {
+      spec before = free
       free.use_up(visits)
+      prove every shape, known in searched { free.agrees_with(shape, known) } by {
+        dead_ends_stay(before, free, shape, known)
+      }
+
       outcomes.push(:placed(visits))
     } else {
       outcomes.push(:unplaced(visits.size))
@@ -121,8 +133,9 @@ fn Request.period_or_all(self) -> Interval { @period else Interval { start: 0, e
 fn Request.shape(self) -> Shape { Shape { setup: @setup, length: @length, step: @step } }
 
 // As many of the request's visits as fit.
-fn Request.earliest_visits(self, free: FreeTime) -> List<Visit> {
-  proved require @is_valid(free.settled.size)
+fn Request.earliest_visits(self, free: FreeTime, edit dead_ends: DeadEnds) -> List<Visit> {
+  proved require @is_valid(free.settled.size), free.agrees_with(@shape(), dead_ends)
+  claim free.agrees_with(@shape(), dead_ends)
   claim @are_all_found(free, result), are_in_order(free.settled.size, result)
 
   period = @period_or_all()
@@ -134,9 +147,10 @@ fn Request.earliest_visits(self, free: FreeTime) -> List<Visit> {
     // Each visit is the first that has room after the one before it.
     invariant @are_found(free, visits), are_in_order(free.settled.size, visits)
     invariant from == @next_from(visits, visits.size), from >= period.start, from >= @setup
+    invariant free.agrees_with(@shape(), dead_ends)
     decreases @visits - visits.size
 
-    visit = @first_visit(free, from, period.end) else break
+    visit = @first_visit(free, from, period.end, edit dead_ends) else break
     visits.push(visit)
     if pause >= period.end - visit.exposure.end { break }
     from = visit.exposure.end + pause
@@ -147,9 +161,16 @@ fn Request.earliest_visits(self, free: FreeTime) -> List<Visit> {
 
 // The earliest visit whose exposure lies in `from..until`. The target's mask and the free time take
 // turns, and each skips what the other has ruled out.
-fn Request.first_visit(self, free: FreeTime, from: Int, until: Int) -> Visit? {
-  proved require @is_valid(free.settled.size)
+fn Request.first_visit(
+  self,
+  free: FreeTime,
+  from: Int,
+  until: Int,
+  edit dead_ends: DeadEnds,
+) -> Visit? {
+  proved require @is_valid(free.settled.size), free.agrees_with(@shape(), dead_ends)
   proved require from >= @bounds().start, from >= @setup, until == @bounds().end
+  claim free.agrees_with(@shape(), dead_ends)
   claim if result is some(visit) {
     @is_first(free, from, visit)
   } else {
@@ -159,11 +180,13 @@ fn Request.first_visit(self, free: FreeTime, from: Int, until: Int) -> Visit? {
   var rest = Interval { start: from, end: until }, target = Bookmark {}, telescope = Bookmarks {}
   while rest.start < rest.end {
     invariant from <= rest.start, rest.end == until, @has_no_room(free, from, rest.start)
+    invariant free.agrees_with(@shape(), dead_ends)
     decreases until - rest.start
 
     window = try fit.first_room(@mask.pairs, @length, rest, Grid { step: @step }, edit target)
     starts = Interval { start: window.start - @setup, end: window.end - @length - @setup + 1 }
-    start = free.first_chance(@shape(), starts, target.second_after(@mask.pairs, 2), edit telescope)
+    next_window = target.second_after(@mask.pairs, 2)
+    start = free.first_chance(@shape(), starts, next_window, edit telescope, edit dead_ends)
     if start < starts.end {
       setup = Interval { start, end: start + @setup }
       return Visit { setup, exposure: Interval { start: setup.end, end: setup.end + @length } }

@@ -17,15 +17,14 @@ pub inline fn Bookmark.move_to(edit self, mask: Pairs, second: Size) {
   group = second / group_size
   var low = 0, high = mask.count
   if @at <= mask.count and (@at == 0 or mask.group(@at - 1) < group) {
-    // A large mask is seldom in the cache. These reads needn't wait for each other, as a binary
-    // search's do, so the stride grows slowly.
+    // The stride grows. A large mask is seldom in the cache, so its literals are asked for early.
     (low, high) = (@at, @at)
     while high < mask.count and mask.group(high) < group {
       invariant @at <= low <= high <= mask.count, model.group_before(mask.list(), low) < group
       decreases mask.count - high
 
       low = high + 1
-      high = min(low + (low - @at) / 4, mask.count)
+      high = min(low + (low - @at) / 2, mask.count)
       mask.literals().prefetch(high)
     }
   }

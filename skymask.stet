@@ -10,6 +10,7 @@ must only panic explicitly
 import ./bookmark { Bookmark }
 import ./build
 import ./combine { combine }
+import ./dead_ends { DeadEnds }
 import ./fit { Grid }
 import ./model
 import ./pairs { Pairs }

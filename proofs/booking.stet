@@ -123,6 +123,25 @@ proof fn add_outcome(given: Mask, requests: [Request], earlier: [Outcome], outco
   }
 }
 
+proof fn dead_ends_stay(before: FreeTime, after: FreeTime, shape: Shape, dead_ends: DeadEnds) {
+  spec length = shape.setup + shape.length
+
+  require before.agrees_with(shape, dead_ends)
+  require every second: Int {
+    if after.is_set(second) { before.is_set(second) }
+  }
+
+  claim after.agrees_with(shape, dead_ends)
+
+  prove every start: Int {
+    if after.has_room(start, length) { before.has_room(start, length) }
+  } by {
+    prove every second in start..start + length { after.is_set(second) }
+    prove every second in start..start + length { before.settled.is_set(second) }
+    prove every second in start..start + length { before.recent.is_set(second) }
+  }
+}
+
 spec fn is_apart_from(visit: Visit, others: [Visit]) -> Bool {
   every other in others {
     other.exposure.end <= other.setup.start

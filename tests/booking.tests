@@ -246,6 +246,32 @@ test "booking agrees with plain arrays" (seed: Int) {
   }
 }
 
+// Dead ends are only noted after hundreds of words, and only used by requests of the same shape.
+test "many requests of a few shapes agree with plain arrays" (seed: Int) {
+  var rng = random.new(seed)
+  size = 12_000
+  open = List
+    .filled_by(size / 50, i => span(50 * i, 50 * i + 5 + rng.below(47)))
+    .map(window => span(window.start, min(window.end, size)))
+  var free_bits = plain.from_intervals(size, open), requests = List<Request>()
+  var expected = List<Outcome>()
+  for _ in 0..20 {
+    visible = [open, [span(0, size)], spells(edit rng, size)][rng.below(3)]
+    request = Request {
+      ..draw_request(edit rng, Mask.from_intervals(size, visible)),
+      length: [25, 44][rng.below(2)],
+      setup: [5, 24][rng.below(2)],
+      visits: 1 + rng.below(2),
+      step: [1, 20][rng.below(2)],
+    }
+
+    expected.push(plain.book(edit free_bits, plain.from_intervals(size, visible), request))
+    requests.push(request)
+  }
+
+  expect Mask.from_intervals(size, open).book(requests).outcomes == expected
+}
+
 fn draw_request(edit rng: random.Rng, take mask: Mask) -> Request {
   start = rng.below(mask.size + 1)
   period = span(start, start + rng.below(mask.size - start + 1))
