@@ -1,5 +1,6 @@
 // Checks that the same windows are combined and counted about as quickly in a mask of any size.
 
+import random
 import skymask { Interval, Mask }
 
 import ../demo/sky { day, year }
@@ -24,6 +25,8 @@ fn main() {
     compare_days(place)
     compare_targets(place)
   }
+
+  for seed in 0..3 { compare_all(draw_place(seed)) }
 }
 
 fn Place.mask(self, intervals: [Interval]) -> Mask {
@@ -74,4 +77,69 @@ fn compare_targets(place: Place) {
 
 fn seconds_under(clear: Mask, masks: [Mask]) -> Int {
   masks.sum(mask => mask.intersect(clear).count())
+}
+
+// Two times in three, the year lies across the edge of an era.
+fn draw_place(seed: Int) -> Place {
+  var rng = random.new(seed)
+  size = era << (1 + rng.below(22))
+  edge = era * (1 + rng.below(size / era - 1))
+  Place { size, offset: edge - rng.below(if seed % 3 == 2 { era } else { year }) }
+}
+
+type Job = intersect | merge | subtract | complement | count
+
+// Each job is timed on every two masks, whether they're sparse or crowded, and overlap or not.
+fn compare_all(place: Place) {
+  (base_masks, masks) = (samples(usual), samples(place))
+  for job in Job.all {
+    for i in 0..masks.size {
+      for j in 0..if job is :complement | :count { 1 } else { masks.size } {
+        // Small masks get more turns, so that there's enough to time.
+        turns = 2 + 500_000 / (base_masks[i].word_count() + base_masks[j].word_count() + 100)
+        stopwatch.expect_within(
+          "{job.name} of samples {i} and {j} at {place}",
+          most_slowdown,
+          () => repeat(job, base_masks[i], base_masks[j], turns),
+          () => repeat(job, masks[i], masks[j], turns),
+        )
+      }
+    }
+  }
+}
+
+fn samples(place: Place) -> List<Mask> {
+  clouds = weather.clouds()
+  dark = sky.darkness().windows()
+  [
+    place.mask([Interval { start: 100 * day, end: 101 * day }]),
+    place.mask(dark[..10]),
+    place.mask(dark),
+    place.mask(sky.moonlight().windows()).complement(),
+    place.mask(clouds[..10_000]),
+    place.mask(clouds[10_000..]),
+    place.mask(clouds[..150_000]).complement(),
+    place.mask(clouds.filter(cloud => cloud.start < year / 2)),
+    place.mask(clouds.filter(cloud => cloud.start > year / 2)),
+  ]
+}
+
+// Merging takes its mask, so after the first turn it's the merge that adds nothing.
+fn repeat(job: Job, a: Mask, b: Mask, turns: Int) {
+  var all = if job is :merge { copy a } else { Mask.empty(0) }, words = 0
+  for turn in 0..turns {
+    words += match job {
+      :intersect => a.intersect(b).word_count()
+      :merge => {
+        all = all.merge(b)
+        all.word_count()
+      }
+      :subtract => a.subtract(b).word_count()
+      :complement => a.complement().word_count()
+      // An optimizer could reuse one mask's count.
+      :count => (if turn % 2 == 0 { a } else { b }).count() % 2
+    }
+  }
+
+  if words < 0 { panic("{job.name} gave a negative number") }
 }
