@@ -33,6 +33,8 @@ None.
 - On whole minutes, 100,000 requests, 50,000 that are observable all night, or 5,000 series of 50
   visits take about two seconds at most, also with a few shorter requests among them. README.md has
   to name each mix whose time grows with the square of the requests.
+- Combining and counting the same windows takes at most about five times as long at any size,
+  wherever in the mask they lie.
 - A long series takes time for each visit that's tried, even if it ends up unplaced. The owner
   accepts that, and that a caller who lists every fault or field of a request changed for the step.
 - Of several faults, the first in this order is named: length, period, setup, gap, visits, size,

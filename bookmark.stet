@@ -9,12 +9,11 @@ import ./word { group_size }
 // end.
 pub data Bookmark { at: Size = 1 << 56 }
 
-// Moves to the pair whose run or literal has this second.
-pub inline fn Bookmark.move_to(edit self, mask: Pairs, second: Size) {
+// Moves to the pair whose run or literal has this group.
+pub inline fn Bookmark.move_to(edit self, mask: Pairs, group: Size) {
   proved require mask.is_valid()
-  claim model.falls_at(mask.list(), second / group_size, @at)
+  claim model.falls_at(mask.list(), group, @at)
 
-  group = second / group_size
   var low = 0, high = mask.count
   if @at <= mask.count and (@at == 0 or mask.group(@at - 1) < group) {
     // The stride grows. A large mask is seldom in the cache, so its literals are asked for early.

@@ -22,11 +22,13 @@ pub fn combine(operation: Operation, left: Pairs, right: Pairs) -> Pairs? {
       == operation.keeps(model.is_set(left.list(), second), model.is_set(right.list(), second))
   }
 
-  // Either way gives the same answer, so only this would notice if a year's masks went the slow
-  // one.
-  claim if not left.has_eras() and left.count + right.count >= 100 { pair_by_pair never called }
+  // Either way gives the same answer, so only this would notice if some masks went the slow one.
+  claim if left.count + right.count >= 100
+      and (not left.has_eras() or max(left.count, right.count) <= 1 << 29) {
+    pair_by_pair never called
+  }
 
-  if left.has_eras() or left.count + right.count < fewest_for_rows {
+  if left.count + right.count < fewest_for_rows or max(left.count, right.count) > rows.most_pairs {
     pair_by_pair(operation, left, right)
   } else if left.count < right.count {
     rows.combine(operation, left, right) else right

@@ -54,7 +54,7 @@ pub fn first_room(
     }
   }
 
-  bookmark.move_to(mask, period.start)
+  bookmark.move_to(mask, period.start / group_size)
   var cursor = Cursor { second: period.start, at: bookmark.at }
   loop {
     invariant cursor.is_in(mask), period.start <= cursor.second

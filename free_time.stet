@@ -92,7 +92,7 @@ fn FreeTime.first_chance(
 
     open = dead_ends.next_open(from, @settled.size)
     has_skipped = open.start > from
-    bookmarks.settled.move_to(@settled.pairs, open.start)
+    bookmarks.settled.move_to(@settled.pairs, open.start / group_size)
     horizon = min(bookmarks.settled.second_after(@settled.pairs, look_ahead), open.end)
     wanted = if has_skipped or next_window < horizon {
       max(starts.end, horizon)

@@ -15,7 +15,7 @@ const padding_run = word.run(all_clear, era_groups)
 const padding_era: u32 = 1 << 23
 
 // `eras` has the era of each pair's group, and is empty in a mask that ends within the first era.
-pub type Pairs { pub readonly count: Size, words: List<u32>, eras: List<u32> }
+pub type Pairs { pub readonly count: Size, words: List<u32>, pub readonly eras: List<u32> }
   claim @words.size == 2 * (@count + padding)
   claim every at in @count..@count + padding { @words[at] == padding_run }
   claim every at in 2 * @count + padding..@words.size { @words[at] == all_clear }
@@ -28,9 +28,12 @@ pub spec fn unpacked(era: Int, run: u32, literal: u32) -> Pair {
   Pair { group: era * era_groups + word.end_of(run), fill: word.fill_of(run), literal }
 }
 
-pub spec fn Pairs.era(self, at: Int) -> Int {
-  if 0 <= at < @eras.size { @eras[at] } else { 0 }
+// The last era stands for all of the padding's.
+pub spec fn era_in(eras: [u32], at: Int) -> Int {
+  if 0 <= at and 0 < eras.size { eras[min(at, eras.size - 1)] } else { 0 }
 }
+
+pub spec fn Pairs.era(self, at: Int) -> Int { era_in(@eras, at) }
 
 pub spec fn Pairs.list(self) -> [Pair] {
   opaque
@@ -96,6 +99,11 @@ pub inline fn Pairs.literals(self) -> [u32] { @words[@words.size / 2..][..@words
 // The padding's group.
 pub spec fn Pairs.end_group(self) -> Int { (@era(@count) + 1) * era_groups }
 
+// The group at which a pair's run ends, which may be the padding's.
+pub spec fn Pairs.end(self, at: Int) -> Int {
+  if 0 <= at < @count { @list()[at].group } else { @end_group() }
+}
+
 // The group at which a pair's run ends, and which its literal holds. `at` may be `count`.
 pub inline fn Pairs.group(self, at: Int) -> Int {
   proved require @is_valid(), 0 <= at <= @count
@@ -123,28 +131,40 @@ pub fn Pairs.word_count(self) -> Size {
   if @has_eras() { @count + @count.ceil_div(2) } else { @count }
 }
 
-// The words of a mask without eras, in the model's terms. They're the padding's from `count` on.
+// A mask's words, in the model's terms. They're the padding's from `count` on.
 pub proof fn read_words(mask: Pairs, at: Int) {
   spec run = mask.runs()[at]
   spec literal = mask.literals()[at]
 
-  require mask.is_valid(), not mask.has_eras(), 0 <= at < mask.count + padding
+  require mask.is_valid(), 0 <= at < mask.count + padding
 
   claim word.end_of(run) <= era_groups, (word.end_of(run) < era_groups) == (at < mask.count)
   claim word.fill_of(run) == model.fill_after(mask.list(), at)
+  claim mask.end(at) == mask.era(at) * era_groups + word.end_of(run)
+  claim mask.end(at) <= mask.end_group(), (mask.end(at) < mask.end_group()) == (at < mask.count)
   claim if at < mask.count {
-    mask.list()[at] == unpacked(0, run, literal)
+    mask.list()[at] == unpacked(mask.era(at), run, literal)
   } else {
     literal == all_clear
   }
 }
 
 pub proof fn runs_rise(mask: Pairs, i: Int, j: Int) {
-  require mask.is_valid(), not mask.has_eras(), 0 <= i <= j < mask.count + padding
-  claim word.end_of(mask.runs()[i]) <= word.end_of(mask.runs()[j])
-  claim if i < j and i < mask.count { word.end_of(mask.runs()[i]) < word.end_of(mask.runs()[j]) }
+  require mask.is_valid(), 0 <= i <= j < mask.count + padding
+  claim mask.end(i) <= mask.end(j), mask.era(i) <= mask.era(j)
+  claim if i < j and i < mask.count { mask.end(i) < mask.end(j) }
+  claim if mask.era(i) == mask.era(j) {
+    word.end_of(mask.runs()[j]) - word.end_of(mask.runs()[i]) == mask.end(j) - mask.end(i)
+  }
 
+  read_words(mask, i)
+  read_words(mask, j)
   if j < mask.count { model.groups_rise(mask.list(), i, j) }
+}
+
+pub proof fn same_padding(a: Pairs, b: Pairs) {
+  require a.has_eras() == b.has_eras()
+  claim a.end_group() == b.end_group()
 }
 
 pub proof fn count_fits_era(mask: Pairs) {

@@ -10,7 +10,7 @@ import ./proofs/by_edges
 import ./proofs/by_runs
 import ./proofs/finding
 import ./skymask { Interval }
-import ./word { all_clear, era_groups, group_size }
+import ./word { all_clear, all_set, era_groups, group_size }
 
 pub fn has(mask: Pairs, second: Size) -> Bool {
   proved require mask.is_valid(), mask.has_eras() or not pairs.has_eras(second)
@@ -40,58 +40,62 @@ pub inline fn find_pair(mask: Pairs, group: Size, first: Size, last: Size) -> Si
   low
 }
 
+// Each set run adds the group at which it ends, and takes away the one at which it starts. Lanes
+// sum those in any order, so their sums are meant to wrap. The claims show that the total is exact.
 pub fn count(mask: Pairs) -> Int {
   proved require mask.is_valid()
   claim result == counting.in_pairs(mask.list(), mask.count)
-  claim if not mask.has_eras() { count_by_pairs never called }
 
-  if mask.has_eras() { count_by_pairs(mask) } else { count_by_rows(mask) }
+  if mask.has_eras() { count_with_eras(mask) } else { count_in_first_era(mask) }
 }
 
-fn count_by_pairs(mask: Pairs) -> Int {
-  proved require mask.is_valid()
+simd fn count_with_eras(mask: Pairs) -> Int {
+  proved require mask.is_valid(), mask.has_eras()
   claim result == counting.in_pairs(mask.list(), mask.count)
 
-  var total = 0, run_start = 0
-  for at in 0..mask.count {
-    invariant total == counting.in_pairs(mask.list(), at), 0 <= total <= run_start * group_size
-    invariant run_start == model.group_before(mask.list(), at) + 1
+  runs = mask.runs()[..mask.count]
+  literals = mask.literals()[..mask.count]
+  var total = 0
+  for at, era in mask.eras[..mask.count] {
+    invariant total == counting.balance(mask.list(), at)
 
-    proof counting.add_pair(mask.list(), at)
-    total += (mask.group(at) - run_start) * word.fill_of(mask.runs()[at]).count_ones()
-    total += mask.literals()[at].count_ones()
-    run_start = mask.group(at) + 1
+    proof counting.add_to_balance(mask.list(), at)
+    first = (Int(era) * era_groups + Int(word.end_of(runs[at]))) *% group_size
+    ending = if word.fill_of(runs[at]) == all_set { first } else { 0 }
+    starting = if word.fill_after(literals[at]) == all_set { first +% group_size } else { 0 }
+    total +%= literals[at].count_ones() +% ending -% starting
   }
 
   total
 }
 
-// The first run is clear, so each literal is counted with the next one.
-simd fn count_by_rows(mask: Pairs) -> Int {
+// These groups fit in 32 bits, so a vector has room for twice as many.
+simd fn count_in_first_era(mask: Pairs) -> Int {
   proved require mask.is_valid(), not mask.has_eras()
   claim result == counting.in_pairs(mask.list(), mask.count)
 
-  pair_count = word.End(mask.count)
-  runs = mask.runs()[..pair_count + 1]
-  literals = mask.literals()[..pair_count]
-  var in_literals = 0, set_groups = 0
-  for at in 0..pair_count {
-    spec run_groups = word.end_of(runs[at]) - model.group_before(mask.list(), at) - 1
+  runs = mask.runs()[..mask.count]
+  var in_literals = 0, set_groups: u32 = 0
+  spec var exact = 0
+  for at, literal in mask.literals()[..mask.count] {
+    spec passed = model.group_before(mask.list(), at) + 1
+    spec is_open = model.fill_after(mask.list(), at) == all_set
 
-    invariant in_literals + set_groups * group_size
-      == counting.in_pairs(mask.list(), at)
-        + if runs[at] & 1 == 1 { run_groups * group_size } else { 0 }
-    invariant 0 <= in_literals <= at * group_size, 0 <= set_groups <= word.end_of(runs[at])
+    invariant 0 <= in_literals <= at * group_size, set_groups == u32.wrap(exact)
+    invariant in_literals + exact * group_size == counting.balance(mask.list(), at)
+    invariant 0 <= exact + (if is_open { passed } else { 0 }) <= passed <= era_groups
 
-    proof pairs.runs_rise(mask, at, at + 1)
-    in_literals += literals[at].count_ones()
-    length = i32(word.end_of(runs[at + 1])) - i32(word.end_of(runs[at]))
-    set_groups += if runs[at + 1] & 1 == 1 { length } else { 0 }
-    set_groups -= runs[at + 1] & 1
+    proof counting.add_to_balance(mask.list(), at)
+    proof pairs.read_words(mask, at)
+    group = word.end_of(runs[at])
+    in_literals += literal.count_ones()
+    ending = if word.fill_of(runs[at]) == all_set { group } else { 0 }
+    starting = if word.fill_after(literal) == all_set { group + 1 } else { 0 }
+    set_groups +%= ending -% starting
+    spec exact += Int(ending) - Int(starting)
   }
 
-  proof pairs.read_words(mask, mask.count)
-  in_literals + set_groups * group_size
+  in_literals + Int(set_groups) * group_size
 }
 
 pub fn windows(mask: Pairs, min_length: Int) -> List<Interval> {

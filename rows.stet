@@ -1,5 +1,5 @@
-// Combines two masks a *row* of 16 pairs at a time, with vector instructions. Neither may have
-// eras. It's fastest if the left one has fewer pairs.
+// Combines two masks a *row* of 16 pairs at a time, with vector instructions. It's fastest if the
+// left one has fewer pairs.
 //
 // A walk that takes turns between the masks has to wait at each turn, and often guesses wrong which
 // is next. So this one makes three passes, none of which has a branch for each pair:
@@ -11,14 +11,18 @@
 
 import masks
 
+import ./bookmark { Bookmark }
 import ./model { Pair }
 import ./operation { Operation }
-import ./pairs { Pairs }
+import ./pairs { Pairs, era_in }
 import ./proofs/bits { one_more_bit, ones_below }
 import ./proofs/walk
 import ./word { all_clear }
 
 part proofs/locate, proofs/resolve, proofs/rows, proofs/splice
+
+// A place has room to count this many. Only a mask with eras can have more.
+pub const most_pairs = word.era_groups
 
 const lanes = 16
 type Row = [u32; lanes]
@@ -44,8 +48,8 @@ data Marks {
 pub simd fn combine(operation: Operation, left: Pairs, right: Pairs) -> Pairs? {
   spec combined = result else right
 
-  proved require left.is_valid(), right.is_valid(), not left.has_eras(), not right.has_eras()
-  claim combined.is_valid(), not combined.has_eras()
+  proved require are_matched(left, right)
+  claim combined.is_valid(), combined.has_eras() == left.has_eras()
   claim operation.gives(left.list(), right.list(), combined.list())
 
   // This takes in some padding, whose first run is the one after the last literal.
@@ -65,7 +69,6 @@ pub simd fn combine(operation: Operation, left: Pairs, right: Pairs) -> Pairs? {
     seconds: scratch[room..2 * room],
   }
 
-  proof pairs.count_fits_era(left)
   proof places_rise(left, right, located.places, located.seconds, count)
   (total, is_changed) = resolve(
     operation,
@@ -78,20 +81,36 @@ pub simd fn combine(operation: Operation, left: Pairs, right: Pairs) -> Pairs? {
   )
 
   places = scratch[..room]
-  resolved = Source { runs: scratch[2 * room..], literals: scratch[room..2 * room], flip: 0 }
-  flip = operation.right_flip ^ operation.result_flip
-  stretches = Source { runs: right.runs(), literals: right.literals(), flip }
+  resolved = Source {
+    runs: scratch[2 * room..],
+    literals: scratch[room..2 * room],
+    eras: left.eras,
+    count: left.count,
+    flip: 0,
+  }
 
-  spec plan = Plan { marks, places, resolved: resolved.list(), stretches: stretches.list() }
+  flip = operation.right_flip ^ operation.result_flip
+  stretches = Source {
+    runs: right.runs(),
+    literals: right.literals(),
+    eras: right.eras,
+    count: right.count,
+    flip,
+  }
+
+  spec plan = plan_of(marks, places, resolved, stretches)
   proof plan_is_right(left, right, located, plan)
 
   // This is the usual case when many masks are merged into one, which soon covers the rest.
   if not is_changed { return none }
 
-  spliced = Pairs.written(total, (edit runs, edit literals) => {
-    splice(marks, places, resolved, stretches, edit runs, edit literals)
+  var eras = List<u32>()
+  if left.has_eras() { eras.reserve_exact(total) }
+  var spliced = Pairs.written(total, (edit runs, edit literals) => {
+    splice(marks, places, resolved, stretches, edit runs, edit literals, edit eras)
   })
 
+  if left.has_eras() { spliced.set_eras(eras) }
   prove spliced.list() == plan.spliced(64 * marks.size)
   spliced
 }
@@ -108,14 +127,14 @@ inline fn pairs_through(place: u32) -> u32 { (place >> 2) + ((place >> 1) & 1) }
 // Writes the place of left pair i at `places[i + 1]`, and the right mask's seconds in its group at
 // `seconds[i]`.
 inline fn locate(left: Pairs, count: Size, right: Pairs, edit places: [u32], edit seconds: [u32]) {
-  proved require left.is_valid(), right.is_valid(), not left.has_eras(), not right.has_eras()
+  proved require are_matched(left, right)
   proved require count <= left.count + lanes,
     places.size > count + lanes,
     seconds.size >= count + lanes
   proved require places[0] == 0
   claim are_located(left, right, places, seconds, count)
 
-  proof pairs.count_fits_era(right)
+  proof pairs.same_padding(left, right)
   left_runs = left.runs()
   runs = right.runs()
   literals = right.literals()
@@ -124,15 +143,26 @@ inline fn locate(left: Pairs, count: Size, right: Pairs, edit places: [u32], edi
     // The pairs before `i` are done, and the rest come after the right pairs before `j`.
     invariant are_located(left, right, places, seconds, i)
     invariant j <= right.count, j % page == 0
-    invariant j == 0 or word.end_of(runs[j - 1]) < word.end_of(left_runs[i])
+    invariant j == 0 or right.end(j - 1) < left.end(i)
     decreases count + lanes - i
 
     row = left_runs[i..][..lanes]
-    while runs[j + page - 1] < row[0] & ~1 {
-      invariant j <= right.count, j % page == 0
-      decreases right.count - j
+    j = skip_pages(left, i, right, j)
 
-      j += page
+    // Runs of different eras can't be compared, so near the edge of one this takes a pair at a
+    // time.
+    if left.has_eras() and not are_in_one_era(left, i, right, j) {
+      end = min(i + lanes, left.count)
+      var bookmark = Bookmark { at: j }
+      for at in i..end {
+        invariant are_located(left, right, places, seconds, at)
+
+        (places[at + 1], seconds[at]) = locate_one(left.group(at), right, edit bookmark)
+      }
+
+      proof pairs.runs_rise(left, i, end)
+      i = end
+      continue
     }
 
     // Without its bit, a left run is greater than just those right runs that end before it.
@@ -153,7 +183,7 @@ inline fn locate(left: Pairs, count: Size, right: Pairs, edit places: [u32], edi
 
     // The lanes that lie beyond this page are wrong, so the next row starts with them.
     last = page_runs[page - 1] | 1
-    proof row_rises(left, i, runs[j + page - 1])
+    proof row_rises(left, i, right, j)
     done = lanes_up_to(row, last)
     proof row_is_placed(left, right, i, j, ranks, row_places, row_seconds, done)
     places[i + 1..][..lanes].copy_from(row_places)
@@ -161,6 +191,68 @@ inline fn locate(left: Pairs, count: Size, right: Pairs, edit places: [u32], edi
     i += done
     j += page * Int(row[lanes - 1] > last)
   }
+}
+
+// The first page, from the one at `from` on, that doesn't end before left pair `i`.
+inline fn skip_pages(left: Pairs, i: Size, right: Pairs, from: Size) -> Size {
+  proved require are_matched(left, right), i <= left.count + lanes
+  proved require from <= right.count, from % page == 0
+  proved require from == 0 or right.end(from - 1) < left.end(i)
+  claim result <= right.count, result % page == 0
+  claim result == 0 or right.end(result - 1) < left.end(i)
+  claim left.end(i) <= right.end(result + page - 1)
+
+  proof pairs.same_padding(left, right)
+  var j = from
+  if left.has_eras() {
+    group = left.group(min(i, left.count))
+    while j + page <= right.count and right.group(j + page - 1) < group {
+      invariant j <= right.count, j % page == 0, j == 0 or right.end(j - 1) < left.end(i)
+      decreases right.count - j
+
+      j += page
+    }
+  } else {
+    sought = left.runs()[i] & ~1
+    runs = right.runs()
+    while runs[j + page - 1] < sought {
+      invariant j <= right.count, j % page == 0, j == 0 or right.end(j - 1) < left.end(i)
+      decreases right.count - j
+
+      proof compare_ends(left, i, right, j + page - 1)
+      j += page
+    }
+
+    proof compare_ends(left, i, right, j + page - 1)
+  }
+
+  j
+}
+
+// Whether the row at `i` and the page at `j` lie in one era. Padding comes last in any.
+inline fn are_in_one_era(left: Pairs, i: Size, right: Pairs, j: Size) -> Bool {
+  proved require are_matched(left, right), left.has_eras()
+  claim if result { share_era(left, i, right, j) } else { i < left.count }
+
+  if i >= left.count or j >= right.count { return true }
+  row_end = min(i + lanes, left.count) - 1
+  page_end = min(j + page, right.count) - 1
+  proof eras_between(left, i, row_end)
+  proof eras_between(right, j, page_end)
+  left.eras[i] == right.eras[page_end] and left.eras[row_end] == right.eras[j]
+}
+
+// A group's place in the right mask, and that mask's seconds there.
+inline fn locate_one(group: Size, right: Pairs, edit bookmark: Bookmark) -> (u32, u32) {
+  proved require right.is_valid(), right.count <= most_pairs, group <= right.end_group()
+  claim is_place(right, group, result.0, result.1)
+
+  bookmark.move_to(right, group)
+  at = bookmark.at
+  is_literal = right.group(at) == group
+  proof pairs.read_words(right, at)
+  proof place_reads_back(u32(at), is_literal, right.runs()[at])
+  (place_of(u32(at), is_literal, right.runs()[at]), right.seconds(at, group))
 }
 
 // The row is in order, so the lanes that this counts are its first.
@@ -336,8 +428,9 @@ inline fn stretch_length(previous: u32, place: u32) -> u32 {
   pairs_before(place) - min(pairs_through(previous), pairs_before(place))
 }
 
-// Pairs to copy from. `flip` is all set if their seconds are to be inverted.
-type Source { runs: [u32], literals: [u32], flip: u32 }
+// Pairs to copy from. The first `count` are real, and `flip` is all set if their seconds are to be
+// inverted.
+type Source { runs: [u32], literals: [u32], eras: [u32], count: Size, flip: u32 }
 
 inline fn splice(
   marks: [Marks],
@@ -346,20 +439,24 @@ inline fn splice(
   stretches: Source,
   edit runs: [u32],
   edit literals: [u32],
+  edit eras: List<u32>,
 ) {
-  spec plan = Plan { marks, places, resolved: resolved.list(), stretches: stretches.list() }
+  spec plan = plan_of(marks, places, resolved, stretches)
   spec whole = plan.spliced(64 * marks.size)
 
   require runs.size == literals.size
   require resolved.runs.size == resolved.literals.size
   require stretches.runs.size == stretches.literals.size
   proved require plan.fits(), whole.size + lanes <= runs.size
-  claim listed(runs, literals, whole.size) == whole
+  proved require resolved.has_written(eras, 0), stretches.has_written(eras, 0)
+  proved require resolved.eras.is_empty() == stretches.eras.is_empty()
+  claim listed(runs, literals, eras, whole.size) == whole, resolved.has_written(eras, whole.size)
 
   var written = 0
   for number, block in marks {
     invariant 0 <= written <= whole.size,
-      listed(runs, literals, written) == plan.spliced(64 * number)
+      listed(runs, literals, eras, written) == plan.spliced(64 * number)
+    invariant resolved.has_written(eras, written)
 
     // Kept pairs that follow one another are copied together, when a gap or a stretch stops them.
     var kept = block.kept, stops = block.stretches | ((block.kept <<% 1) & ~block.kept)
@@ -368,7 +465,8 @@ inline fn splice(
       // The stops before bit `next` are done, with all the kept pairs before them.
       invariant are_left(block, kept, stops, next)
       invariant 0 <= written <= whole.size,
-        listed(runs, literals, written) == plan.written(number, next)
+        listed(runs, literals, eras, written) == plan.written(number, next)
+      invariant resolved.has_written(eras, written)
       decreases 64 - next
 
       proof reach_stop(plan, number, kept, stops, next)
@@ -379,7 +477,14 @@ inline fn splice(
       due = kept & ~stops & (stops - 1)
       kept ^= due
       stops &= stops - 1
-      resolved.copy_to(edit runs, edit literals, written, stop - due.count_ones(), due.count_ones())
+      resolved.copy_to(
+        edit runs,
+        edit literals,
+        edit eras,
+        written,
+        stop - due.count_ones(),
+        due.count_ones(),
+      )
       written += due.count_ones()
 
       // Copying nothing takes less time than guessing whether there's something to copy.
@@ -389,7 +494,7 @@ inline fn splice(
         == if has_stretch(marks, stop) { pairs_before(places[stop + 1]) - start } else { 0 }
       prove 0 <= length, start + length + lanes <= stretches.runs.size
       prove plan.stretch(stop) == stretches.list()[start..start + length]
-      stretches.copy_to(edit runs, edit literals, written, start, length)
+      stretches.copy_to(edit runs, edit literals, edit eras, written, start, length)
       written += length
     }
 
@@ -397,7 +502,7 @@ inline fn splice(
     proof spliced_grows(plan, 64 * (number + 1), 64 * marks.size)
     rest = kept.count_ones()
     if rest > 0 {
-      resolved.copy_to(edit runs, edit literals, written, 64 * (number + 1) - rest, rest)
+      resolved.copy_to(edit runs, edit literals, edit eras, written, 64 * (number + 1) - rest, rest)
     }
 
     written += rest
@@ -409,6 +514,7 @@ inline fn Source.copy_to(
   self,
   edit runs: [u32],
   edit literals: [u32],
+  edit eras: List<u32>,
   at: Int,
   start: Int,
   count: Int,
@@ -418,9 +524,13 @@ inline fn Source.copy_to(
     at + count + lanes <= runs.size,
     0 <= start,
     start + count + lanes <= @runs.size
-  claim listed(runs, literals, at + count)
-    == listed(old runs, old literals, at) + @list()[start..start + count]
+  proved require @has_written(eras, at), count == 0 or start + count <= @count
+  claim @has_written(eras, at + count)
+  claim listed(runs, literals, eras, at + count)
+    == listed(old runs, old literals, old eras, at) + @list()[start..start + count]
 
+  // Eras have no padding to read a row from.
+  if not @eras.is_empty() and count > 0 { eras.extend(@eras[start..start + count]) }
   var done = 0
   loop {
     invariant every k in 0..at {

@@ -18,6 +18,7 @@ import ./proofs/counting
 import ./proofs/equality
 import ./proofs/finding
 import ./read
+import ./word { group_size }
 
 part booking, free_time, rules, proofs/booking
 
@@ -184,8 +185,7 @@ pub fn Mask.intersect(self, other: Mask) -> Mask fails SizeMismatch {
 }
 
 // The seconds that are set in either mask. It takes this one, so that `all = all.merge(one)` can
-// keep a large mask's words if `one` has fewer and adds nothing. Masks of 2^34 seconds or more are
-// always written again.
+// keep a large mask's words if `one` has fewer and adds nothing.
 pub fn Mask.merge(take self, other: Mask) -> Mask fails SizeMismatch {
   claim never panics
   claim terminates

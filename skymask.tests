@@ -446,8 +446,9 @@ test "shuffled intervals, and the largest results, stay within the same memory" 
 
 test "merging in what a large mask covers doesn't copy it" (seed: Int) {
   var rng = random.new(seed)
-  var all = Mask.from_intervals(year, List.filled_by(500, i => span(200 * i + 40, 200 * i + 160)))
-  one = all.intersect(Mask.from_intervals(year, shifted(spells(edit rng, 2000), rng.below(99_000))))
+  size = [year, largest_size][rng.below(2)]
+  var all = Mask.from_intervals(size, List.filled_by(500, i => span(200 * i + 40, 200 * i + 160)))
+  one = all.intersect(Mask.from_intervals(size, shifted(spells(edit rng, 2000), rng.below(99_000))))
   allocated = sim.bytes_allocated(() => { all = replace(edit all, Mask.empty(0)).merge(one) })
   expect all.count() == 500 * 120
   expect allocated < 8 * all.word_count() / 2

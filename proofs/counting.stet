@@ -30,6 +30,40 @@ pub proof fn add_pair(list: [Pair], at: Int) {
   model.pair_is_valid(list, at)
 }
 
+// Those seconds, less where the next run starts if it's set.
+pub spec fn balance(list: [Pair], count: Int) -> Int {
+  in_pairs(list, count)
+    - if fill_after(list, count) == all_clear { 0 } else { model.run_start(list, count) }
+}
+
+pub proof fn add_to_balance(list: [Pair], at: Int) {
+  spec first = list[at].group * group_size
+
+  require is_valid(list), 0 <= at < list.size
+
+  claim balance(list, at + 1)
+    == balance(list, at)
+      + list[at].literal.count_ones()
+      + (if list[at].fill == all_clear { 0 } else { first })
+      - (if word.fill_after(list[at].literal) == all_clear { 0 } else { first + group_size })
+  claim 0 <= in_pairs(list, at + 1) <= model.run_start(list, at + 1) <= (1 << 56) + group_size
+
+  model.pair_is_valid(list, at)
+  add_pair(list, at)
+  at_most_all(list, at + 1)
+}
+
+proof fn at_most_all(list: [Pair], count: Int) {
+  require is_valid(list), 0 <= count <= list.size
+  decreases count
+  claim 0 <= in_pairs(list, count) <= model.run_start(list, count)
+
+  if count > 0 {
+    at_most_all(list, count - 1)
+    add_pair(list, count - 1)
+  }
+}
+
 // The set seconds before `end`, counted one by one.
 spec fn one_by_one(list: [Pair], end: Int) -> Int {
   opaque

@@ -2,17 +2,43 @@
 
 part of rows
 
-// `place` and `seconds` are right for the group in which the left mask's `run` ends.
-spec fn is_place(right: Pairs, run: u32, place: u32, seconds: u32) -> Bool {
+// Whether two masks can be combined by rows.
+pub spec fn are_matched(left: Pairs, right: Pairs) -> Bool {
+  left.is_valid()
+    and right.is_valid()
+    and left.has_eras() == right.has_eras()
+    and max(left.count, right.count) <= most_pairs
+}
+
+// Two runs can be compared if they're of one era, or if either is padding.
+spec fn can_compare(left: Pairs, i: Int, right: Pairs, j: Int) -> Bool {
+  i >= left.count or j >= right.count or left.era(i) == right.era(j)
+}
+
+spec fn share_era(left: Pairs, i: Int, right: Pairs, j: Int) -> Bool {
+  every a in i..i + lanes {
+    every b in j..j + page { can_compare(left, a, right, b) }
+  }
+}
+
+proof fn eras_between(mask: Pairs, first: Int, last: Int) {
+  require mask.is_valid(), 0 <= first <= last < mask.count
+  claim every at in first..last + 1 { mask.era(first) <= mask.era(at) <= mask.era(last) } by {
+    pairs.runs_rise(mask, first, at)
+    pairs.runs_rise(mask, at, last)
+  }
+}
+
+// `place` and `seconds` are right for the group in which one of the left mask's runs ends.
+spec fn is_place(right: Pairs, group: Int, place: u32, seconds: u32) -> Bool {
   opaque
 
-  group = word.end_of(run)
   at = Int(pairs_before(place))
   if at > right.count { return false }
   found = right.runs()[at]
-  is_literal = word.end_of(found) == group
-  (at == 0 or word.end_of(right.runs()[at - 1]) < group)
-    and group <= word.end_of(found)
+  is_literal = right.end(at) == group
+  (at == 0 or right.end(at - 1) < group)
+    and group <= right.end(at)
     and pairs_through(place) == at + Int(is_literal)
     and place & 1 == found & 1
     and seconds == if is_literal { right.literals()[at] } else { word.fill_of(found) }
@@ -24,7 +50,7 @@ spec fn are_located(left: Pairs, right: Pairs, places: [u32], seconds: [u32], co
     and count < places.size
     and count <= seconds.size
     and places[0] == 0
-    and every i in 0..count { is_place(right, left.runs()[i], places[i + 1], seconds[i]) }
+    and every i in 0..count { is_place(right, left.end(i), places[i + 1], seconds[i]) }
 }
 
 // The search has narrowed a lane down to `width` places from `rank`.
@@ -49,14 +75,18 @@ proof fn compare_runs(a: u32, b: u32) {
   claim (a & ~1 == b & ~1) == (word.end_of(a) == word.end_of(b)) by bits
 }
 
-proof fn place_reads_back(first: u32, rank: Rank, is_literal: Bool, run: u32) {
-  spec place = place_of(first | rank, is_literal, run)
-
-  require first <= word.era_groups, first % page == 0
-
+proof fn rank_adds(first: u32, rank: Rank) {
+  require first <= most_pairs, first % page == 0
   claim first | rank == first + rank by bits
-  claim pairs_before(place) == first + rank, place & 1 == run & 1 by bits
-  claim pairs_through(place) == first + rank + Int(is_literal) by bits
+}
+
+proof fn place_reads_back(before: u32, is_literal: Bool, run: u32) {
+  spec place = place_of(before, is_literal, run)
+
+  require before < most_pairs + page
+
+  claim pairs_before(place) == before, place & 1 == run & 1 by bits
+  claim pairs_through(place) == before + Int(is_literal) by bits
 }
 
 // What a lane works out from the page at `j`.
@@ -70,29 +100,71 @@ spec fn is_searched(right: Pairs, j: Int, run: u32, rank: Rank, place: u32, seco
 }
 
 // A lane's search gives its place, unless it lies beyond the page.
-proof fn lane_is_placed(right: Pairs, j: Int, run: u32, rank: Rank, place: u32, seconds: u32) {
-  require right.is_valid(), not right.has_eras()
-  require 0 <= j <= right.count, j <= word.era_groups, j % page == 0
-  require j == 0 or word.end_of(right.runs()[j - 1]) < word.end_of(run)
-  require word.end_of(run) <= word.end_of(right.runs()[j + page - 1])
+proof fn lane_is_placed(
+  left: Pairs,
+  i: Int,
+  right: Pairs,
+  j: Int,
+  rank: Rank,
+  place: u32,
+  seconds: u32,
+) {
+  spec run = left.runs()[i]
+
+  require are_matched(left, right), 0 <= i < left.count + 2 * lanes
+  require 0 <= j <= right.count, j % page == 0
+  require every at in j..j + page { can_compare(left, i, right, at) }
+  require j == 0 or right.end(j - 1) < left.end(i)
+  require run <= right.runs()[j + page - 1] | 1
   require is_searched(right, j, run, rank, place, seconds)
-  claim is_place(right, run, place, seconds)
+
+  claim is_place(right, left.end(i), place, seconds)
 
   found = right.runs()[j + rank]
-  is_literal = found & ~1 == run & ~1
-
-  place_reads_back(u32(j), rank, is_literal, found)
+  compare_ends(left, i, right, j + rank)
+  if rank > 0 { compare_ends(left, i, right, j + rank - 1) }
+  compare_runs(found, run)
+  rank_adds(u32(j), rank)
+  place_reads_back(u32(j) | rank, found & ~1 == run & ~1, found)
 }
 
-// The lanes that end no later than `last` come first.
-proof fn row_rises(left: Pairs, i: Int, last: u32) {
+// Such runs compare as the groups in which they end do.
+proof fn compare_ends(left: Pairs, i: Int, right: Pairs, j: Int) {
+  spec run = left.runs()[i]
+  spec other = right.runs()[j]
+
+  require are_matched(left, right), can_compare(left, i, right, j)
+  require 0 <= i < left.count + pairs.padding, 0 <= j < right.count + pairs.padding
+
+  claim (other < run & ~1) == (right.end(j) < left.end(i))
+  claim (run <= other | 1) == (left.end(i) <= right.end(j))
+  claim (other & ~1 == run & ~1) == (right.end(j) == left.end(i))
+  claim if right.end(j) < left.end(i) { j < right.count }
+
+  pairs.same_padding(left, right)
+  pairs.read_words(left, i)
+  pairs.read_words(right, j)
+  compare_runs(other, run)
+}
+
+// The first lane ends in the page, and so do those before any other that does.
+proof fn row_rises(left: Pairs, i: Int, right: Pairs, j: Int) {
   spec row = left.runs()[i..][..lanes]
+  spec last = right.runs()[j + page - 1]
 
-  require left.is_valid(), not left.has_eras(), 0 <= i <= left.count + lanes
+  require are_matched(left, right), 0 <= i <= left.count + lanes, 0 <= j <= right.count
+  require share_era(left, i, right, j), left.end(i) <= right.end(j + page - 1)
 
+  claim row[0] <= last | 1
   claim every k in 1..lanes {
     if row[k] <= last | 1 { row[k - 1] <= last | 1 }
+  } by {
+    pairs.runs_rise(left, i + k - 1, i + k)
+    compare_ends(left, i + k - 1, right, j + page - 1)
+    compare_ends(left, i + k, right, j + page - 1)
   }
+
+  compare_ends(left, i, right, j + page - 1)
 }
 
 // The `done` lanes that lie in the page have their places. If there are others, the search can go
@@ -109,26 +181,27 @@ proof fn row_is_placed(
 ) {
   spec row = left.runs()[i..][..lanes]
   spec last = right.runs()[j + page - 1]
-  spec next = word.end_of(left.runs()[i + done])
+  spec next = left.end(i + done)
 
-  require left.is_valid(), right.is_valid(), not left.has_eras(), not right.has_eras()
-  require 0 <= i <= left.count + lanes, 0 <= j <= right.count, j <= word.era_groups, j % page == 0
-  require j == 0 or word.end_of(right.runs()[j - 1]) < word.end_of(row[0])
+  require are_matched(left, right), share_era(left, i, right, j)
+  require 0 <= i <= left.count + lanes, 0 <= j <= right.count, j % page == 0
+  require j == 0 or right.end(j - 1) < left.end(i)
   require 0 <= done <= lanes, every k in 0..lanes { (row[k] <= last | 1) == (k < done) }
   require every k in 0..lanes {
     is_searched(right, j, row[k], ranks[k], places[k], seconds[k])
   }
 
   claim every at in i..i + done {
-    is_place(right, left.runs()[at], places[at - i], seconds[at - i])
+    is_place(right, left.end(at), places[at - i], seconds[at - i])
   } by {
     pairs.runs_rise(left, i, at)
-    lane_is_placed(right, j, row[at - i], ranks[at - i], places[at - i], seconds[at - i])
+    prove row[at - i] == left.runs()[at]
+    lane_is_placed(left, at, right, j, ranks[at - i], places[at - i], seconds[at - i])
   }
 
-  claim j == 0 or word.end_of(right.runs()[j - 1]) < next
-  claim if done < lanes { word.end_of(last) < next and j + page <= right.count }
+  claim j == 0 or right.end(j - 1) < next
+  claim if done < lanes { right.end(j + page - 1) < next and j + page <= right.count }
 
   pairs.runs_rise(left, i, i + done)
-  compare_runs(last, left.runs()[i + done])
+  if done < lanes { compare_ends(left, i + done, right, j + page - 1) }
 }

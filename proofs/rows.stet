@@ -8,30 +8,29 @@ spec fn is_ready(left: Pairs, right: Pairs, located: Located, plan: Plan) -> Boo
 
   count = plan.count()
   flip = located.operation.right_flip ^ located.operation.result_flip
-  left.is_valid()
-    and right.is_valid()
-    and not left.has_eras()
-    and not right.has_eras()
+  are_matched(left, right)
+    and plan.left_count == left.count
+    and plan.right_count == right.count
     and left.count < count <= left.count + lanes
     and located.runs == left.runs()
     and located.literals == left.literals()
     and located.places == plan.places
     and are_located(left, right, plan.places, located.seconds, count)
     and located.is_marked(plan.marks, count)
-    and plan.stretches == flipped(right.runs(), right.literals(), flip)
+    and plan.stretches == flipped(right.runs(), right.literals(), right.eras, flip)
     and count + lanes <= plan.resolved.size
     and every i in 0..count {
-      plan.resolved[i] == pairs.unpacked(0, located.run(i), located.literal(i))
+      plan.resolved[i] == pair_of(left.era(i), located.run(i), located.literal(i))
     }
 }
 
 // A place, in the model's terms. The padding's is past the last right pair.
 proof fn read_place(left: Pairs, right: Pairs, i: Int, place: u32, seconds: u32) {
-  spec group = Int(word.end_of(left.runs()[i]))
+  spec group = left.end(i)
   spec at = Int(pairs_before(place))
 
-  require left.is_valid(), right.is_valid(), not left.has_eras(), not right.has_eras()
-  require 0 <= i < left.count + lanes, is_place(right, left.runs()[i], place, seconds)
+  require are_matched(left, right)
+  require 0 <= i < left.count + lanes, is_place(right, group, place, seconds)
 
   claim model.falls_at(right.list(), group, at),
     seconds == model.seconds_at(right.list(), group, at)
@@ -43,11 +42,13 @@ proof fn read_place(left: Pairs, right: Pairs, i: Int, place: u32, seconds: u32)
     at == right.count and pairs_through(place) == at + 1
   }
 
+  pairs.same_padding(left, right)
+  pairs.read_words(left, i)
   pairs.read_words(right, at)
 }
 
 proof fn next_place(left: Pairs, right: Pairs, places: [u32], seconds: [u32], count: Int, i: Int) {
-  require left.is_valid(), right.is_valid(), not left.has_eras(), not right.has_eras()
+  require are_matched(left, right)
   require are_located(left, right, places, seconds, count), 0 <= i < count <= left.count + lanes
   claim pairs_before(places[i]) <= pairs_before(places[i + 1]) <= right.count
   claim (pairs_through(places[i]) <= pairs_before(places[i + 1])) == (i <= left.count)
@@ -58,7 +59,7 @@ proof fn next_place(left: Pairs, right: Pairs, places: [u32], seconds: [u32], co
 }
 
 proof fn places_rise(left: Pairs, right: Pairs, places: [u32], seconds: [u32], count: Int) {
-  require left.is_valid(), right.is_valid(), not left.has_eras(), not right.has_eras()
+  require are_matched(left, right)
   require are_located(left, right, places, seconds, count), count <= left.count + lanes
   claim do_rise(places, count)
 
@@ -97,11 +98,15 @@ proof fn pass_stretch(
   start: Int,
   end: Int,
 ) {
-  spec stretches =
-    flipped(right.runs(), right.literals(), operation.right_flip ^ operation.result_flip)
+  spec stretches = flipped(
+    right.runs(),
+    right.literals(),
+    right.eras,
+    operation.right_flip ^ operation.result_flip,
+  )
   spec passed = if is_open(operation, left.runs()[i]) { stretches[start..end] } else { [] }
 
-  require left.is_valid(), right.is_valid(), not left.has_eras(), not right.has_eras()
+  require are_matched(left, right)
   require 0 <= i <= left.count, 0 <= start <= end <= right.count
   require walk.has_reached(operation, left.list(), right.list(), output, i, start)
   require i == left.count or model.group_before(right.list(), end) < left.list()[i].group
@@ -117,6 +122,7 @@ proof fn pass_stretch(
     walk.look_back(operation, left.list(), right.list(), so_far, i, j)
     walk.step(operation, left.list(), right.list(), so_far, i, j, right.list()[j].group)
     pairs.read_words(left, i)
+    pairs.read_words(right, j)
     under_run(operation, run, right.runs()[j], right.literals()[j])
     under_run(operation, run, right.runs()[j], word.fill_of(right.runs()[j]))
   }
@@ -127,7 +133,7 @@ proof fn read_plan(left: Pairs, right: Pairs, located: Located, plan: Plan, i: I
   spec start = Int(pairs_through(plan.places[i]))
   spec end = Int(pairs_before(plan.places[i + 1]))
   spec kept = if located.is_kept(i) {
-    [pairs.unpacked(0, located.run(i), located.literal(i))]
+    [pair_of(left.era(i), located.run(i), located.literal(i))]
   } else {
     []
   }
@@ -161,7 +167,14 @@ proof fn plan_fits(left: Pairs, right: Pairs, located: Located, plan: Plan) {
 
   count = plan.count()
   unfold located.is_marked(plan.marks, count)
-  read_plan(left, right, located, plan, count - 1)
+  prove every i in 0..count {
+    (i < left.count or not located.is_kept(i))
+      and (located.length(i) == 0
+        or pairs_through(plan.places[i]) <= pairs_before(plan.places[i + 1]) <= right.count)
+  } by {
+    read_plan(left, right, located, plan, i)
+  }
+
   prove every i in 1..count + 1 { pairs_through(plan.places[i]) <= right.count + 1 } by {
     next_place(left, right, plan.places, located.seconds, count, i - 1)
   }
@@ -297,9 +310,9 @@ proof fn plan_is_right(left: Pairs, right: Pairs, located: Located, plan: Plan) 
 
   require is_ready(left, right, located, plan)
 
-  claim plan.fits(), whole.size == located.total(plan.count()), whole.size <= word.era_groups
+  claim plan.fits(), whole.size == located.total(plan.count())
   claim model.is_valid(whole), model.fill_after(whole, whole.size) == all_clear
-  claim every pair in whole { pair.group < word.era_groups }
+  claim every pair in whole { pair.group >= 0 }
   claim located.operation.gives(left.list(), right.list(), whole)
   claim if every i in 0..plan.count() { located.is_unchanged(i) } { whole == right.list() }
 
@@ -312,11 +325,7 @@ proof fn plan_is_right(left: Pairs, right: Pairs, located: Located, plan: Plan) 
   follow_walk(left, right, located, plan, left.count)
   walk.finish(located.operation, left.list(), right.list(), whole)
   walk.look_back(located.operation, left.list(), right.list(), whole, left.count, right.count)
-  if right.count > 0 { pairs.read_words(right, right.count - 1) }
-  model.groups_rise(whole, -1, whole.size - 1)
-  prove every at in 0..whole.size { whole[at].group < word.era_groups } by {
-    model.groups_rise(whole, at, whole.size - 1)
-  }
+  prove every at in 0..whole.size { whole[at].group >= 0 } by { model.pair_is_valid(whole, at) }
 
   if every i in 0..plan.count() { located.is_unchanged(i) } {
     follow_unchanged(left, right, located, plan, left.count)

@@ -2,30 +2,45 @@
 
 part of rows
 
-// The pairs that these words stand for.
-spec fn listed(runs: [u32], literals: [u32], count: Int) -> [Pair] {
+// The pair that these words stand for. Padding gives one that no valid list has.
+spec fn pair_of(era: Int, run: u32, literal: u32) -> Pair {
+  if word.end_of(run) < word.era_groups {
+    pairs.unpacked(era, run, literal)
+  } else {
+    Pair { group: -1, fill: all_clear, literal }
+  }
+}
+
+spec fn listed(runs: [u32], literals: [u32], eras: [u32], count: Int) -> [Pair] {
   opaque
 
   require 0 <= count <= runs.size, count <= literals.size
   claim result.size == count
-  claim every at in 0..count { result[at] == pairs.unpacked(0, runs[at], literals[at]) }
+  claim every at in 0..count {
+    result[at] == pair_of(era_in(eras, at), runs[at], literals[at])
+  }
 
-  range_list(0, count).map(at => pairs.unpacked(0, runs[at], literals[at]))
+  range_list(0, count).map(at => pair_of(era_in(eras, at), runs[at], literals[at]))
 }
 
-spec fn flipped(runs: [u32], literals: [u32], flip: u32) -> [Pair] {
+spec fn flipped(runs: [u32], literals: [u32], eras: [u32], flip: u32) -> [Pair] {
   opaque
 
   claim result.size == min(runs.size, literals.size)
   claim every at in 0..result.size {
-    result[at] == pairs.unpacked(0, runs[at] ^ (flip & 1), literals[at] ^ flip)
+    result[at] == pair_of(era_in(eras, at), runs[at] ^ (flip & 1), literals[at] ^ flip)
   }
 
   range_list(0, min(runs.size, literals.size))
-    .map(at => pairs.unpacked(0, runs[at] ^ (flip & 1), literals[at] ^ flip))
+    .map(at => pair_of(era_in(eras, at), runs[at] ^ (flip & 1), literals[at] ^ flip))
 }
 
-spec fn Source.list(self) -> [Pair] { flipped(@runs, @literals, @flip) }
+spec fn Source.list(self) -> [Pair] { flipped(@runs, @literals, @eras, @flip) }
+
+// If the source has eras, there's one for each of its pairs, and for each pair that's been written.
+spec fn Source.has_written(self, eras: [u32], written: Int) -> Bool {
+  if @eras.size == 0 { eras.size == 0 } else { @count <= @eras.size and eras.size == written }
+}
 
 spec fn is_kept(marks: [Marks], i: Int) -> Bool {
   0 <= i < 64 * marks.size and has_bit(marks[i / 64].kept, i % 64)
@@ -36,7 +51,25 @@ spec fn has_stretch(marks: [Marks], i: Int) -> Bool {
 }
 
 // All that `splice` is given.
-spec data Plan { marks: [Marks], places: [u32], resolved: [Pair], stretches: [Pair] }
+spec data Plan {
+  marks: [Marks],
+  places: [u32],
+  resolved: [Pair],
+  stretches: [Pair],
+  left_count: Int,
+  right_count: Int,
+}
+
+spec fn plan_of(marks: [Marks], places: [u32], resolved: Source, stretches: Source) -> Plan {
+  Plan {
+    marks,
+    places,
+    resolved: resolved.list(),
+    stretches: stretches.list(),
+    left_count: resolved.count,
+    right_count: stretches.count,
+  }
+}
 
 // The number of left pairs, with the padding that fills their last row.
 spec fn Plan.count(self) -> Int { @places.size - lanes - 1 }
@@ -61,18 +94,18 @@ spec fn Plan.spliced(self, count: Int) -> [Pair] {
   @spliced(i) + @stretch(i) + kept
 }
 
-// Only the first `count` left pairs have marks, the last of them isn't kept, and a row can be read
+// Only the first `count` left pairs have marks, only real pairs are copied, and a row can be read
 // from wherever they point.
 spec fn Plan.fits(self) -> Bool {
   count = @count()
-  0 <= count
+  0 <= @left_count < count
     and count + lanes <= @resolved.size
     and (every i in 0..64 * @marks.size {
-      if is_kept(@marks, i) { i + 1 < count }
+      if is_kept(@marks, i) { i < @left_count }
     })
     and (every i in 0..64 * @marks.size {
       if has_stretch(@marks, i) {
-        i < count and pairs_through(@places[i]) <= pairs_before(@places[i + 1])
+        i < count and pairs_through(@places[i]) <= pairs_before(@places[i + 1]) <= @right_count
       }
     })
     and every i in 0..count + 1 { pairs_through(@places[i]) + lanes <= @stretches.size }
@@ -171,6 +204,7 @@ proof fn reach_stop(plan: Plan, number: Int, kept: u64, stops: u64, next: Int) {
 
   claim 0 <= first, next <= bit, (bit == 64) == (stops == 0), stops != 0 or due == kept
   claim if stops != 0 or first < stop { stop < plan.count() }
+  claim if first < stop { stop <= plan.left_count }
   claim plan.spliced(stop)
     == plan.written(number, next) + if first < stop { plan.resolved[first..stop] } else { [] }
   claim if stops != 0 {

@@ -114,6 +114,7 @@ fn samples(place: Place) -> List<Mask> {
   [
     place.mask([Interval { start: 100 * day, end: 101 * day }]),
     place.mask(dark[..10]),
+    place.mask(dark[5..15]).complement(),
     place.mask(dark),
     place.mask(sky.moonlight().windows()).complement(),
     place.mask(clouds[..10_000]),
