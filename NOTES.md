@@ -21,6 +21,9 @@ None.
 9. Every exposure and first fit starts on a multiple of its step, counted from second 0 of the mask.
    The time spent waiting for one stays free.
 10. A step of 1, or none, rules out no start, and a caller needn't give one.
+11. A program that says `must not panic` can be released, whichever of `Mask`'s methods it calls. So
+    no `proved require` may call the package's ordinary functions, even through a spec function. That
+    program's proof would have to assume that they return, and couldn't then show that they do.
 
 ## Other rules
 - An interval that reaches outside the mask is refused and not trimmed, and masks of different sizes

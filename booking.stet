@@ -89,18 +89,19 @@ pub fn Mask.book(self, requests: [Request]) -> Schedule fails BadRequest {
     // The outcomes so far follow the rules, and `free` is what they've left.
     invariant follow_rules(self, requests, outcomes)
     invariant outcomes.size == position, free.is_left_of(self, outcomes)
-    invariant every shape, dead_ends in searched { free.agrees_with(shape, dead_ends) }
+    invariant every shape, known in searched { free.agrees_with(shape, known) }
 
-    var dead_ends = searched.swap_remove(request.shape()) else DeadEnds.new()
+    shape = Shape { setup: request.setup, length: request.length, step: request.step }
+    var dead_ends = searched.swap_remove(shape) else DeadEnds.new()
     visits = request.earliest_visits(free, edit dead_ends)
-    if not dead_ends.is_empty() { searched[request.shape()] = dead_ends }
+    if not dead_ends.is_empty() { searched[shape] = dead_ends }
     proof series_follows_rules(request, self, outcomes, free, visits)
     spec earlier = outcomes
     if visits.size == request.visits {
       spec before = free
       free.use_up(visits)
-      prove every shape, known in searched { free.agrees_with(shape, known) } by {
-        dead_ends_stay(before, free, shape, known)
+      prove every other, known in searched { free.agrees_with(other, known) } by {
+        dead_ends_stay(before, free, other, known)
       }
 
       outcomes.push(:placed(visits))
@@ -129,8 +130,6 @@ fn Request.find_fault(self, size: Size) -> Fault? {
 }
 
 fn Request.period_or_all(self) -> Interval { @period else Interval { start: 0, end: @mask.size } }
-
-fn Request.shape(self) -> Shape { Shape { setup: @setup, length: @length, step: @step } }
 
 // As many of the request's visits as fit.
 fn Request.earliest_visits(self, free: FreeTime, edit dead_ends: DeadEnds) -> List<Visit> {
@@ -177,6 +176,7 @@ fn Request.first_visit(
     @has_no_room(free, from, until)
   }
 
+  shape = Shape { setup: @setup, length: @length, step: @step }
   var rest = Interval { start: from, end: until }, target = Bookmark {}, telescope = Bookmarks {}
   while rest.start < rest.end {
     invariant from <= rest.start, rest.end == until, @has_no_room(free, from, rest.start)
@@ -186,7 +186,7 @@ fn Request.first_visit(
     window = try fit.first_room(@mask.pairs, @length, rest, Grid { step: @step }, edit target)
     starts = Interval { start: window.start - @setup, end: window.end - @length - @setup + 1 }
     next_window = target.second_after(@mask.pairs, 2)
-    start = free.first_chance(@shape(), starts, next_window, edit telescope, edit dead_ends)
+    start = free.first_chance(shape, starts, next_window, edit telescope, edit dead_ends)
     if start < starts.end {
       setup = Interval { start, end: start + @setup }
       return Visit { setup, exposure: Interval { start: setup.end, end: setup.end + @length } }

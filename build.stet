@@ -129,7 +129,7 @@ spec fn Builder.is_set(self, second: Int) -> Bool {
 }
 
 inline fn Builder.finish(take self) -> Pairs {
-  proved require word.fill_after(@open) == all_clear
+  proved require word.last_fill(@open) == all_clear
   claim result.is_valid(), result.has_eras() == @output.has_eras
   claim every second: Int { model.is_set(result.list(), second) == @is_set(second) }
 
@@ -140,7 +140,8 @@ inline fn Builder.finish(take self) -> Pairs {
 
 // Inverts every second from this one on.
 inline fn Builder.flip_from(edit self, second: Size) {
-  proved require @open_at <= second / group_size, @output.has_eras or not pairs.has_eras(second)
+  proved require @open_at <= second / group_size,
+    @output.has_eras or second < era_groups * group_size
   claim @open_at == second / group_size, @output.has_eras == old @output.has_eras
   claim word.fill_after(@open) == ~word.fill_after(old @open)
   claim every other: Int {

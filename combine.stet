@@ -14,7 +14,7 @@ const fewest_for_rows = 24
 pub fn combine(operation: Operation, left: Pairs, right: Pairs) -> Pairs? {
   spec combined = result else left
 
-  proved require left.is_valid(), right.is_valid(), left.has_eras() == right.has_eras()
+  proved require pairs.are_alike(left, right)
   claim combined.is_valid(), combined.has_eras() == left.has_eras()
   claim operation.gives(left.list(), right.list(), combined.list())
   claim every second: Int {
@@ -38,7 +38,7 @@ pub fn combine(operation: Operation, left: Pairs, right: Pairs) -> Pairs? {
 }
 
 fn pair_by_pair(operation: Operation, left: Pairs, right: Pairs) -> Pairs {
-  proved require left.is_valid(), right.is_valid(), left.has_eras() == right.has_eras()
+  proved require pairs.are_alike(left, right)
   claim result.is_valid(), result.has_eras() == left.has_eras()
   claim operation.gives(left.list(), right.list(), result.list())
 

@@ -17,7 +17,7 @@ pub spec fn seconds(list: [Pair], group: Int) -> u32 {
 
   if list.size == 0 { return all_clear }
   last = list[list.size - 1]
-  if group > last.group { return word.fill_after(last.literal) }
+  if group > last.group { return word.last_fill(last.literal) }
   if group == last.group { last.literal } else { seconds(list[..list.size - 1], group) }
 }
 
@@ -43,7 +43,7 @@ pub spec fn is_window(list: [Pair], start: Int, end: Int) -> Bool {
 
 // The fill that carries on from the first `count` pairs.
 pub spec fn fill_after(list: [Pair], count: Int) -> u32 {
-  if 0 < count <= list.size { word.fill_after(list[count - 1].literal) } else { all_clear }
+  if 0 < count <= list.size { word.last_fill(list[count - 1].literal) } else { all_clear }
 }
 
 // The group of the last of the first `count` pairs.

@@ -25,7 +25,7 @@ Pairs is Equal
 
 // The pair that these words stand for.
 pub spec fn unpacked(era: Int, run: u32, literal: u32) -> Pair {
-  Pair { group: era * era_groups + word.end_of(run), fill: word.fill_of(run), literal }
+  Pair { group: era * era_groups + word.run_end(run), fill: word.run_fill(run), literal }
 }
 
 // The last era stands for all of the padding's.
@@ -43,7 +43,7 @@ pub spec fn Pairs.list(self) -> [Pair] {
     result[at] == unpacked(@era(at), @runs()[at], @literals()[at])
   }
 
-  range_list(0, @count).map(at => unpacked(@era(at), @runs()[at], @literals()[at]))
+  range_list(0, @count).map(at => unpacked(@era(at), @words[at], @words[@count + padding + at]))
 }
 
 // The list is valid, its last run is clear like the padding's, and no real run ends as padding
@@ -51,7 +51,12 @@ pub spec fn Pairs.list(self) -> [Pair] {
 pub spec fn Pairs.is_valid(self) -> Bool {
   model.is_valid(@list())
     and model.fill_after(@list(), @count) == all_clear
-    and every at in 0..@count { word.end_of(@runs()[at]) < era_groups }
+    and every at in 0..@count { word.run_end(@words[at]) < era_groups }
+}
+
+// Whether two masks can be combined.
+pub spec fn are_alike(left: Pairs, right: Pairs) -> Bool {
+  left.is_valid() and right.is_valid() and (left.eras.size == 0) == (right.eras.size == 0)
 }
 
 // Whether a mask of this many seconds needs eras.
@@ -80,7 +85,7 @@ inline fn padded(count: Size, take words: List<u32>) -> Pairs {
 
 pub fn Pairs.set_eras(edit self, eras: [u32]) {
   require eras.size == @count
-  proved require not @has_eras()
+  proved require @eras.size == 0
   claim @has_eras(), @count == old @count
   claim @runs() == (old self).runs(), @literals() == (old self).literals()
   claim every at in 0..@count { @era(at) == eras[at] }

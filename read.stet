@@ -13,11 +13,12 @@ import ./skymask { Interval }
 import ./word { all_clear, all_set, era_groups, group_size }
 
 pub fn has(mask: Pairs, second: Size) -> Bool {
-  proved require mask.is_valid(), mask.has_eras() or not pairs.has_eras(second)
+  proved require mask.is_valid(), mask.eras.size > 0 or second < era_groups * group_size
   claim result == model.is_set(mask.list(), second)
 
   group = second / group_size
-  word.is_set(mask.seconds(find_pair(mask, group, 0, mask.count), group), second % group_size)
+  seconds = mask.seconds(find_pair(mask, group, 0, mask.count), group)
+  (seconds >> (second % group_size)) & 1 == 1
 }
 
 // The pair whose run or literal has this group, or `count` if it's after them all. It's known to be
@@ -50,7 +51,7 @@ pub fn count(mask: Pairs) -> Int {
 }
 
 simd fn count_with_eras(mask: Pairs) -> Int {
-  proved require mask.is_valid(), mask.has_eras()
+  proved require mask.is_valid(), mask.eras.size > 0
   claim result == counting.in_pairs(mask.list(), mask.count)
 
   runs = mask.runs()[..mask.count]
@@ -71,7 +72,7 @@ simd fn count_with_eras(mask: Pairs) -> Int {
 
 // These groups fit in 32 bits, so a vector has room for twice as many.
 simd fn count_in_first_era(mask: Pairs) -> Int {
-  proved require mask.is_valid(), not mask.has_eras()
+  proved require mask.is_valid(), mask.eras.size == 0
   claim result == counting.in_pairs(mask.list(), mask.count)
 
   runs = mask.runs()[..mask.count]
@@ -176,7 +177,7 @@ fn windows_by_edges(mask: Pairs, min_length: Int) -> List<Interval> {
 // nearly long enough.
 simd fn windows_by_runs(mask: Pairs, min_length: Int) -> List<Interval> {
   require group_size <= min_length < era_groups * group_size
-  proved require mask.is_valid(), not mask.has_eras()
+  proved require mask.is_valid(), mask.eras.size == 0
   claim every window in result { window.end - window.start >= min_length }
   claim finding.has_all(mask.list(), min_length, result)
 

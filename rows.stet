@@ -231,7 +231,7 @@ inline fn skip_pages(left: Pairs, i: Size, right: Pairs, from: Size) -> Size {
 
 // Whether the row at `i` and the page at `j` lie in one era. Padding comes last in any.
 inline fn are_in_one_era(left: Pairs, i: Size, right: Pairs, j: Size) -> Bool {
-  proved require are_matched(left, right), left.has_eras()
+  proved require are_matched(left, right), left.eras.size > 0
   claim if result { share_era(left, i, right, j) } else { i < left.count }
 
   if i >= left.count or j >= right.count { return true }
@@ -335,13 +335,14 @@ inline fn resolve(
     count <= literals.size,
     count < places.size,
     do_rise(places, count)
-  proved require located.is_marked(marks, 0), count <= 64 * marks.size
+  proved require count <= 64 * marks.size, every block in marks { block == Marks {} }
   claim located.is_written(runs, literals, count), located.is_marked(marks, count)
   claim result.0 == located.total(count)
   claim result.1 or every i in 0..count { located.is_unchanged(i) }
 
   var total = 0, sums: Row = [0; lanes], changes: Row = [0; lanes]
   proof unfold located.total(0)
+  proof no_marks(located, marks, count)
   for row in 0..count / lanes {
     invariant located.is_written(runs, literals, row * lanes), located.is_marked(marks, row * lanes)
     invariant every at in row * lanes..count { literals[at] == (old literals)[at] }

@@ -32,18 +32,31 @@ pub fn run(fill: u32, end: End) -> u32 {
   (u32(end) << 1) | (fill & 1)
 }
 
+// What the words mean, for claims. A `proved require` has to use these, and not the code below
+// (NOTES.md).
+pub spec fn is_set(group: u32, at: Offset) -> Bool { (group >> at) & 1 == 1 }
+pub spec fn run_end(run: u32) -> u32 { run >> 1 }
+
+pub spec fn run_fill(run: u32) -> u32 {
+  if run & 1 == 1 { all_set } else { all_clear }
+}
+
+pub spec fn last_fill(literal: u32) -> u32 {
+  if is_set(literal, 31) { all_set } else { all_clear }
+}
+
 pub fn end_of(run: u32) -> u32 { run >> 1 }
 
 // What each of a run's groups holds. Negating the bit spreads it over the word.
 pub fn fill_of(run: u32) -> u32 {
-  claim result == if run & 1 == 1 { all_set } else { all_clear } by bits
+  claim result == run_fill(run) by bits
 
   0 -% (run & 1)
 }
 
 // The fill of the run after a literal, which carries on from its last second.
 pub fn fill_after(literal: u32) -> u32 {
-  claim result == if is_set(literal, 31) { all_set } else { all_clear } by bits
+  claim result == last_fill(literal) by bits
 
   fill_of(literal >> 31)
 }
@@ -54,8 +67,6 @@ pub fn set_from(start: Offset) -> u32 {
 
   all_set <<% start
 }
-
-pub fn is_set(group: u32, at: Offset) -> Bool { (group >> at) & 1 == 1 }
 
 // Marks each second that differs from the one before it. `follows_set` says whether the last second
 // of the previous group is set.

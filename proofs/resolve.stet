@@ -82,7 +82,7 @@ spec fn do_rise(places: [u32], count: Int) -> Bool {
   opaque
 
   count < places.size
-    and every i in 0..count { pairs_before(places[i]) <= pairs_before(places[i + 1]) }
+    and every i in 0..count { before_place(places[i]) <= before_place(places[i + 1]) }
 }
 
 proof fn later_place(places: [u32], count: Int, i: Int, j: Int) {
@@ -99,6 +99,11 @@ proof fn lane_lengths(operation: Operation, run: u32, length: u32, literal: u32,
   claim length & open == if is_open(operation, run) { length } else { 0 } by bits
   claim ((literal ^ seconds) | (length & ~open) == 0)
     == (literal == seconds and length & open == length) by bits
+}
+
+proof fn no_marks(located: Located, marks: [Marks], count: Int) {
+  require 0 <= count <= 64 * marks.size, every block in marks { block == Marks {} }
+  claim located.is_marked(marks, 0)
 }
 
 proof fn mark_row(

@@ -20,7 +20,8 @@ END
 stet release
 test "$(out/main)" = 1000
 
-# This one makes every public call, on masks that aren't known until it runs.
+# This one calls every method of Mask, on masks that aren't known until it runs. `Interval.length` can
+# panic, so it has what README.md offers in its place.
 cat > src/main.stet <<'END'
 must not panic
 
@@ -38,14 +39,19 @@ fn main() {
   free = Mask.full(size).subtract(Mask.empty(size))
   mask = high.complement().merge(high).intersect(high)
   Console.print("{mask.count()} {mask.has(start)} {mask.word_count()} {mask == high}")
-  for window in mask.windows(min_length: start) { Console.print("{window.length()}") }
+  for window in mask.windows(min_length: start) { Console.print("{window.end - window.start}") }
   if mask.first_fit(start, period, step: 60) is some(fit) { Console.print("{fit.start}") }
 
   request = Request { mask, length: start, setup: 10, visits: 2, step: 60, period }
-  Console.print("{free.book([request]).free.count()}")
+  schedule = free.book([request]) catch refusal {
+    Console.print("{refusal}")
+    return
+  }
+
+  Console.print("{schedule.free.count()}")
 }
 END
-for name in $(sed -n 's/^pub fn [A-Za-z]*\.\([a-z_]*\)(.*/\1/p' "$package"/skymask.stet "$package"/booking.stet); do
+for name in $(sed -n 's/^pub fn Mask\.\([a-z_]*\)(.*/\1/p' "$package"/*.stet); do
   grep -q "\.$name(" src/main.stet || { echo "the program doesn't call $name"; exit 1; }
 done
 stet release
