@@ -146,7 +146,6 @@ fn Request.earliest_visits(self, free: FreeTime, edit dead_ends: DeadEnds) -> Li
     // Each visit is the first that has room after the one before it.
     invariant @are_found(free, visits), are_in_order(free.settled.size, visits)
     invariant from == @next_from(visits, visits.size), from >= period.start, from >= @setup
-    invariant free.agrees_with(@shape(), dead_ends)
     decreases @visits - visits.size
 
     visit = @first_visit(free, from, period.end, edit dead_ends) else break
@@ -179,8 +178,8 @@ fn Request.first_visit(
   shape = Shape { setup: @setup, length: @length, step: @step }
   var rest = Interval { start: from, end: until }, target = Bookmark {}, telescope = Bookmarks {}
   while rest.start < rest.end {
+    // No exposure can start in what has been passed.
     invariant from <= rest.start, rest.end == until, @has_no_room(free, from, rest.start)
-    invariant free.agrees_with(@shape(), dead_ends)
     decreases until - rest.start
 
     window = try fit.first_room(@mask.pairs, @length, rest, Grid { step: @step }, edit target)

@@ -162,17 +162,5 @@ pub proof fn runs_rise(mask: Pairs, i: Int, j: Int) {
     word.end_of(mask.runs()[j]) - word.end_of(mask.runs()[i]) == mask.end(j) - mask.end(i)
   }
 
-  read_words(mask, i)
-  read_words(mask, j)
   if j < mask.count { model.groups_rise(mask.list(), i, j) }
-}
-
-pub proof fn same_padding(a: Pairs, b: Pairs) {
-  require a.has_eras() == b.has_eras()
-  claim a.end_group() == b.end_group()
-}
-
-pub proof fn count_fits_era(mask: Pairs) {
-  require mask.is_valid(), not mask.has_eras()
-  claim mask.count <= era_groups
 }

@@ -86,7 +86,6 @@ simd fn count_in_first_era(mask: Pairs) -> Int {
     invariant in_literals + exact * group_size == counting.balance(mask.list(), at)
     invariant 0 <= exact + (if is_open { passed } else { 0 }) <= passed <= era_groups
 
-    proof counting.add_to_balance(mask.list(), at)
     proof pairs.read_words(mask, at)
     group = word.end_of(runs[at])
     in_literals += literal.count_ones()
@@ -120,7 +119,6 @@ fn windows_by_edges(mask: Pairs, min_length: Int) -> List<Interval> {
   claim if min_length <= 1 { mask.count <= 2 * result.size }
 
   spec list = mask.list()
-  proof by_edges.start(list, min_length)
 
   // `start` is where the latest window began. Only literals have edges, so the runs aren't read.
   var found = List<Interval>(), start = 0, is_open = false

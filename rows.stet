@@ -134,7 +134,6 @@ inline fn locate(left: Pairs, count: Size, right: Pairs, edit places: [u32], edi
   proved require places[0] == 0
   claim are_located(left, right, places, seconds, count)
 
-  proof pairs.same_padding(left, right)
   left_runs = left.runs()
   runs = right.runs()
   literals = right.literals()
@@ -142,7 +141,6 @@ inline fn locate(left: Pairs, count: Size, right: Pairs, edit places: [u32], edi
   while i < count {
     // The pairs before `i` are done, and the rest come after the right pairs before `j`.
     invariant are_located(left, right, places, seconds, i)
-    invariant j <= right.count, j % page == 0
     invariant j == 0 or right.end(j - 1) < left.end(i)
     decreases count + lanes - i
 
@@ -160,7 +158,6 @@ inline fn locate(left: Pairs, count: Size, right: Pairs, edit places: [u32], edi
         (places[at + 1], seconds[at]) = locate_one(left.group(at), right, edit bookmark)
       }
 
-      proof pairs.runs_rise(left, i, end)
       i = end
       continue
     }
@@ -202,12 +199,10 @@ inline fn skip_pages(left: Pairs, i: Size, right: Pairs, from: Size) -> Size {
   claim result == 0 or right.end(result - 1) < left.end(i)
   claim left.end(i) <= right.end(result + page - 1)
 
-  proof pairs.same_padding(left, right)
   var j = from
   if left.has_eras() {
     group = left.group(min(i, left.count))
     while j + page <= right.count and right.group(j + page - 1) < group {
-      invariant j <= right.count, j % page == 0, j == 0 or right.end(j - 1) < left.end(i)
       decreases right.count - j
 
       j += page
@@ -216,7 +211,6 @@ inline fn skip_pages(left: Pairs, i: Size, right: Pairs, from: Size) -> Size {
     sought = left.runs()[i] & ~1
     runs = right.runs()
     while runs[j + page - 1] < sought {
-      invariant j <= right.count, j % page == 0, j == 0 or right.end(j - 1) < left.end(i)
       decreases right.count - j
 
       proof compare_ends(left, i, right, j + page - 1)
@@ -250,8 +244,6 @@ inline fn locate_one(group: Size, right: Pairs, edit bookmark: Bookmark) -> (u32
   bookmark.move_to(right, group)
   at = bookmark.at
   is_literal = right.group(at) == group
-  proof pairs.read_words(right, at)
-  proof place_reads_back(u32(at), is_literal, right.runs()[at])
   (place_of(u32(at), is_literal, right.runs()[at]), right.seconds(at, group))
 }
 
@@ -385,20 +377,13 @@ inline fn resolve(
     literals[i..][..lanes].copy_from(row_literals)
     kept = masks.bitmask_x16(k => row_literals[k] != word.fill_of(row_runs[k]))
     stretches = masks.bitmask_x16(k => lengths[k] != 0)
-    spec earlier_marks = marks
     edit block = marks[row / 4]
     block.kept |= u64(kept) << (row % 4 * lanes)
     block.stretches |= u64(stretches) << (row % 4 * lanes)
     proof {
       prove every k in 0..lanes { has_bit(kept, k) == located.is_kept(i + k) }
       prove every k in 0..lanes { has_bit(stretches, k) == (located.length(i + k) != 0) }
-      mark_row(located, earlier_marks, row, kept, stretches, marks)
       total_of_row(located, i, kept, lengths, lanes)
-      prove every at in i..i + lanes {
-        located.has_lane(at, runs[at], literals[at], lengths[at - i])
-      }
-
-      prove every at in i..i + lanes { changes[at % lanes] != 0 or located.is_unchanged(at) }
 
       prove every k in 0..lanes { sums[k] + lengths[k] <= pairs_before(places[i + lanes]) } by {
         later_place(places, count, i, i + k)
@@ -408,14 +393,7 @@ inline fn resolve(
     }
 
     total += kept.count_ones()
-    spec earlier_sums = sums
-    for k in 0..lanes {
-      invariant every lane in 0..lanes {
-        sums[lane] == earlier_sums[lane] + if lane < k { lengths[lane] } else { 0 }
-      }
-
-      sums[k] += lengths[k]
-    }
+    for k in 0..lanes { sums[k] += lengths[k] }
   }
 
   for k in 0..lanes { total += sums[k] }

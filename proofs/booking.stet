@@ -187,8 +187,6 @@ proof fn visit_does_no_harm(
   claim is_round(visit.exposure.start, request.step)
   claim every other in own { other.exposure.end + request.gap <= visit.exposure.start }
 
-  prove request.is_whole(visit), request.may_start(given, earlier, own, visit.exposure.start)
-
   shares_no_second(visit, own)
 }
 

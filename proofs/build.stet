@@ -46,7 +46,6 @@ proof fn add_interval(list: [Pair], interval: Interval) {
       == (model.is_set(list, second) or interval.start <= second < interval.end)
   }
 
-  edge_literals(interval.start % group_size)
   edge_literals(interval.end % group_size)
   model.add_pair(list + [opening(interval)], closing(interval))
 }

@@ -24,12 +24,6 @@ pub spec fn has_read(
         and every second in start..until { is_set(list, second) }))
 }
 
-pub proof fn start(list: [Pair], min_length: Int) {
-  claim has_read(list, min_length, [], 0, false, 0)
-
-  finding.start(list, min_length)
-}
-
 pub proof fn pass(
   list: [Pair],
   min_length: Int,
@@ -102,9 +96,6 @@ pub proof fn next_edge(list: [Pair], at: Int, from: Int, is_open: Bool, edges: u
   }
 
   model.read_literal(list, at)
-  prove every k in 0..32 {
-    if k < bit { not has_bit32(edges, k) }
-  } by bits
 
   prove every k in from..bit { has_bit32(literal, k) == is_open }
 }
@@ -128,7 +119,6 @@ pub proof fn enter_literal(
   claim are_left(list[at].literal, 0, is_open, edges), edges != 0
 
   model.read_run(list, at)
-  pass(list, min_length, found, model.run_start(list, at), is_open, start, first)
   all_are_left(list[at].literal, is_open)
 }
 
@@ -151,5 +141,4 @@ pub proof fn leave_literal(
   claim is_open == (fill_after(list, at + 1) != all_clear)
 
   next_edge(list, at, from, is_open, 0)
-  pass(list, min_length, found, until, is_open, start, model.run_start(list, at + 1))
 }

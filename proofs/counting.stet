@@ -47,21 +47,6 @@ pub proof fn add_to_balance(list: [Pair], at: Int) {
       + (if list[at].fill == all_clear { 0 } else { first })
       - (if word.fill_after(list[at].literal) == all_clear { 0 } else { first + group_size })
   claim 0 <= in_pairs(list, at + 1) <= model.run_start(list, at + 1) <= (1 << 56) + group_size
-
-  model.pair_is_valid(list, at)
-  add_pair(list, at)
-  at_most_all(list, at + 1)
-}
-
-proof fn at_most_all(list: [Pair], count: Int) {
-  require is_valid(list), 0 <= count <= list.size
-  decreases count
-  claim 0 <= in_pairs(list, count) <= model.run_start(list, count)
-
-  if count > 0 {
-    at_most_all(list, count - 1)
-    add_pair(list, count - 1)
-  }
 }
 
 // The set seconds before `end`, counted one by one.

@@ -60,7 +60,6 @@ proof fn edge_in_the_way(list: [Pair], at: Int, length: Int, from: Int) {
   require model.run_start(list, at + 2) <= from + length
   claim has_no_fit(list, length, from, model.run_start(list, at + 1))
 
-  model.pair_is_valid(list, at + 1)
   model.read_literal(list, at)
 
   // Either the run between the literals is clear, or the second at the edge is.

@@ -24,10 +24,7 @@ spec fn share_era(left: Pairs, i: Int, right: Pairs, j: Int) -> Bool {
 
 proof fn eras_between(mask: Pairs, first: Int, last: Int) {
   require mask.is_valid(), 0 <= first <= last < mask.count
-  claim every at in first..last + 1 { mask.era(first) <= mask.era(at) <= mask.era(last) } by {
-    pairs.runs_rise(mask, first, at)
-    pairs.runs_rise(mask, at, last)
-  }
+  claim every at in first..last + 1 { mask.era(first) <= mask.era(at) <= mask.era(last) }
 }
 
 // `place` and `seconds` are right for the group in which one of the left mask's runs ends.
@@ -123,8 +120,6 @@ proof fn lane_is_placed(
 
   found = right.runs()[j + rank]
   compare_ends(left, i, right, j + rank)
-  if rank > 0 { compare_ends(left, i, right, j + rank - 1) }
-  compare_runs(found, run)
   rank_adds(u32(j), rank)
   place_reads_back(u32(j) | rank, found & ~1 == run & ~1, found)
 }
@@ -142,9 +137,6 @@ proof fn compare_ends(left: Pairs, i: Int, right: Pairs, j: Int) {
   claim (other & ~1 == run & ~1) == (right.end(j) == left.end(i))
   claim if right.end(j) < left.end(i) { j < right.count }
 
-  pairs.same_padding(left, right)
-  pairs.read_words(left, i)
-  pairs.read_words(right, j)
   compare_runs(other, run)
 }
 
@@ -161,8 +153,6 @@ proof fn row_rises(left: Pairs, i: Int, right: Pairs, j: Int) {
     if row[k] <= last | 1 { row[k - 1] <= last | 1 }
   } by {
     pairs.runs_rise(left, i + k - 1, i + k)
-    compare_ends(left, i + k - 1, right, j + page - 1)
-    compare_ends(left, i + k, right, j + page - 1)
   }
 
   compare_ends(left, i, right, j + page - 1)
@@ -196,7 +186,6 @@ proof fn row_is_placed(
     is_place(right, left.end(at), places[at - i], seconds[at - i])
   } by {
     pairs.runs_rise(left, i, at)
-    prove row[at - i] == left.runs()[at]
     lane_is_placed(left, at, right, j, ranks[at - i], places[at - i], seconds[at - i])
   }
 

@@ -106,28 +106,6 @@ proof fn no_marks(located: Located, marks: [Marks], count: Int) {
   claim located.is_marked(marks, 0)
 }
 
-proof fn mark_row(
-  located: Located,
-  marks: [Marks],
-  row: Int,
-  kept: u16,
-  stretches: u16,
-  marked: [Marks],
-) {
-  spec i = row * lanes
-  spec shift = row % 4 * lanes
-
-  require 0 <= row, row / 4 < marks.size, located.is_marked(marks, i)
-  require every k in 0..lanes { has_bit(kept, k) == located.is_kept(i + k) }
-  require every k in 0..lanes { has_bit(stretches, k) == (located.length(i + k) != 0) }
-  require marked.size == marks.size
-  require every number in 0..marks.size { number == row / 4 or marked[number] == marks[number] }
-  require marked[row / 4].kept == marks[row / 4].kept | (u64(kept) << shift)
-  require marked[row / 4].stretches == marks[row / 4].stretches | (u64(stretches) << shift)
-
-  claim located.is_marked(marked, i + lanes)
-}
-
 proof fn total_of_row(located: Located, i: Int, kept: u16, lengths: Row, count: Int) {
   require 0 <= i, 0 <= count <= lanes
   require every k in 0..lanes { has_bit(kept, k) == located.is_kept(i + k) }

@@ -42,8 +42,6 @@ proof fn read_place(left: Pairs, right: Pairs, i: Int, place: u32, seconds: u32)
     at == right.count and pairs_through(place) == at + 1
   }
 
-  pairs.same_padding(left, right)
-  pairs.read_words(left, i)
   pairs.read_words(right, at)
 }
 
@@ -119,10 +117,8 @@ proof fn pass_stretch(
     run = left.runs()[i]
     pass_stretch(operation, left, right, output, i, start, j)
     so_far = output + if is_open(operation, run) { stretches[start..j] } else { [] }
-    walk.look_back(operation, left.list(), right.list(), so_far, i, j)
     walk.step(operation, left.list(), right.list(), so_far, i, j, right.list()[j].group)
     pairs.read_words(left, i)
-    pairs.read_words(right, j)
     under_run(operation, run, right.runs()[j], right.literals()[j])
     under_run(operation, run, right.runs()[j], word.fill_of(right.runs()[j]))
   }
@@ -157,7 +153,6 @@ proof fn read_plan(left: Pairs, right: Pairs, located: Located, plan: Plan, i: I
     has_stretch(plan.marks, i) == (located.length(i) != 0)
   next_place(left, right, plan.places, located.seconds, plan.count(), i)
   read_place(left, right, i, plan.places[i + 1], located.seconds[i])
-  pairs.read_words(left, i)
   resolved_run(located.operation, left.runs()[i], plan.places[i + 1])
 }
 
@@ -166,7 +161,6 @@ proof fn plan_fits(left: Pairs, right: Pairs, located: Located, plan: Plan) {
   claim plan.fits()
 
   count = plan.count()
-  unfold located.is_marked(plan.marks, count)
   prove every i in 0..count {
     (i < left.count or not located.is_kept(i))
       and (located.length(i) == 0
@@ -251,7 +245,6 @@ proof fn pass_literal(left: Pairs, right: Pairs, located: Located, plan: Plan, i
     pairs_through(place),
   )
 
-  unfold is_ready(left, right, located, plan)
   read_plan(left, right, located, plan, i)
   read_place(left, right, i, place, located.seconds[i])
   pairs.read_words(left, i)
@@ -283,18 +276,13 @@ proof fn follow_unchanged(left: Pairs, right: Pairs, located: Located, plan: Pla
   unfold is_ready(left, right, located, plan)
   read_plan(left, right, located, plan, i)
   if i == 0 {} else {
-    at = Int(pairs_before(plan.places[i]))
     follow_unchanged(left, right, located, plan, i - 1)
     follow_walk(left, right, located, plan, i - 1)
     pass_literal(left, right, located, plan, i - 1)
     read_place(left, right, i - 1, plan.places[i], located.seconds[i - 1])
-    if at < right.count { model.pair_is_valid(right.list(), at) }
-    prove located.is_unchanged(i - 1)
-    prove model.fill_after(right.list()[..at], at) == model.fill_after(right.list(), at)
   }
 
   prove plan.spliced(i) == right.list()[..start]
-  prove located.is_unchanged(i)
   if start < end {
     pairs.read_words(left, i)
     under_run(operation, left.runs()[i], 0, model.fill_after(right.list(), start))
@@ -324,7 +312,6 @@ proof fn plan_is_right(left: Pairs, right: Pairs, located: Located, plan: Plan) 
   read_plan(left, right, located, plan, left.count)
   follow_walk(left, right, located, plan, left.count)
   walk.finish(located.operation, left.list(), right.list(), whole)
-  walk.look_back(located.operation, left.list(), right.list(), whole, left.count, right.count)
   prove every at in 0..whole.size { whole[at].group >= 0 } by { model.pair_is_valid(whole, at) }
 
   if every i in 0..plan.count() { located.is_unchanged(i) } {
