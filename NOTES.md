@@ -24,6 +24,7 @@ None.
 11. A program that says `must not panic` can be released, whichever of `Mask`'s methods it calls. So
     no `proved require` may call the package's ordinary functions, even through a spec function. That
     program's proof would have to assume that they return, and couldn't then show that they do.
+    After changing one, run slow/no_panics.sh.
 
 ## Other rules
 - An interval that reaches outside the mask is refused and not trimmed, and masks of different sizes

@@ -142,12 +142,12 @@ These are proved for masks of every size. None of them says how long a call take
 - **Which code is used.** Three jobs have both vector code and slower, plain code, and the rules above hold for both. The plain walk never combines masks of 150 words or more in all, unless one has over 2^29. In masks of under 2^34 seconds (544 years), that holds from 100 words, and the plain code is never used to find windows with a minimum from a minute to 544 years, or to build from sorted intervals whose starts and ends each fall in a later group of 32 seconds than the last.
 - **Panics and ending.** Each of `Mask`'s methods ends, and none panics, unless memory runs out. But a size below 0 or above 2^56 panics in your own code, as you pass it, so check one that comes from input with `Size.of`. `Interval.length` panics if the length doesn't fit in an Int, and no window of a mask is that long.
 
-They rest on a claim of `Mask` itself, that its words are valid: the groups are in order, each run carries on from the literal before it, each literal has an edge, and the padding is in place. model.stet says what those words mean, and the lemmas are in proofs/. About 70 indexes and sums that can't fail are still checked at run time. A program that adds the package proves some of these claims again, so `stet add` takes about half a minute, and the first proof 10 to 30 seconds.
+They rest on a claim of `Mask` itself, that its words are valid: the groups are in order, each run carries on from the literal before it, each literal has an edge, and the padding is in place. model.stet says what those words mean, and the lemmas are in proofs/. About 70 indexes and sums that can't fail are still checked at run time. A program that adds the package proves some of these claims again, so `stet add` takes about 45 seconds, and the first proof 10 to 20.
 
 These are only tested:
 - **That time follows the compressed size.** test/growth.stet times building, combining, reading and one night's first fit on 64 times the windows and on up to 8,192 times the seconds, in masks that take the same ways as a year's. It fails if a window takes over 10 times as long, so it wouldn't notice a smaller slowdown, or one that's the same at every size, as when a loop is no longer vectorized. test/scale.stet allows 20 s each to plan 5,000 targets and to book them, with and without a step, and, in masks of 2^56 seconds, for a million windows, searches past a million that miss the step, 100,000 visits and 100,000 requests. test/clouds_in_both.stet fails if booking takes over three times as long when the targets' masks have the telescope's clouds too. test/round_times.stet fails if whole minutes make 100,000 requests or 5,000 series over 40 times as slow, or 50,000 at night over 5 times, or if a request in a mix of a few shapes takes over 5 times as long among 16 times as many. test/large_sizes.stet fails if the same windows take over five times as long to combine or count in a mask of 2^34 seconds or more. The times above were measured by hand.
 - **The memory that a call works in.** On masks of 1,000 windows, from two days to 2^56 seconds long, no call that builds, combines or reads them allocates over 100 KB in all, apart from the copy of a mask that's used again after `merge`. `first_fit` allocates nothing, and booking a series of 1,000 visits on a free telescope at most 400 KB. `from_intervals` copies a list that isn't sorted, so its memory then follows the intervals, however few windows they make. The peaks above were measured by hand.
-- **That a program which forbids panics can be released.** test/no_panics.sh releases one that calls every method of `Mask`.
+- **That a program which forbids panics can be released.** test/no_panics.sh releases one that counts a full mask. slow/no_panics.sh, which is run by hand, releases one that calls every method of `Mask`.
 - **The wording of a refusal's message,** and which fault is named if a request has several besides its step.
 - **The compiled code,** since the proofs are about the source. Masks are compared with plain arrays (tests/plain.stet): generated ones of up to hundreds of words, chains of operations on those, the same seconds moved far into a long mask, masks with edges all through 2^56 seconds, and a whole year. So are first fits and schedules, on generated masks and steps. test/optimized.sh runs those tests again with the processor's vector instructions, and those on 2^56 seconds and the whole year also without AVX-512.
 - **The demo** and its pretend sky.
