@@ -1,7 +1,9 @@
 # Notes
 
 ## Open questions
-None.
+- Is the limit of three times, for clouds in both masks, meant for bookings that otherwise take
+  only milliseconds? If hardly any visit fits, requests of one shape now find that out at once, while
+  5,000 masks with clouds still take up to 0.4 s to read. I take that to be fine.
 
 ## Rules that must always hold
 1. A mask has exactly the seconds of the intervals that I built it from.

@@ -106,7 +106,7 @@ demo/main.stet plans a year for 3,000 made-up targets under a pretend sky, lists
     tmp/demo --targets 10000 --minutes 120 --seed 7
 
 ## Size and speed
-Seconds are taken in groups of 32, and each 32-bit word holds either one group's literal seconds, or a run of groups that are all set or all clear (word.stet). Runs and literals take turns, and there's a literal for just those groups that have an edge. So a mask takes at most 16 bytes for each window, or 24 if its size is 2^34 seconds (544 years) or more. Masks are combined 16 literals at a time, with vector instructions, and all that lies under a run is copied or skipped as a whole (rows.stet). Tiny masks are walked one literal at a time. From 2^34 seconds on, each literal also has the number of its *era* of 544 years, so the same windows take about twice as long to combine and count, wherever they lie, and up to five times in masks of a dozen windows. Building them, and reading out long windows, take up to six times as long.
+Seconds are taken in groups of 32, and each 32-bit word holds either one group's literal seconds, or a run of groups that are all set or all clear (word.stet). Runs and literals take turns, and there's a literal for just those groups that have an edge. So a mask takes at most 16 bytes for each window, or 24 if its size is 2^34 seconds (544 years) or more. Masks are combined 16 literals at a time, with vector instructions, and all that lies under a run is copied or skipped as a whole (rows.stet). Tiny masks are walked one literal at a time. From 2^34 seconds on, each literal also has the number of its *era* of 544 years, so the same windows take about twice as long to combine and count, wherever they lie, and up to five times in masks of a dozen windows. Building them, and reading out long windows, take up to nine times as long. A mask of over 2^29 literals (6 GB) is walked one at a time.
 
 bench/plan.stet is a scheduler that plans a year for 5,000 targets, with bad weather and bookings. A plan takes 65 ms, or 13 µs for each target, and the program peaks at 90 MB, of which 30 MB is its own intervals. That's on one core with AVX-512, and with only AVX2 a plan takes 150 ms.
 
@@ -120,11 +120,11 @@ These times are for year-long masks, from bench/main.stet. Intersecting two plai
 
 So a mask that changes every few minutes, all year, is faster as a plain bitmap, and one that doesn't compress at all is twice as large as that bitmap. Masks of two intervals intersect in 80 ns (bench/tiny.stet). The demo plans and books 3,000 targets in 0.08 s and 14 MB, and 100,000 in 3 s and 450 MB.
 
-bench/book.stet books 5,000 targets for four visits each, of 1 to 30 minutes. That takes 0.05 to 0.25 s in a year with 20,000 passing clouds, and 0.2 to 0.9 s with 200,000 all through the year. Each request searches the free time under its own windows, and passes over the scraps that are too short for it. So the worst case is the number of requests times the free mask's words: if every target can be observed day and night, all year, those 200,000 clouds take 1 to 5 s. One call of `book` is faster than many, since each call writes the whole free mask.
+bench/book.stet books 5,000 targets for four visits each, of 1 to 30 minutes. That takes up to 0.3 s in a year with 20,000 or 200,000 passing clouds, with no step or with one of 7 seconds to a day (`--step`). Each request searches the free time around its own windows, and passes over the scraps that are too short for it or miss its step. One call of `book` is faster than many, since each call writes the whole free mask and starts its searches afresh.
 
-Those times are with no step. With one (`--step`), each wait can leave another scrap, and a window that's long enough can miss the round times. Steps from 7 seconds to a day take up to 0.4 s with 20,000 clouds, and 1.3 s with 200,000. Targets that can be observed day and night take 1 to 1.4 s with few clouds or none, and up to 9 s with 200,000.
+It takes about twice as long if the targets' masks have the clouds too. The ratio is larger where the telescope's mask alone rules out nearly everything in a few milliseconds, since each request still reads its own mask. That takes up to 0.4 s for these targets.
 
-Requests of one *shape*, meaning the same length, setup and step, skip the free time that earlier ones searched in vain. So on a free year, 100,000 requests on whole minutes take 0.1 s, and 5,000 series of 50 visits 0.25 s. **Two mixes still take time that grows with the square of the requests:**
+Requests of one *shape*, meaning the same length, setup and step, skip the free time that earlier ones searched in vain. So on a free year, 100,000 requests on whole minutes take 0.1 s, and 5,000 series of 50 visits 0.25 s. At worst, each shape reads the whole free mask: under 200,000 clouds, 5,000 targets that each have their own take 0.6 s, or 2 s if they can be observed all night. **Two mixes still take time that grows with the square of the requests:**
 - **Nearly every request has its own shape,** and the earlier ones leave scraps, as they do on round times. Each new shape passes over those scraps once. 30,000 requests of 30,000 shapes take 6.5 s on whole minutes, where 50,000 of 100 shapes take 0.1 s.
 - **The requests fill their masks' windows one after another.** Each takes a step for each of its own windows that's full, so the growth ends once they all are. 50,000 requests that can be observed all night take 1 s on whole minutes, and 0.25 s with no step.
 
@@ -146,7 +146,7 @@ They rest on a claim of `Mask` itself, that its words are valid: the groups are 
 
 These are only tested:
 - **That time follows the compressed size.** test/growth.stet times building, combining, reading and one night's first fit on 64 times the windows and on up to 8,192 times the seconds, in masks that take the same ways as a year's. It fails if a window takes over 10 times as long, so it wouldn't notice a smaller slowdown, or one that's the same at every size, as when a loop is no longer vectorized. test/scale.stet allows 20 s each to plan 5,000 targets and to book them, with and without a step, and, in masks of 2^56 seconds, for a million windows, searches past a million that miss the step, 100,000 visits and 100,000 requests. test/clouds_in_both.stet fails if booking takes over three times as long when the targets' masks have the telescope's clouds too. test/round_times.stet fails if whole minutes make 100,000 requests or 5,000 series over 40 times as slow, or 50,000 at night over 5 times, or if a request in a mix of a few shapes takes over 5 times as long among 16 times as many. test/large_sizes.stet fails if the same windows take over five times as long to combine or count in a mask of 2^34 seconds or more. The times above were measured by hand.
-- **The memory that a call works in.** On masks of 1,000 windows, from two days to 2^56 seconds long, no call that builds, combines or reads them allocates over 100 KB in all, apart from the copy of a mask that's used again after `merge`. `first_fit` allocates nothing, and booking a series of 1,000 visits on a free telescope at most 400 KB. `from_intervals` copies a list that isn't sorted, so its memory then follows the intervals, however few windows they make. The peaks above were measured by hand.
+- **The memory that a call works in.** On masks of 1,000 windows, from two days to 2^56 seconds long, no call that builds, combines or reads them allocates over 100 KB in all, apart from the copy of a mask that's used again after `merge`. `first_fit` allocates nothing, and booking a series of 1,000 visits on a free telescope at most 400 KB. While it runs, `book` also keeps 16 bytes for each long stretch that a shape searched in vain, and no test limits that. `from_intervals` copies a list that isn't sorted, so its memory then follows the intervals, however few windows they make. The peaks above were measured by hand.
 - **That a program which forbids panics can be released.** test/no_panics.sh releases one that counts a full mask. slow/no_panics.sh, which is run by hand, releases one that calls every method of `Mask`.
 - **The wording of a refusal's message,** and which fault is named if a request has several besides its step.
 - **The compiled code,** since the proofs are about the source. Masks are compared with plain arrays (tests/plain.stet): generated ones of up to hundreds of words, chains of operations on those, the same seconds moved far into a long mask, masks with edges all through 2^56 seconds, and a whole year. So are first fits and schedules, on generated masks and steps. test/optimized.sh runs those tests again with the processor's vector instructions, and those on 2^56 seconds and the whole year also without AVX-512.
