@@ -107,6 +107,13 @@ test "an interval that's backward or outside the mask is refused" {
   expect "{BadInterval.outside(span(4, 10))}" == "the interval 4..10 reaches outside the mask"
 }
 
+test "backward comes before outside, and an empty interval has to be inside too" {
+  expect Mask.from_intervals(1000, [span(2000, 1500)]) fails :backward(_)
+  expect Mask.full(1000).first_fit(1, span(2000, 1500)) fails :period(:backward(_))
+  expect Mask.from_intervals(1000, [span(1000, 1000)]) == Mask.empty(1000)
+  expect Mask.from_intervals(1000, [span(1001, 1001)]) fails :outside(_)
+}
+
 test "the largest mask takes a few words" {
   mask = Mask.from_intervals(largest_size, [span(100, largest_size - 1)])
   expect mask.word_count() == 3 and mask.count() == largest_size - 101
@@ -346,6 +353,20 @@ test "the last second counts, in masks that end around the edge of an era" {
   expect full.intersect(striped) == striped and striped.merge(full) == full
   expect striped.complement().count() == size - 3000
   expect full.windows(size) == [span(0, size)] and full.windows(size + 1) == []
+}
+
+test "a window across each of 40 eras' edges" {
+  edges = List.filled_by(40, i => (i + 1) * (1 << 34))
+  a = Mask.from_intervals(largest_size, edges.map(edge => span(edge - 10, edge + 10)))
+  b = Mask.from_intervals(largest_size, edges.map(edge => span(edge, edge + 100)))
+  expect a.intersect(b).count() == 400
+  expect a.subtract(b).count() == 400 and b.subtract(a).count() == 3600
+
+  merged = a.merge(b)
+  expect merged.count() == 4400
+  expect merged.windows() == edges.map(edge => span(edge - 10, edge + 100))
+  expect merged.windows(110).size == 40 and merged.windows(111) == []
+  expect merged.first_fit(110, span(0, largest_size)) == span(edges[0] - 10, edges[0] + 100)
 }
 
 fn expect_same_at(offset: Int, mask: Mask, bits: [Bool]) {

@@ -38,6 +38,28 @@ test "it books the targets, and lists the first one's night in order of time" {
   expect output_of([]).ends_with("{timetable}\n")
 }
 
+test "the options choose the targets and the exposures' length" {
+  timetable = """
+    611 of 10,000 targets were placed.
+
+    The night of Mar 2:
+    Target  Setup  Exposure
+       194  19:41  19:43 to 21:43
+       217  21:43  21:45 to 23:45
+         1  01:21  01:23 to 03:23
+    """
+  output = output_of(["--targets", "10000", "--minutes", "120", "--seed", "7"])
+  expect output.ends_with("{timetable}\n")
+}
+
+test "a negative number of minutes is refused" {
+  var log = FakeLog.new()
+  env = FakeEnv { arguments: ["--minutes", "-1"] }
+  code = with Console = FakeStdout.new(), Log = edit log, Env = env { main() }
+  expect code == 2
+  expect log.lines.any(line => line.contains("--minutes"))
+}
+
 test "no targets, and no minimum length, are still fine" {
   expect output_of(["--targets", "0"]).ends_with("0 of 0 targets were placed.\n")
   expect output_of(["--targets", "2", "--minutes", "0"]).contains("2 of 2 targets were placed.")

@@ -151,6 +151,63 @@ test "the longest masks are booked without expanding them" {
   expect schedule.free == Mask.from_intervals(4 * quarter, [span(quarter, 3 * quarter)])
 }
 
+// The telescope is free for the first 20 seconds of each 50, and for two longer stretches.
+fn scraps() -> Mask {
+  short = List.filled_by(400, i => span(50 * i, 50 * i + 20))
+  Mask.from_intervals(20_000, short + [span(5000, 5100), span(15_000, 15_100)])
+}
+
+// It makes no difference whether the requests are booked in one call, or one to a call.
+fn expect_in_scraps(requests: [Request], outcomes: [Outcome], seconds_left: Int) {
+  var free = scraps()
+  expect free.count() == 8120
+  schedule = free.book(requests)
+  expect schedule.outcomes == outcomes and schedule.free.count() == seconds_left
+
+  for i, request in requests {
+    single = free.book([request])
+    expect single.outcomes == [outcomes[i]]
+    free = single.free
+  }
+
+  expect free == schedule.free
+}
+
+test "time that one request passed over is there for the next" {
+  request = Request { mask: Mask.full(20_000), length: 40, setup: 10 }
+  requests = [
+    Request { ..request, period: span(10_000, 20_000) },
+    request,
+    Request { ..request, visits: 3 },
+    request,
+  ]
+
+  outcomes: List<Outcome> = [
+    placed([(15_000, 15_010, 15_050)]),
+    placed([(5000, 5010, 5050)]),
+    :unplaced(2),
+    placed([(5050, 5060, 5100)]),
+  ]
+
+  expect_in_scraps(requests, outcomes, seconds_left: 7970)
+}
+
+test "equally long visits needn't fit alike" {
+  mask = Mask.full(20_000)
+  requests = [
+    Request { mask, length: 40, setup: 10, step: 100 },
+    Request { mask, length: 50, step: 100 },
+    Request { mask, length: 40, setup: 10 },
+  ]
+
+  outcomes: List<Outcome> = [
+    :unplaced(0),
+    placed([(5000, 5000, 5050)]),
+    placed([(5050, 5060, 5100)]),
+  ]
+  expect_in_scraps(requests, outcomes, seconds_left: 8020)
+}
+
 test "no requests, an empty period and a mask of no seconds are all fine" {
   free = mask_of([(5, 700)])
   expect free.book([]).outcomes == [] and free.book([]).free == free
@@ -170,6 +227,14 @@ test "a refusal names the first bad request" {
   expect always_free.book([good, short]) fails BadRequest {
     position: 1,
     fault: :size(SizeMismatch { left: 1000, right: 999 }),
+  }
+}
+
+test "a period is judged by the request's own mask" {
+  request = Request { mask: Mask.full(1001), length: 10, period: span(0, 1001) }
+  expect always_free.book([request]) fails BadRequest {
+    position: 0,
+    fault: :size(SizeMismatch { left: 1000, right: 1001 }),
   }
 }
 
