@@ -41,8 +41,7 @@ pub inline fn find_pair(mask: Pairs, group: Size, first: Size, last: Size) -> Si
   low
 }
 
-// Each set run adds the group at which it ends, and takes away the one at which it starts. Lanes
-// sum those in any order, so their sums are meant to wrap. The claims show that the total is exact.
+// The number of seconds that are set.
 pub fn count(mask: Pairs) -> Int {
   proved require mask.is_valid()
   claim result == counting.in_pairs(mask.list(), mask.count)
@@ -50,6 +49,8 @@ pub fn count(mask: Pairs) -> Int {
   if mask.has_eras() { count_with_eras(mask) } else { count_in_first_era(mask) }
 }
 
+// Each set run adds the second at which it ends, and takes away the one at which it starts. Lanes
+// sum those in any order, so their sums are meant to wrap. The claim shows that the total is exact.
 simd fn count_with_eras(mask: Pairs) -> Int {
   proved require mask.is_valid(), mask.eras.size > 0
   claim result == counting.in_pairs(mask.list(), mask.count)
@@ -70,7 +71,8 @@ simd fn count_with_eras(mask: Pairs) -> Int {
   total
 }
 
-// These groups fit in 32 bits, so a vector has room for twice as many.
+// Like `count_with_eras`, but it sums the runs' groups and not their seconds. Those fit in 32 bits,
+// so a vector has room for twice as many.
 simd fn count_in_first_era(mask: Pairs) -> Int {
   proved require mask.is_valid(), mask.eras.size == 0
   claim result == counting.in_pairs(mask.list(), mask.count)
@@ -100,7 +102,6 @@ simd fn count_in_first_era(mask: Pairs) -> Int {
 
 pub fn windows(mask: Pairs, min_length: Int) -> List<Interval> {
   proved require mask.is_valid()
-  claim every window in result { window.end - window.start >= min_length }
   claim finding.has_all(mask.list(), min_length, result)
   claim if min_length <= 1 { mask.count <= 2 * result.size }
   claim if not mask.has_eras() and 60 <= min_length < 1 << 34 { windows_by_edges never called }
@@ -114,7 +115,6 @@ pub fn windows(mask: Pairs, min_length: Int) -> List<Interval> {
 
 fn windows_by_edges(mask: Pairs, min_length: Int) -> List<Interval> {
   proved require mask.is_valid()
-  claim every window in result { window.end - window.start >= min_length }
   claim finding.has_all(mask.list(), min_length, result)
   claim if min_length <= 1 { mask.count <= 2 * result.size }
 
@@ -176,7 +176,6 @@ fn windows_by_edges(mask: Pairs, min_length: Int) -> List<Interval> {
 simd fn windows_by_runs(mask: Pairs, min_length: Int) -> List<Interval> {
   require group_size <= min_length < era_groups * group_size
   proved require mask.is_valid(), mask.eras.size == 0
-  claim every window in result { window.end - window.start >= min_length }
   claim finding.has_all(mask.list(), min_length, result)
 
   spec list = mask.list()

@@ -61,7 +61,7 @@ proof fn apart_pairs_cover(intervals: [Interval], list: [Pair]) {
   claim model.is_valid(list), model.fill_after(list, list.size) == all_clear
   claim every second: Int { model.is_set(list, second) == covers(intervals, second) }
 
-  if intervals.size == 0 {} else {
+  if intervals.size > 0 {
     last = intervals.size - 1
     apart_pairs_cover(intervals[..last], list[..2 * last])
     add_interval(list[..2 * last], intervals[last])

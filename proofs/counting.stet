@@ -17,19 +17,6 @@ pub spec fn in_pairs(list: [Pair], count: Int) -> Int {
   in_pairs(list, count - 1) + in_run + pair.literal.count_ones()
 }
 
-pub proof fn add_pair(list: [Pair], at: Int) {
-  spec run_groups = list[at].group - group_before(list, at) - 1
-
-  require is_valid(list), 0 <= at < list.size
-
-  claim run_groups >= 0, list[at].fill == all_clear or list[at].fill == word.all_set
-  claim in_pairs(list, at + 1)
-    == in_pairs(list, at) + run_groups * list[at].fill.count_ones() + list[at].literal.count_ones()
-  claim list[at].fill.count_ones() == if list[at].fill == all_clear { 0 } else { group_size }
-
-  model.pair_is_valid(list, at)
-}
-
 // Those seconds, less where the next run starts if it's set.
 pub spec fn balance(list: [Pair], count: Int) -> Int {
   in_pairs(list, count)
@@ -93,7 +80,7 @@ proof fn over_pairs(list: [Pair], count: Int) {
   decreases count
   claim in_pairs(list, count) == one_by_one(list, model.run_start(list, count))
 
-  if count == 0 {} else {
+  if count > 0 {
     at = count - 1
     over_pairs(list, at)
     model.groups_rise(list, -1, at - 1)

@@ -179,7 +179,7 @@ proof fn plan_size(left: Pairs, right: Pairs, located: Located, plan: Plan, coun
   decreases count
   claim plan.spliced(count).size == located.total(count)
 
-  if count == 0 {} else {
+  if count > 0 {
     plan_size(left, right, located, plan, count - 1)
     read_plan(left, right, located, plan, count - 1)
   }
@@ -275,7 +275,7 @@ proof fn follow_unchanged(left: Pairs, right: Pairs, located: Located, plan: Pla
   start = Int(pairs_through(plan.places[i]))
   unfold is_ready(left, right, located, plan)
   read_plan(left, right, located, plan, i)
-  if i == 0 {} else {
+  if i > 0 {
     follow_unchanged(left, right, located, plan, i - 1)
     follow_walk(left, right, located, plan, i - 1)
     pass_literal(left, right, located, plan, i - 1)

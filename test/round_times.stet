@@ -8,7 +8,8 @@ import ../tests/stopwatch
 
 const full = Mask.full(year)
 
-// The owner allows 2 s for jobs that took 0.05 s with no step, and for one that took 0.4 s.
+// How many times as long a job may take on whole minutes as with no step. The one at night is
+// slower to begin with, so it has less room within the two seconds that NOTES.md allows.
 const most_slowdown = 40
 const most_slowdown_at_night = 5
 

@@ -51,7 +51,7 @@ pub fn first_fit(bits: [Bool], length: Int, period: Interval, step: Int = 1) -> 
 fn are_set(bits: [Bool], start: Int, end: Int) -> Bool { bits[start..end].all(is_set => is_set) }
 
 // Books one request, whose mask has the seconds of `visible`. Each visit tries every second from 0
-// against the ticket's rules, on a copy of the free time that's only kept if they all fit.
+// against README.md's rules, on a copy of the free time that's only kept if they all fit.
 pub fn book(edit free: List<Bool>, visible: [Bool], request: Request) -> Outcome {
   period = request.period else Interval { start: 0, end: free.size }
   var left = copy free, visits = List<Visit>()
