@@ -116,7 +116,7 @@ pub fn from_sorted(size: Size, intervals: [Interval]) -> Pairs {
 
 // The group at `open_at` isn't written yet, because a later interval may add to it.
 type Builder { output: Writer, open_at: Size = 0, open: u32 = all_clear }
-  claim @output.last_group() < @open_at <= model.last_group
+  claim @output.last_group() < @open_at <= model.largest_group
   claim @output.has_eras or @open_at < era_groups
 
 spec fn Builder.seconds(self, group: Int) -> u32 {
@@ -129,7 +129,7 @@ spec fn Builder.is_set(self, second: Int) -> Bool {
 }
 
 inline fn Builder.finish(take self) -> Pairs {
-  proved require word.last_fill(@open) == all_clear
+  proved require word.spec_fill_after(@open) == all_clear
   claim result.is_valid(), result.has_eras() == @output.has_eras
   claim every second: Int { model.is_set(result.list(), second) == @is_set(second) }
 

@@ -62,7 +62,7 @@ pub fn first_room(
       not (grid.has(second) and are_set(mask.list(), second, length))
     }
 
-    decreases past_last_group - cursor.second
+    decreases past_largest_group - cursor.second
 
     start = try cursor.after_crowd(mask, length, period.end).after(mask, all_clear)
     if period.end - start.second < length { return none }
@@ -83,10 +83,10 @@ pub fn first_room(
 // A second, and the pair whose run or literal has it.
 data Cursor { second: Int, at: Int }
 
-const past_last_group = (model.last_group + 1) * group_size
+const past_largest_group = (model.largest_group + 1) * group_size
 
 spec fn Cursor.is_in(self, mask: Pairs) -> Bool {
-  0 <= @second <= past_last_group and model.falls_at(mask.list(), @second / group_size, @at)
+  0 <= @second <= past_largest_group and model.falls_at(mask.list(), @second / group_size, @at)
 }
 
 // Skips to a later second, without reading the literals on the way.

@@ -9,7 +9,7 @@ import ./word { all_clear, group_size }
 pub spec data Pair { group: Int, fill: u32, literal: u32 }
 
 // The last group of the largest mask, which holds just the end of a window.
-pub const last_group = (1 << 56) / group_size
+pub const largest_group = (1 << 56) / group_size
 
 // The seconds of a group, which carries on from the latest literal unless it has its own.
 pub spec fn seconds(list: [Pair], group: Int) -> u32 {
@@ -17,7 +17,7 @@ pub spec fn seconds(list: [Pair], group: Int) -> u32 {
 
   if list.size == 0 { return all_clear }
   last = list[list.size - 1]
-  if group > last.group { return word.last_fill(last.literal) }
+  if group > last.group { return word.spec_fill_after(last.literal) }
   if group == last.group { last.literal } else { seconds(list[..list.size - 1], group) }
 }
 
@@ -42,8 +42,8 @@ pub spec fn is_window(list: [Pair], start: Int, end: Int) -> Bool {
 }
 
 // The fill that carries on from the first `count` pairs.
-pub spec fn fill_after(list: [Pair], count: Int) -> u32 {
-  if 0 < count <= list.size { word.last_fill(list[count - 1].literal) } else { all_clear }
+pub spec fn carried_fill(list: [Pair], count: Int) -> u32 {
+  if 0 < count <= list.size { word.spec_fill_after(list[count - 1].literal) } else { all_clear }
 }
 
 // The group of the last of the first `count` pairs.
@@ -60,8 +60,8 @@ pub spec fn is_valid(list: [Pair]) -> Bool {
   opaque
 
   every i in 0..list.size {
-    group_before(list, i) < list[i].group <= last_group
-      and list[i].fill == fill_after(list, i)
+    group_before(list, i) < list[i].group <= largest_group
+      and list[i].fill == carried_fill(list, i)
       and list[i].literal != list[i].fill
   }
 }
@@ -79,19 +79,19 @@ pub spec fn is_literal(list: [Pair], group: Int, at: Int) -> Bool {
 
 // The seconds of a group that falls at `at`.
 pub spec fn seconds_at(list: [Pair], group: Int, at: Int) -> u32 {
-  if is_literal(list, group, at) { list[at].literal } else { fill_after(list, at) }
+  if is_literal(list, group, at) { list[at].literal } else { carried_fill(list, at) }
 }
 
 // The list with a later group, which only takes a pair if it has an edge.
 pub spec fn added(list: [Pair], group: Int, literal: u32) -> [Pair] {
-  fill = fill_after(list, list.size)
+  fill = carried_fill(list, list.size)
   if literal == fill { list } else { list + [Pair { group, fill, literal }] }
 }
 
 pub proof fn pair_is_valid(list: [Pair], at: Int) {
   require is_valid(list), 0 <= at < list.size
-  claim 0 <= list[at].group <= last_group, group_before(list, at) < list[at].group
-  claim list[at].fill == fill_after(list, at), list[at].literal != list[at].fill
+  claim 0 <= list[at].group <= largest_group, group_before(list, at) < list[at].group
+  claim list[at].fill == carried_fill(list, at), list[at].literal != list[at].fill
 }
 
 // Each pair is at least a group later than the one before it.
@@ -117,7 +117,7 @@ pub proof fn read_run(list: [Pair], at: Int) {
   require is_valid(list), 0 <= at <= list.size
   claim every second: Int {
     if run_start(list, at) <= second and (at == list.size or second < list[at].group * group_size) {
-      is_set(list, second) == (fill_after(list, at) != all_clear)
+      is_set(list, second) == (carried_fill(list, at) != all_clear)
     }
   } by {
     groups_rise(list, -1, at - 1)
@@ -140,8 +140,8 @@ pub proof fn read_literal(list: [Pair], at: Int) {
 
 // Adding a pair changes the seconds from its group on, and no others.
 pub proof fn add_pair(list: [Pair], pair: Pair) {
-  require is_valid(list), group_before(list, list.size) < pair.group <= last_group
-  require pair.fill == fill_after(list, list.size), pair.literal != pair.fill
+  require is_valid(list), group_before(list, list.size) < pair.group <= largest_group
+  require pair.fill == carried_fill(list, list.size), pair.literal != pair.fill
   claim is_valid(list + [pair])
   claim every group: Int {
     seconds(list + [pair], group)
@@ -158,10 +158,10 @@ pub proof fn add_pair(list: [Pair], pair: Pair) {
 pub proof fn add_group(list: [Pair], group: Int, literal: u32) {
   spec longer = added(list, group, literal)
 
-  require is_valid(list), group_before(list, list.size) < group <= last_group
+  require is_valid(list), group_before(list, list.size) < group <= largest_group
 
   claim is_valid(longer), group_before(longer, longer.size) <= group
-  claim fill_after(longer, longer.size) == word.fill_after(literal)
+  claim carried_fill(longer, longer.size) == word.fill_after(literal)
   claim every other: Int {
     seconds(longer, other)
       == if other < group {
@@ -191,5 +191,5 @@ pub proof fn clear_before_start(list: [Pair]) {
 pub proof fn fill_after_group(list: [Pair], group: Int, at: Int) {
   require 0 <= at <= list.size
   claim word.fill_after(seconds_at(list, group, at))
-    == fill_after(list, at + Int(is_literal(list, group, at)))
+    == carried_fill(list, at + Int(is_literal(list, group, at)))
 }

@@ -25,7 +25,7 @@ Pairs is Equal
 
 // The pair that these words stand for.
 pub spec fn unpacked(era: Int, run: u32, literal: u32) -> Pair {
-  Pair { group: era * era_groups + word.run_end(run), fill: word.run_fill(run), literal }
+  Pair { group: era * era_groups + word.spec_end_of(run), fill: word.spec_fill_of(run), literal }
 }
 
 // The last era stands for all of the padding's.
@@ -50,8 +50,8 @@ pub spec fn Pairs.list(self) -> [Pair] {
 // does.
 pub spec fn Pairs.is_valid(self) -> Bool {
   model.is_valid(@list())
-    and model.fill_after(@list(), @count) == all_clear
-    and every at in 0..@count { word.run_end(@words[at]) < era_groups }
+    and model.carried_fill(@list(), @count) == all_clear
+    and every at in 0..@count { word.spec_end_of(@words[at]) < era_groups }
 }
 
 // Whether two masks can be combined.
@@ -114,7 +114,7 @@ pub inline fn Pairs.group(self, at: Int) -> Int {
   proved require @is_valid(), 0 <= at <= @count
   claim if at < @count { result == @list()[at].group } else { result == @end_group() }
   claim model.group_before(@list(), at) < result <= @end_group()
-  claim if at < @count { 0 <= result < @end_group() and result <= model.last_group }
+  claim if at < @count { 0 <= result < @end_group() and result <= model.largest_group }
 
   era = if @has_eras() { Int(@eras[at]) } else { 0 }
   era * era_groups + Int(word.end_of(@words[at]))
@@ -144,7 +144,7 @@ pub proof fn read_words(mask: Pairs, at: Int) {
   require mask.is_valid(), 0 <= at < mask.count + padding
 
   claim word.end_of(run) <= era_groups, (word.end_of(run) < era_groups) == (at < mask.count)
-  claim word.fill_of(run) == model.fill_after(mask.list(), at)
+  claim word.fill_of(run) == model.carried_fill(mask.list(), at)
   claim mask.end(at) == mask.era(at) * era_groups + word.end_of(run)
   claim mask.end(at) <= mask.end_group(), (mask.end(at) < mask.end_group()) == (at < mask.count)
   claim if at < mask.count {

@@ -82,7 +82,7 @@ simd fn count_in_first_era(mask: Pairs) -> Int {
   spec var exact = 0
   for at, literal in mask.literals()[..mask.count] {
     spec passed = model.group_before(mask.list(), at) + 1
-    spec is_open = model.fill_after(mask.list(), at) == all_set
+    spec is_open = model.carried_fill(mask.list(), at) == all_set
 
     invariant 0 <= in_literals <= at * group_size, set_groups == u32.wrap(exact)
     invariant in_literals + exact * group_size == counting.balance(mask.list(), at)

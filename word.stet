@@ -32,31 +32,39 @@ pub fn run(fill: u32, end: End) -> u32 {
   (u32(end) << 1) | (fill & 1)
 }
 
-// What the words mean, for claims. A `proved require` has to use these, and not the code below
-// (NOTES.md).
+// Whether a group has the second at this position, for claims.
 pub spec fn is_set(group: u32, at: Offset) -> Bool { (group >> at) & 1 == 1 }
-pub spec fn run_end(run: u32) -> u32 { run >> 1 }
 
-pub spec fn run_fill(run: u32) -> u32 {
+// Each function that's named `spec_f` is the *twin* of the code `f`, and says what that has to
+// give. They're kept apart, so that one slip can't change both. And a `proved require` can only use
+// the twin, or a program that says `must not panic` couldn't be released (NOTES.md, rule 8).
+pub spec fn spec_end_of(run: u32) -> u32 { run >> 1 }
+
+pub spec fn spec_fill_of(run: u32) -> u32 {
   if run & 1 == 1 { all_set } else { all_clear }
 }
 
-pub spec fn last_fill(literal: u32) -> u32 {
+pub spec fn spec_fill_after(literal: u32) -> u32 {
   if is_set(literal, 31) { all_set } else { all_clear }
 }
 
-pub fn end_of(run: u32) -> u32 { run >> 1 }
+// The group at which a run ends, within its era.
+pub fn end_of(run: u32) -> u32 {
+  claim result == spec_end_of(run)
+
+  run >> 1
+}
 
 // What each of a run's groups holds. Negating the bit spreads it over the word.
 pub fn fill_of(run: u32) -> u32 {
-  claim result == run_fill(run) by bits
+  claim result == spec_fill_of(run) by bits
 
   0 -% (run & 1)
 }
 
 // The fill of the run after a literal, which carries on from its last second.
 pub fn fill_after(literal: u32) -> u32 {
-  claim result == last_fill(literal) by bits
+  claim result == spec_fill_after(literal) by bits
 
   fill_of(literal >> 31)
 }

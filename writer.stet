@@ -1,6 +1,6 @@
 // Writes a mask's pairs one at a time, from the start.
 
-import ./model { Pair, last_group }
+import ./model { Pair, largest_group }
 import ./pairs { Pairs }
 import ./word { all_clear, era_groups }
 
@@ -12,7 +12,7 @@ pub type Writer {
   eras: List<u32> = [],
   pub readonly list: ProofOnly<List<Pair>> = proof_only([]),
 }
-  claim model.is_valid(@list), @fill == model.fill_after(@list, @list.size)
+  claim model.is_valid(@list), @fill == model.carried_fill(@list, @list.size)
   claim @runs.size == @list.size, @literals.size == @list.size
   claim @eras.size == if @has_eras { @list.size } else { 0 }
   claim every at in 0..@list.size {
@@ -31,7 +31,7 @@ pub fn Writer.new(has_eras: Bool) -> Writer {
 // Adds a later group than the last one. The groups between them carry on from that one's last
 // second, and this one is left out if it does so too.
 pub inline fn Writer.add(edit self, group: Size, seconds: u32) {
-  proved require @last_group() < group <= last_group, @has_eras or group < era_groups
+  proved require @last_group() < group <= largest_group, @has_eras or group < era_groups
   claim @has_eras == old @has_eras, @list == model.added(old @list, group, seconds)
 
   if seconds == @fill { return }
@@ -44,7 +44,7 @@ pub inline fn Writer.add(edit self, group: Size, seconds: u32) {
 
 pub fn Writer.finish(self) -> Pairs {
   claim result.list() == @list, result.has_eras() == @has_eras
-  claim if model.fill_after(@list, @list.size) == all_clear { result.is_valid() }
+  claim if model.carried_fill(@list, @list.size) == all_clear { result.is_valid() }
 
   count = @runs.size
   given_literals = @literals[..count]

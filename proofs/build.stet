@@ -36,11 +36,11 @@ proof fn edge_literals(start: word.Offset) {
 proof fn add_interval(list: [Pair], interval: Interval) {
   spec longer = list + [opening(interval)] + [closing(interval)]
 
-  require model.is_valid(list), model.fill_after(list, list.size) == all_clear
+  require model.is_valid(list), model.carried_fill(list, list.size) == all_clear
   require 0 <= interval.start, interval.end < era_groups * group_size
   require model.group_before(list, list.size) < opening(interval).group < closing(interval).group
 
-  claim model.is_valid(longer), model.fill_after(longer, longer.size) == all_clear
+  claim model.is_valid(longer), model.carried_fill(longer, longer.size) == all_clear
   claim every second: Int {
     model.is_set(longer, second)
       == (model.is_set(list, second) or interval.start <= second < interval.end)
@@ -58,7 +58,7 @@ proof fn apart_pairs_cover(intervals: [Interval], list: [Pair]) {
   }
 
   decreases intervals.size
-  claim model.is_valid(list), model.fill_after(list, list.size) == all_clear
+  claim model.is_valid(list), model.carried_fill(list, list.size) == all_clear
   claim every second: Int { model.is_set(list, second) == covers(intervals, second) }
 
   if intervals.size > 0 {

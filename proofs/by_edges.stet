@@ -1,6 +1,6 @@
 // Lemmas for finding windows by their edges.
 
-import ../model { Pair, fill_after, is_set, is_valid, is_window }
+import ../model { Pair, carried_fill, is_set, is_valid, is_window }
 import ../skymask { Interval }
 import ../word { all_clear, group_size }
 import ./finding
@@ -50,7 +50,7 @@ pub proof fn close(list: [Pair], min_length: Int, found: [Interval], next: Inter
 }
 
 pub proof fn finish(list: [Pair], min_length: Int, found: [Interval], start: Int) {
-  require is_valid(list), fill_after(list, list.size) == all_clear
+  require is_valid(list), carried_fill(list, list.size) == all_clear
   require has_read(list, min_length, found, model.run_start(list, list.size), false, start)
   claim finding.has_all(list, min_length, found)
 
@@ -112,7 +112,7 @@ pub proof fn enter_literal(
   spec first = list[at].group * group_size
   spec edges = word.edges(list[at].literal, is_open)
 
-  require is_valid(list), 0 <= at < list.size, is_open == (fill_after(list, at) != all_clear)
+  require is_valid(list), 0 <= at < list.size, is_open == (carried_fill(list, at) != all_clear)
   require has_read(list, min_length, found, model.run_start(list, at), is_open, start)
 
   claim has_read(list, min_length, found, first, is_open, start)
@@ -138,7 +138,7 @@ pub proof fn leave_literal(
   require has_read(list, min_length, found, until, is_open, start)
 
   claim has_read(list, min_length, found, model.run_start(list, at + 1), is_open, start)
-  claim is_open == (fill_after(list, at + 1) != all_clear)
+  claim is_open == (carried_fill(list, at + 1) != all_clear)
 
   next_edge(list, at, from, is_open, 0)
 }

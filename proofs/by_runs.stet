@@ -1,6 +1,6 @@
 // Lemmas for finding long windows by their runs.
 
-import ../model { Pair, fill_after, is_set, is_valid, is_window, run_start }
+import ../model { Pair, carried_fill, is_set, is_valid, is_window, run_start }
 import ../pairs { Pairs }
 import ../skymask { Interval }
 import ../word { all_clear, era_groups, group_size }
@@ -9,7 +9,7 @@ import ./finding
 // Whether a set run follows the literal at `at`, and is nearly long enough.
 pub spec fn is_candidate(list: [Pair], min_length: Int, at: Int) -> Bool {
   0 <= at < list.size - 1
-    and fill_after(list, at + 1) != all_clear
+    and carried_fill(list, at + 1) != all_clear
     and list[at].group + min_length / group_size <= list[at + 1].group
 }
 
@@ -35,13 +35,13 @@ pub proof fn read_candidate(mask: Pairs, min_length: Int, at: Int) {
 }
 
 // The window around the set run that follows the literal at `at`.
-pub spec fn start_of(list: [Pair], at: Int) -> Int {
+pub spec fn window_start(list: [Pair], at: Int) -> Int {
   require 0 <= at < list.size
 
   (list[at].group + 1) * group_size - (~list[at].literal).leading_zeros()
 }
 
-pub spec fn end_of(list: [Pair], at: Int) -> Int {
+pub spec fn window_end(list: [Pair], at: Int) -> Int {
   require 0 <= at < list.size - 1
 
   list[at + 1].group * group_size + (~list[at + 1].literal).trailing_zeros()
@@ -65,14 +65,14 @@ proof fn set_ends(literal: u32) {
 }
 
 proof fn window_around(list: [Pair], at: Int) {
-  spec start = start_of(list, at)
-  spec end = end_of(list, at)
+  spec start = window_start(list, at)
+  spec end = window_end(list, at)
 
-  require is_valid(list), 0 <= at < list.size - 1, fill_after(list, at + 1) != all_clear
+  require is_valid(list), 0 <= at < list.size - 1, carried_fill(list, at + 1) != all_clear
 
   claim is_window(list, start, end)
   claim run_start(list, at) <= list[at].group * group_size <= start < run_start(list, at + 1) <= end
-  claim 0 <= start, end < run_start(list, at + 2) <= (model.last_group + 1) * group_size
+  claim 0 <= start, end < run_start(list, at + 2) <= (model.largest_group + 1) * group_size
 
   model.pair_is_valid(list, at)
   model.pair_is_valid(list, at + 1)
@@ -86,7 +86,7 @@ proof fn window_around(list: [Pair], at: Int) {
 proof fn before_literal(list: [Pair], at: Int) {
   require is_valid(list), 0 <= at < list.size
   claim every second in run_start(list, at) - 1..list[at].group * group_size {
-    is_set(list, second) == (fill_after(list, at) != all_clear)
+    is_set(list, second) == (carried_fill(list, at) != all_clear)
   }
 
   model.read_run(list, at)
@@ -95,12 +95,12 @@ proof fn before_literal(list: [Pair], at: Int) {
 
 // A long window that starts in a pair has to be the one around the next run.
 proof fn only_long_window(list: [Pair], min_length: Int, at: Int, window: Interval) {
-  require is_valid(list), fill_after(list, list.size) == all_clear, min_length >= group_size
+  require is_valid(list), carried_fill(list, list.size) == all_clear, min_length >= group_size
   require 0 <= at < list.size, finding.is_long(list, min_length, window)
   require run_start(list, at) <= window.start < run_start(list, at + 1)
   claim is_candidate(list, min_length, at)
-    and window.start == start_of(list, at)
-    and window.end == end_of(list, at)
+    and window.start == window_start(list, at)
+    and window.end == window_end(list, at)
 
   finding.look_inside(list, window.start, window.end)
   before_literal(list, at)
@@ -114,7 +114,7 @@ pub spec fn has_read(list: [Pair], min_length: Int, found: [Interval], count: In
 }
 
 pub proof fn pass(list: [Pair], min_length: Int, found: [Interval], count: Int, more: Int) {
-  require is_valid(list), fill_after(list, list.size) == all_clear, min_length >= group_size
+  require is_valid(list), carried_fill(list, list.size) == all_clear, min_length >= group_size
   require 0 <= count <= more, has_read(list, min_length, found, count)
   require every at in count..more { not is_candidate(list, min_length, at) }
   decreases more
@@ -140,9 +140,9 @@ pub proof fn pass(list: [Pair], min_length: Int, found: [Interval], count: Int, 
 pub proof fn take_in(list: [Pair], min_length: Int, found: [Interval], at: Int, next: Interval) {
   spec longer = if next.end - next.start >= min_length { found + [next] } else { found }
 
-  require is_valid(list), fill_after(list, list.size) == all_clear, min_length >= group_size
+  require is_valid(list), carried_fill(list, list.size) == all_clear, min_length >= group_size
   require has_read(list, min_length, found, at), is_candidate(list, min_length, at)
-  require next.start == start_of(list, at), next.end == end_of(list, at)
+  require next.start == window_start(list, at), next.end == window_end(list, at)
 
   claim has_read(list, min_length, longer, at + 1)
 

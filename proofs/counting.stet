@@ -1,6 +1,6 @@
 // Shows that counting a pair at a time gives the same as counting each second.
 
-import ../model { Pair, fill_after, group_before, is_set, is_valid, seconds }
+import ../model { Pair, carried_fill, group_before, is_set, is_valid, seconds }
 import ../word { all_clear, group_size }
 import ./bits { one_more_bit, ones_below }
 
@@ -20,7 +20,7 @@ pub spec fn in_pairs(list: [Pair], count: Int) -> Int {
 // Those seconds, less where the next run starts if it's set.
 pub spec fn balance(list: [Pair], count: Int) -> Int {
   in_pairs(list, count)
-    - if fill_after(list, count) == all_clear { 0 } else { model.run_start(list, count) }
+    - if carried_fill(list, count) == all_clear { 0 } else { model.run_start(list, count) }
 }
 
 pub proof fn add_to_balance(list: [Pair], at: Int) {
@@ -97,7 +97,7 @@ proof fn over_pairs(list: [Pair], count: Int) {
 }
 
 pub proof fn each_second(list: [Pair], size: Size) {
-  require is_valid(list), fill_after(list, list.size) == all_clear
+  require is_valid(list), carried_fill(list, list.size) == all_clear
   require every second: Int {
     if second >= size { not is_set(list, second) }
   }

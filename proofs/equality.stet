@@ -1,13 +1,13 @@
 // Shows that a set of seconds has only one valid list of pairs.
 
-import ../model { Pair, fill_after, group_before, is_set, is_valid, last_group, seconds }
+import ../model { Pair, carried_fill, group_before, is_set, is_valid, largest_group, seconds }
 import ../word { group_size }
 
 pub proof fn same_seconds(a: [Pair], b: [Pair]) {
   require is_valid(a), is_valid(b), every second: Int { is_set(a, second) == is_set(b, second) }
   claim a == b
 
-  prove every group in 0..last_group + 1 { seconds(a, group) == seconds(b, group) } by {
+  prove every group in 0..largest_group + 1 { seconds(a, group) == seconds(b, group) } by {
     prove every at in 0..32 {
       word.is_set(seconds(a, group), at) == word.is_set(seconds(b, group), at)
     } by {
@@ -22,7 +22,7 @@ pub proof fn same_seconds(a: [Pair], b: [Pair]) {
 // and the other wouldn't.
 proof fn same_start(a: [Pair], b: [Pair], count: Int) {
   require is_valid(a), is_valid(b), 0 <= count <= max(a.size, b.size)
-  require every group in 0..last_group + 1 { seconds(a, group) == seconds(b, group) }
+  require every group in 0..largest_group + 1 { seconds(a, group) == seconds(b, group) }
   decreases count
   claim count <= a.size, count <= b.size, every at in 0..count { a[at] == b[at] }
 

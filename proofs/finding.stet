@@ -75,7 +75,7 @@ pub proof fn take_in(
 pub proof fn finish(list: [Pair], min_length: Int, found: [Interval]) {
   spec until = model.run_start(list, list.size)
 
-  require is_valid(list), model.fill_after(list, list.size) == all_clear
+  require is_valid(list), model.carried_fill(list, list.size) == all_clear
   require has_reached(list, min_length, found, until)
 
   claim has_all(list, min_length, found)

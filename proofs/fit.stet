@@ -41,7 +41,7 @@ proof fn rest_of_group(list: [Pair], from: Int, fill: u32) {
 }
 
 proof fn start_of_literal(list: [Pair], at: Int) {
-  spec fill = model.fill_after(list, at)
+  spec fill = model.carried_fill(list, at)
   spec first = list[at].group * group_size
   spec edge = first + (list[at].literal ^ fill).trailing_zeros()
 

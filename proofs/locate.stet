@@ -7,9 +7,9 @@ pub spec fn are_matched(left: Pairs, right: Pairs) -> Bool {
   pairs.are_alike(left, right) and max(left.count, right.count) <= most_pairs
 }
 
-// What `pairs_before` and `pairs_through` give, for use in a `proved require`.
-spec fn before_place(place: u32) -> u32 { place >> 2 }
-spec fn through_place(place: u32) -> u32 { (place >> 2) + ((place >> 1) & 1) }
+// The twins of `pairs_before` and `pairs_through`. word.stet says why there are two of each.
+spec fn spec_pairs_before(place: u32) -> u32 { place >> 2 }
+spec fn spec_pairs_through(place: u32) -> u32 { (place >> 2) + ((place >> 1) & 1) }
 
 // Two runs can be compared if they're of one era, or if either is padding.
 spec fn can_compare(left: Pairs, i: Int, right: Pairs, j: Int) -> Bool {

@@ -81,8 +81,9 @@ spec fn Located.is_marked(self, marks: [Marks], count: Int) -> Bool {
 spec fn do_rise(places: [u32], count: Int) -> Bool {
   opaque
 
-  count < places.size
-    and every i in 0..count { before_place(places[i]) <= before_place(places[i + 1]) }
+  count < places.size and every i in 0..count {
+    spec_pairs_before(places[i]) <= spec_pairs_before(places[i + 1])
+  }
 }
 
 proof fn later_place(places: [u32], count: Int, i: Int, j: Int) {

@@ -34,7 +34,7 @@ proof fn read_place(left: Pairs, right: Pairs, i: Int, place: u32, seconds: u32)
 
   claim model.falls_at(right.list(), group, at),
     seconds == model.seconds_at(right.list(), group, at)
-  claim word.fill_of(place) == model.fill_after(right.list(), at)
+  claim word.fill_of(place) == model.carried_fill(right.list(), at)
   claim if i < left.count {
     group == left.list()[i].group
       and pairs_through(place) == at + Int(model.is_literal(right.list(), group, at))
@@ -285,7 +285,7 @@ proof fn follow_unchanged(left: Pairs, right: Pairs, located: Located, plan: Pla
   prove plan.spliced(i) == right.list()[..start]
   if start < end {
     pairs.read_words(left, i)
-    under_run(operation, left.runs()[i], 0, model.fill_after(right.list(), start))
+    under_run(operation, left.runs()[i], 0, model.carried_fill(right.list(), start))
     prove operation.right_flip ^ operation.result_flip == 0
     prove every at in start..end { plan.stretches[at] == right.list()[at] } by {
       pairs.read_words(right, at)
@@ -299,7 +299,7 @@ proof fn plan_is_right(left: Pairs, right: Pairs, located: Located, plan: Plan) 
   require is_ready(left, right, located, plan)
 
   claim plan.fits(), whole.size == located.total(plan.count())
-  claim model.is_valid(whole), model.fill_after(whole, whole.size) == all_clear
+  claim model.is_valid(whole), model.carried_fill(whole, whole.size) == all_clear
   claim every pair in whole { pair.group >= 0 }
   claim located.operation.gives(left.list(), right.list(), whole)
   claim if every i in 0..plan.count() { located.is_unchanged(i) } { whole == right.list() }

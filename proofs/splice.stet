@@ -4,7 +4,7 @@ part of rows
 
 // The pair that these words stand for. Padding gives one that no valid list has.
 spec fn pair_of(era: Int, run: u32, literal: u32) -> Pair {
-  if word.run_end(run) < word.era_groups {
+  if word.spec_end_of(run) < word.era_groups {
     pairs.unpacked(era, run, literal)
   } else {
     Pair { group: -1, fill: all_clear, literal }
@@ -77,8 +77,8 @@ spec fn Plan.count(self) -> Int { @places.size - lanes - 1 }
 // The right pairs that a left run lets through.
 spec fn Plan.stretch(self, i: Int) -> [Pair] {
   if not has_stretch(@marks, i) or i + 1 >= @places.size { return [] }
-  start = Int(through_place(@places[i]))
-  end = Int(before_place(@places[i + 1]))
+  start = Int(spec_pairs_through(@places[i]))
+  end = Int(spec_pairs_before(@places[i + 1]))
   if start <= end <= @stretches.size { @stretches[start..end] } else { [] }
 }
 
@@ -105,10 +105,11 @@ spec fn Plan.fits(self) -> Bool {
     })
     and (every i in 0..64 * @marks.size {
       if has_stretch(@marks, i) {
-        i < count and through_place(@places[i]) <= before_place(@places[i + 1]) <= @right_count
+        i < count
+          and spec_pairs_through(@places[i]) <= spec_pairs_before(@places[i + 1]) <= @right_count
       }
     })
-    and every i in 0..count + 1 { through_place(@places[i]) + lanes <= @stretches.size }
+    and every i in 0..count + 1 { spec_pairs_through(@places[i]) + lanes <= @stretches.size }
 }
 
 // What has been written once the stops before bit `next` of a block have been dealt with.

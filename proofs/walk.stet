@@ -1,6 +1,6 @@
 // What's true partway through any walk over two masks. Both ways of combining are proved by this.
 
-import ../model { Pair, added, falls_at, fill_after, group_before, is_valid, seconds, seconds_at }
+import ../model { Pair, added, falls_at, carried_fill, group_before, is_valid, seconds, seconds_at }
 import ../operation { Operation }
 import ../word { all_clear }
 
@@ -23,8 +23,8 @@ pub spec fn has_reached(
     and falls_at(left, done + 1, i)
     and falls_at(right, done + 1, j)
     and group_before(output, output.size) <= done
-    and fill_after(output, output.size)
-      == operation.apply(fill_after(left, i), fill_after(right, j))
+    and carried_fill(output, output.size)
+      == operation.apply(carried_fill(left, i), carried_fill(right, j))
     and every group: Int {
       if group <= done {
         seconds(output, group) == operation.answer(left, right, group)
@@ -62,8 +62,8 @@ pub proof fn look_back(
   claim is_valid(left), is_valid(right), is_valid(output)
   claim falls_at(left, done + 1, i), falls_at(right, done + 1, j)
   claim group_before(output, output.size) <= done
-  claim fill_after(output, output.size)
-    == operation.apply(fill_after(left, i), fill_after(right, j))
+  claim carried_fill(output, output.size)
+    == operation.apply(carried_fill(left, i), carried_fill(right, j))
 }
 
 // Takes in the next group that has a literal on either side.
@@ -104,7 +104,7 @@ pub proof fn step(
 
 pub proof fn finish(operation: Operation, left: [Pair], right: [Pair], output: [Pair]) {
   require has_reached(operation, left, right, output, left.size, right.size)
-  require fill_after(left, left.size) == all_clear, fill_after(right, right.size) == all_clear
-  claim is_valid(output), fill_after(output, output.size) == all_clear
+  require carried_fill(left, left.size) == all_clear, carried_fill(right, right.size) == all_clear
+  claim is_valid(output), carried_fill(output, output.size) == all_clear
   claim operation.gives(left, right, output)
 }
