@@ -3,7 +3,7 @@
 import ./model { Pair }
 import ./pairs { Pairs }
 import ./skymask { Interval, covers }
-import ./word { all_clear, all_set, era_groups, group_bits, group_size }
+import ./word { all_clear, all_set, era_groups, era_seconds, group_bits, group_size }
 import ./writer { Writer }
 
 part proofs/build
@@ -54,8 +54,8 @@ inline fn last_in_group(second: Int) -> Int {
 }
 
 pub fn from_apart(intervals: [Interval]) -> Pairs {
-  proved require are_inside(era_groups * group_size - 1, intervals), have_own_groups(intervals)
-  claim result.is_valid(), not result.has_eras()
+  proved require are_inside(era_seconds - 1, intervals), have_own_groups(intervals)
+  claim result.is_valid(), not result.has_eras
   claim every second: Int {
     model.is_set(result.list(), second) == covers(intervals, second)
   }
@@ -73,7 +73,7 @@ pub fn from_apart(intervals: [Interval]) -> Pairs {
 
 simd fn write_apart(intervals: [Interval], edit runs: [u32], edit literals: [u32]) {
   require runs.size == 2 * intervals.size, literals.size == runs.size
-  proved require are_inside(era_groups * group_size - 1, intervals)
+  proved require are_inside(era_seconds - 1, intervals)
   claim are_written(intervals, runs, literals, intervals.size)
 
   for i, interval in intervals {
@@ -86,12 +86,12 @@ simd fn write_apart(intervals: [Interval], edit runs: [u32], edit literals: [u32
 
 pub fn from_sorted(size: Size, intervals: [Interval]) -> Pairs {
   proved require are_inside(size, intervals), are_sorted(intervals)
-  claim result.is_valid(), result.has_eras() == pairs.has_eras(size)
+  claim result.is_valid(), result.has_eras == pairs.needs_eras(size)
   claim every second: Int {
     model.is_set(result.list(), second) == covers(intervals, second)
   }
 
-  var builder = Builder { output: Writer.new(pairs.has_eras(size)) }
+  var builder = Builder { output: Writer.new(pairs.needs_eras(size)) }
   var covered_until = 0
   for at, interval in intervals {
     invariant builder.open_at * group_size <= covered_until <= size
@@ -130,7 +130,7 @@ spec fn Builder.is_set(self, second: Int) -> Bool {
 
 inline fn Builder.finish(take self) -> Pairs {
   proved require word.spec_fill_after(@open) == all_clear
-  claim result.is_valid(), result.has_eras() == @output.has_eras
+  claim result.is_valid(), result.has_eras == @output.has_eras
   claim every second: Int { model.is_set(result.list(), second) == @is_set(second) }
 
   var output = take @output
@@ -140,8 +140,7 @@ inline fn Builder.finish(take self) -> Pairs {
 
 // Inverts every second from this one on.
 inline fn Builder.flip_from(edit self, second: Size) {
-  proved require @open_at <= second / group_size,
-    @output.has_eras or second < era_groups * group_size
+  proved require @open_at <= second / group_size, @output.has_eras or second < era_seconds
   claim @open_at == second / group_size, @output.has_eras == old @output.has_eras
   claim word.fill_after(@open) == ~word.fill_after(old @open)
   claim every other: Int {

@@ -49,7 +49,7 @@ pub simd fn combine(operation: Operation, left: Pairs, right: Pairs) -> Pairs? {
   spec combined = result else right
 
   proved require are_matched(left, right)
-  claim combined.is_valid(), combined.has_eras() == left.has_eras()
+  claim combined.is_valid(), combined.has_eras == left.has_eras
   claim operation.gives(left.list(), right.list(), combined.list())
 
   // This takes in some padding, whose first run is the one after the last literal.
@@ -84,6 +84,7 @@ pub simd fn combine(operation: Operation, left: Pairs, right: Pairs) -> Pairs? {
   resolved = Source {
     runs: scratch[2 * room..],
     literals: scratch[room..2 * room],
+    has_eras: left.has_eras,
     eras: left.eras,
     count: left.count,
     flip: 0,
@@ -93,6 +94,7 @@ pub simd fn combine(operation: Operation, left: Pairs, right: Pairs) -> Pairs? {
   stretches = Source {
     runs: right.runs(),
     literals: right.literals(),
+    has_eras: right.has_eras,
     eras: right.eras,
     count: right.count,
     flip,
@@ -105,12 +107,12 @@ pub simd fn combine(operation: Operation, left: Pairs, right: Pairs) -> Pairs? {
   if not is_changed { return none }
 
   var eras = List<u32>()
-  if left.has_eras() { eras.reserve_exact(total) }
+  if left.has_eras { eras.reserve_exact(total) }
   var spliced = Pairs.written(total, (edit runs, edit literals) => {
     splice(marks, places, resolved, stretches, edit runs, edit literals, edit eras)
   })
 
-  if left.has_eras() { spliced.set_eras(eras) }
+  if left.has_eras { spliced.set_eras(eras) }
   prove spliced.list() == plan.spliced(64 * marks.size)
   spliced
 }
@@ -149,7 +151,7 @@ inline fn locate(left: Pairs, count: Size, right: Pairs, edit places: [u32], edi
 
     // Runs of different eras can't be compared, so near the edge of one this takes a pair at a
     // time.
-    if left.has_eras() and not are_in_one_era(left, i, right, j) {
+    if left.has_eras and not are_in_one_era(left, i, right, j) {
       end = min(i + lanes, left.count)
       var bookmark = Bookmark { at: j }
       for at in i..end {
@@ -200,7 +202,7 @@ inline fn skip_pages(left: Pairs, i: Size, right: Pairs, from: Size) -> Size {
   claim left.end(i) <= right.end(result + page - 1)
 
   var j = from
-  if left.has_eras() {
+  if left.has_eras {
     group = left.group(min(i, left.count))
     while j + page <= right.count and right.group(j + page - 1) < group {
       decreases right.count - j
@@ -225,7 +227,7 @@ inline fn skip_pages(left: Pairs, i: Size, right: Pairs, from: Size) -> Size {
 
 // Whether the row at `i` and the page at `j` lie in one era. Padding comes last in any.
 inline fn are_in_one_era(left: Pairs, i: Size, right: Pairs, j: Size) -> Bool {
-  proved require are_matched(left, right), left.eras.size > 0
+  proved require are_matched(left, right), left.has_eras
   claim if result { share_era(left, i, right, j) } else { i < left.count }
 
   if i >= left.count or j >= right.count { return true }
@@ -409,7 +411,7 @@ inline fn stretch_length(previous: u32, place: u32) -> u32 {
 
 // Pairs to copy from. The first `count` are real, and `flip` is all set if their seconds are to be
 // inverted.
-type Source { runs: [u32], literals: [u32], eras: [u32], count: Size, flip: u32 }
+type Source { runs: [u32], literals: [u32], has_eras: Bool, eras: [u32], count: Size, flip: u32 }
 
 inline fn splice(
   marks: [Marks],
@@ -428,7 +430,7 @@ inline fn splice(
   require stretches.runs.size == stretches.literals.size
   proved require plan.fits(), whole.size + lanes <= runs.size
   proved require resolved.has_written(eras, 0), stretches.has_written(eras, 0)
-  proved require resolved.eras.is_empty() == stretches.eras.is_empty()
+  proved require resolved.has_eras == stretches.has_eras
   claim listed(runs, literals, eras, whole.size) == whole, resolved.has_written(eras, whole.size)
 
   var written = 0
@@ -509,7 +511,7 @@ inline fn Source.copy_to(
     == listed(old runs, old literals, old eras, at) + @list()[start..start + count]
 
   // Eras have no padding to read a row from.
-  if not @eras.is_empty() and count > 0 { eras.extend(@eras[start..start + count]) }
+  if @has_eras and count > 0 { eras.extend(@eras[start..start + count]) }
   var done = 0
   loop {
     invariant every k in 0..at {

@@ -18,7 +18,7 @@ import ./proofs/counting
 import ./proofs/equality
 import ./proofs/finding
 import ./read
-import ./word { group_size }
+import ./word { era_seconds, group_size }
 
 part booking, free_time, rules, proofs/booking
 
@@ -48,7 +48,7 @@ pub spec fn covers(intervals: [Interval], second: Int) -> Bool {
 //
 // The pairs aren't shared through a Frozen, since a caller's `const` couldn't hold one.
 pub type Mask { pub readonly size: Size, pairs: Pairs }
-  claim @pairs.is_valid(), @pairs.has_eras() == pairs.has_eras(@size)
+  claim @pairs.is_valid(), @pairs.has_eras == pairs.needs_eras(@size)
   // No second past the end is ever set.
   claim every second: Int {
     if second >= @size { not model.is_set(@pairs.list(), second) }
@@ -134,9 +134,11 @@ pub fn Mask.from_intervals(size: Size, intervals: [Interval]) -> Mask fails BadI
   claim if fails :outside(bad) { is_first_bad(size, intervals, bad) and bad.start <= bad.end }
 
   // Intervals like the sky's don't go the slow way.
-  claim if size < 1 << 34 and build.have_own_groups(intervals) { build.from_sorted never called }
+  claim if size < era_seconds and build.have_own_groups(intervals) {
+    build.from_sorted never called
+  }
 
-  if not pairs.has_eras(size) and build.are_apart(size, intervals) {
+  if not pairs.needs_eras(size) and build.are_apart(size, intervals) {
     return Mask { size, pairs: build.from_apart(intervals) }
   }
 
@@ -279,7 +281,7 @@ pub fn Mask.windows(self, min_length: Int = 1) -> List<Interval> {
 
   // A word is 8 bytes, so each window takes at most 16, or 24 in the longest masks.
   claim if min_length <= 1 {
-    @word_count() <= result.size * if @size < 1 << 34 { 2 } else { 3 }
+    @word_count() <= result.size * if @size < era_seconds { 2 } else { 3 }
   }
 
   found = read.windows(@pairs, min_length)

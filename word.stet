@@ -17,6 +17,10 @@ pub const all_set: u32 = 0xffff_ffff
 // A run numbers its group within an *era* of this many groups, which is 544 years. The spare bits
 // leave room for padding (pairs.stet) and for a place (rows.stet).
 pub const era_groups = 1 << 29
+pub const era_seconds = era_groups * group_size
+
+// README.md gives this number, so the claims that use it mustn't just follow the code.
+claim era_seconds == 1 << 34
 
 // Where a run ends. Only padding ends at `era_groups`.
 pub type End = Int where 0 <= it <= era_groups

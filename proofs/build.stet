@@ -37,7 +37,7 @@ proof fn add_interval(list: [Pair], interval: Interval) {
   spec longer = list + [opening(interval)] + [closing(interval)]
 
   require model.is_valid(list), model.carried_fill(list, list.size) == all_clear
-  require 0 <= interval.start, interval.end < era_groups * group_size
+  require 0 <= interval.start, interval.end < era_seconds
   require model.group_before(list, list.size) < opening(interval).group < closing(interval).group
 
   claim model.is_valid(longer), model.carried_fill(longer, longer.size) == all_clear
@@ -51,7 +51,7 @@ proof fn add_interval(list: [Pair], interval: Interval) {
 }
 
 proof fn apart_pairs_cover(intervals: [Interval], list: [Pair]) {
-  require are_inside(era_groups * group_size - 1, intervals), have_own_groups(intervals)
+  require are_inside(era_seconds - 1, intervals), have_own_groups(intervals)
   require list.size == 2 * intervals.size
   require every i in 0..intervals.size {
     list[2 * i] == opening(intervals[i]) and list[2 * i + 1] == closing(intervals[i])

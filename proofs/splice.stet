@@ -39,7 +39,11 @@ spec fn Source.list(self) -> [Pair] { flipped(@runs, @literals, @eras, @flip) }
 
 // If the source has eras, there's one for each of its pairs, and for each pair that's been written.
 spec fn Source.has_written(self, eras: [u32], written: Int) -> Bool {
-  if @eras.size == 0 { eras.size == 0 } else { @count <= @eras.size and eras.size == written }
+  if @has_eras {
+    @count <= @eras.size and eras.size == written
+  } else {
+    @eras.size == 0 and eras.size == 0
+  }
 }
 
 spec fn is_kept(marks: [Marks], i: Int) -> Bool {
