@@ -4,14 +4,14 @@ import ./bookmark { Bookmark }
 import ./model { Pair, are_set, is_set }
 import ./pairs { Pairs }
 import ./skymask { Interval }
-import ./word { all_clear, all_set, group_size }
+import ./word { all_clear, all_set, group_size, largest_size }
 
 part proofs/fit
 
 // The seconds at which a stretch may start: those that are `lead` before a multiple of `step`.
 pub data Grid { step: Int, lead: Int = 0 }
 
-pub spec fn Grid.is_valid(self) -> Bool { @step >= 1 and 0 <= @lead <= 1 << 56 }
+pub spec fn Grid.is_valid(self) -> Bool { @step >= 1 and 0 <= @lead <= largest_size }
 
 pub spec fn Grid.has(self, second: Int) -> Bool {
   opaque
@@ -21,7 +21,7 @@ pub spec fn Grid.has(self, second: Int) -> Bool {
 
 // The grid's first second, from this one on.
 fn Grid.next(self, second: Int) -> Int {
-  proved require @is_valid(), 0 <= second <= 1 << 56
+  proved require @is_valid(), 0 <= second <= largest_size
   claim second <= result, @has(result)
   claim every other in second..result { not @has(other) }
 
@@ -38,7 +38,7 @@ pub fn first_room(
   grid: Grid,
   edit bookmark: Bookmark,
 ) -> Interval? {
-  proved require mask.is_valid(), length >= 1, 0 <= period.start <= period.end <= 1 << 56
+  proved require mask.is_valid(), length >= 1, 0 <= period.start <= period.end <= largest_size
   proved require grid.is_valid()
   claim if result is some(room) {
     period.start <= room.start
@@ -54,8 +54,11 @@ pub fn first_room(
     }
   }
 
-  bookmark.move_to(mask, period.start / group_size)
-  var cursor = Cursor { second: period.start, at: bookmark.at }
+  var cursor = Cursor {
+    second: period.start,
+    at: bookmark.move_to(mask, period.start / group_size),
+  }
+
   loop {
     invariant cursor.is_in(mask), period.start <= cursor.second
     invariant every second in period.start..cursor.second {
@@ -91,7 +94,7 @@ spec fn Cursor.is_in(self, mask: Pairs) -> Bool {
 
 // Skips to a later second, without reading the literals on the way.
 inline fn Cursor.moved_to(self, mask: Pairs, second: Int) -> Cursor {
-  proved require mask.is_valid(), @is_in(mask), @second <= second <= 1 << 56
+  proved require mask.is_valid(), @is_in(mask), @second <= second <= largest_size
   claim result.is_in(mask), result.second == second
 
   var at = @at

@@ -35,7 +35,7 @@ fn FreeTime.to_mask(self) -> Mask {
 data Shape { setup: Int, length: Int, step: Int }
 
 spec fn Shape.is_valid(self) -> Bool {
-  0 <= @setup <= 1 << 56 and 1 <= @length <= 1 << 56 and @step >= 1
+  0 <= @setup <= word.largest_size and 1 <= @length <= word.largest_size and @step >= 1
 }
 
 // Whether the telescope has time for a visit whose setup starts at this second.
@@ -74,7 +74,7 @@ fn FreeTime.first_chance(
   self,
   shape: Shape,
   starts: Interval,
-  next_window: Int,
+  next_window: Int?,
   edit bookmarks: Bookmarks,
   edit dead_ends: DeadEnds,
 ) -> Int {
@@ -92,9 +92,10 @@ fn FreeTime.first_chance(
 
     open = dead_ends.next_open(from, @settled.size)
     has_skipped = open.start > from
-    bookmarks.settled.move_to(@settled.pairs, open.start / group_size)
-    horizon = min(bookmarks.settled.second_after(@settled.pairs, look_ahead), open.end)
-    wanted = if has_skipped or next_window < horizon {
+    _ = bookmarks.settled.move_to(@settled.pairs, open.start / group_size)
+    horizon =
+      min(bookmarks.settled.second_after(@settled.pairs, look_ahead) else open.end, open.end)
+    wanted = if has_skipped or (next_window is some(next) and next < horizon) {
       max(starts.end, horizon)
     } else {
       starts.end

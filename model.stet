@@ -9,7 +9,7 @@ import ./word { all_clear, group_size }
 pub spec data Pair { group: Int, fill: u32, literal: u32 }
 
 // The last group of the largest mask, which holds just the end of a window.
-pub const largest_group = (1 << 56) / group_size
+pub const largest_group = word.largest_size / group_size
 
 // The seconds of a group, which carries on from the latest literal unless it has its own.
 pub spec fn seconds(list: [Pair], group: Int) -> u32 {

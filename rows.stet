@@ -243,8 +243,7 @@ inline fn locate_one(group: Size, right: Pairs, edit bookmark: Bookmark) -> (u32
   proved require right.is_valid(), right.count <= most_pairs, group <= right.end_group()
   claim is_place(right, group, result.0, result.1)
 
-  bookmark.move_to(right, group)
-  at = bookmark.at
+  at = bookmark.move_to(right, group)
   is_literal = right.group(at) == group
   (place_of(u32(at), is_literal, right.runs()[at]), right.seconds(at, group))
 }

@@ -14,6 +14,9 @@ pub const group_size = 1 << group_bits
 pub const all_clear: u32 = 0
 pub const all_set: u32 = 0xffff_ffff
 
+// The most seconds that a mask can have, which is the largest `Size`.
+pub const largest_size = 1 << 56
+
 // A run numbers its group within an *era* of this many groups, which is 544 years. The spare bits
 // leave room for padding (pairs.stet) and for a place (rows.stet).
 pub const era_groups = 1 << 29

@@ -33,7 +33,10 @@ pub proof fn add_to_balance(list: [Pair], at: Int) {
       + list[at].literal.count_ones()
       + (if list[at].fill == all_clear { 0 } else { first })
       - (if word.fill_after(list[at].literal) == all_clear { 0 } else { first + group_size })
-  claim 0 <= in_pairs(list, at + 1) <= model.run_start(list, at + 1) <= (1 << 56) + group_size
+  claim 0
+    <= in_pairs(list, at + 1)
+    <= model.run_start(list, at + 1)
+    <= word.largest_size + group_size
 }
 
 // The set seconds before `end`, counted one by one.
