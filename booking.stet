@@ -55,6 +55,11 @@ pub fn Mask.book(self, requests: [Request]) -> Schedule fails BadRequest {
       and every request in requests[..position] { request.is_valid(@size) }
   }
 
+  // A step is only named if nothing else is wrong with its request.
+  claim if fails BadRequest { position, fault: :fit(:step(_)) } {
+    Request { ..requests[position], step: 1 }.is_valid(@size)
+  }
+
   // Each outcome is the one that rules.stet gives.
   claim if succeeds {
     result.outcomes.size == requests.size and every i, request in requests {
@@ -119,14 +124,16 @@ pub fn Mask.book(self, requests: [Request]) -> Schedule fails BadRequest {
 fn Request.find_fault(self, size: Size) -> Fault? {
   claim (result is none) == @is_valid(size)
   claim if result is some(fault) { fault.describes(self, size) }
+  claim if result is some(:fit(:step(_))) { Request { ..self, step: 1 }.is_valid(size) }
 
-  if find_bad_fit(@mask.size, @length, @period_or_all()) is some(bad) { return :fit(bad) }
+  // A bad length or period is named first, and a bad step last.
+  bad_fit = find_bad_fit(@mask.size, @length, @period_or_all(), @step)
+  if bad_fit is some(bad) and bad is not :step(_) { return :fit(bad) }
   if @setup < 0 { return :setup(@setup) }
   if @gap < 0 { return :gap(@gap) }
   if not (1 <= @visits <= max_visits) { return :visits(@visits) }
   if @mask.size != size { return :size(SizeMismatch { left: size, right: @mask.size }) }
-  if @step < 1 { return :fit(:step(@step)) }
-  none
+  :fit(try bad_fit)
 }
 
 fn Request.period_or_all(self) -> Interval { @period else Interval { start: 0, end: @mask.size } }

@@ -15,11 +15,10 @@ pub spec fn Request.is_valid(self, size: Size) -> Bool {
     and @step >= 1
 }
 
+// Whether the request has this fault, among any others.
 pub spec fn Fault.describes(self, request: Request, size: Size) -> Bool {
   match self {
-    :fit(:step(bad)) =>
-      bad == request.step and bad < 1 and Request { ..request, step: 1 }.is_valid(size)
-    :fit(bad) => bad.describes(request.mask.size, request.length, request.bounds())
+    :fit(bad) => bad.describes(request.mask.size, request.length, request.bounds(), request.step)
     :setup(bad) => bad == request.setup and bad < 0
     :gap(bad) => bad == request.gap and bad < 0
     :visits(bad) => bad == request.visits and not (1 <= bad <= 100_000)

@@ -315,14 +315,7 @@ pub fn Mask.first_fit(self, length: Int, period: Interval, step: Int = 1) -> Int
   claim never panics
   claim terminates
   claim succeeds == (length >= 1 and 0 <= period.start <= period.end <= @size and step >= 1)
-  claim if fails BadFit(bad) {
-    if length >= 1 and 0 <= period.start <= period.end <= @size {
-      bad == :step(step)
-    } else {
-      bad.describes(@size, length, period)
-    }
-  }
-
+  claim if fails BadFit(bad) { bad.describes(@size, length, period, step) }
   claim if succeeds and result is some(found) {
     found.end - found.start == length
       and found.start % step == 0
@@ -340,28 +333,29 @@ pub fn Mask.first_fit(self, length: Int, period: Interval, step: Int = 1) -> Int
     }
   }
 
-  if find_bad_fit(@size, length, period) is some(bad) { fail bad }
-  if step < 1 { fail :step(step) }
+  if find_bad_fit(@size, length, period, step) is some(bad) { fail bad }
   var bookmark = Bookmark {}
   room = try fit.first_room(@pairs, length, period, Grid { step }, edit bookmark)
   Interval { start: room.start, end: room.start + length }
 }
 
-// Whether this is the first thing that's wrong with a length and a period.
-pub spec fn BadFit.describes(self, size: Size, length: Int, period: Interval) -> Bool {
+// Whether this is the first thing that's wrong with a length, a period and a step.
+pub spec fn BadFit.describes(self, size: Size, length: Int, period: Interval, step: Int) -> Bool {
   match self {
     :length(bad) => bad == length and length < 1
     :period(:backward(bad)) => length >= 1 and bad == period and bad.end < bad.start
     :period(:outside(bad)) =>
       length >= 1 and bad == period and bad.start <= bad.end and (bad.start < 0 or bad.end > size)
-    :step(_) => false
+    :step(bad) =>
+      length >= 1 and 0 <= period.start <= period.end <= size and bad == step and bad < 1
   }
 }
 
-fn find_bad_fit(size: Size, length: Int, period: Interval) -> BadFit? {
+fn find_bad_fit(size: Size, length: Int, period: Interval, step: Int) -> BadFit? {
   if length < 1 { return :length(length) }
   if period.end < period.start { return :period(:backward(period)) }
   if period.start < 0 or period.end > size { return :period(:outside(period)) }
+  if step < 1 { return :step(step) }
   none
 }
 
