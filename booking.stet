@@ -96,7 +96,7 @@ pub fn Mask.book(self, requests: [Request]) -> Schedule fails BadRequest {
     invariant outcomes.size == position, free.is_left_of(self, outcomes)
     invariant every shape, known in searched { free.agrees_with(shape, known) }
 
-    shape = Shape { setup: request.setup, length: request.length, step: request.step }
+    shape = request.shape()
     var dead_ends = searched.swap_remove(shape) else DeadEnds.new()
     visits = request.earliest_visits(free, edit dead_ends)
     if not dead_ends.is_empty() { searched[shape] = dead_ends }
@@ -140,8 +140,8 @@ fn Request.period_or_all(self) -> Interval { @period else Interval { start: 0, e
 
 // As many of the request's visits as fit.
 fn Request.earliest_visits(self, free: FreeTime, edit dead_ends: DeadEnds) -> List<Visit> {
-  proved require @is_valid(free.settled.size), free.agrees_with(@shape(), dead_ends)
-  claim free.agrees_with(@shape(), dead_ends)
+  proved require @is_valid(free.settled.size), free.agrees_with(@spec_shape(), dead_ends)
+  claim free.agrees_with(@spec_shape(), dead_ends)
   claim @are_all_found(free, result), are_in_order(free.settled.size, result)
 
   period = @period_or_all()
@@ -173,33 +173,41 @@ fn Request.first_visit(
   until: Int,
   edit dead_ends: DeadEnds,
 ) -> Visit? {
-  proved require @is_valid(free.settled.size), free.agrees_with(@shape(), dead_ends)
+  proved require @is_valid(free.settled.size), free.agrees_with(@spec_shape(), dead_ends)
   proved require from >= @bounds().start, from >= @setup, until == @bounds().end
-  claim free.agrees_with(@shape(), dead_ends)
+  claim free.agrees_with(@spec_shape(), dead_ends)
   claim if result is some(visit) {
     @is_first(free, from, visit)
   } else {
     @has_no_room(free, from, until)
   }
 
-  shape = Shape { setup: @setup, length: @length, step: @step }
+  shape = @shape()
   var rest = Interval { start: from, end: until }, target = Bookmark {}, telescope = Bookmarks {}
   while rest.start < rest.end {
     // No exposure can start in what has been passed.
     invariant from <= rest.start, rest.end == until, @has_no_room(free, from, rest.start)
     decreases until - rest.start
 
-    window = try fit.first_room(@mask.pairs, @length, rest, Grid { step: @step }, edit target)
+    window =
+      try fit.first_long_window(@mask.pairs, @length, rest, Grid { step: @step }, edit target)
     starts = Interval { start: window.start - @setup, end: window.end - @length - @setup + 1 }
-    next_window = target.second_after(@mask.pairs, 2)
-    start = free.first_chance(shape, starts, next_window, edit telescope, edit dead_ends)
-    if start < starts.end {
-      setup = Interval { start, end: start + @setup }
-      return Visit { setup, exposure: Interval { start: setup.end, end: setup.end + @length } }
+    next_window = target.second_after(@mask.pairs, pairs_per_window)
+    match free.search_past_dead_ends(shape, starts, next_window, edit telescope, edit dead_ends) {
+      :start(start) => return @visit_from(start)
+      :none_before(reached) => rest.start = max(window.end, reached + @setup)
     }
-
-    rest.start = max(window.end, start + @setup)
   }
 
   none
+}
+
+// A window usually starts in one pair and ends in the next, so the next window starts in the pair
+// after that. Only speed depends on it.
+const pairs_per_window = 2
+
+// The visit whose setup starts at this second.
+inline fn Request.visit_from(self, start: Int) -> Visit {
+  setup = Interval { start, end: start + @setup }
+  Visit { setup, exposure: Interval { start: setup.end, end: setup.end + @length } }
 }

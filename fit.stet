@@ -31,7 +31,7 @@ fn Grid.next(self, second: Int) -> Int {
 
 // The first window that has at least `length` seconds in the period, from a second of the grid.
 // It's trimmed to that second and to the period. The bookmark is left at its start.
-pub fn first_room(
+pub fn first_long_window(
   mask: Pairs,
   length: Int,
   period: Interval,

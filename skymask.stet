@@ -20,7 +20,7 @@ import ./proofs/finding
 import ./read
 import ./word { era_seconds, group_size }
 
-part booking, free_time, rules, proofs/booking
+part booking, free_time, rules, search, proofs/booking
 
 // The seconds from `start` up to `end`, which isn't included.
 pub data Interval { start: Int, end: Int }
@@ -335,7 +335,7 @@ pub fn Mask.first_fit(self, length: Int, period: Interval, step: Int = 1) -> Int
 
   if find_bad_fit(@size, length, period, step) is some(bad) { fail bad }
   var bookmark = Bookmark {}
-  room = try fit.first_room(@pairs, length, period, Grid { step }, edit bookmark)
+  room = try fit.first_long_window(@pairs, length, period, Grid { step }, edit bookmark)
   Interval { start: room.start, end: room.start + length }
 }
 

@@ -3,7 +3,8 @@
 
 part of skymask
 
-spec fn Request.shape(self) -> Shape { Shape { setup: @setup, length: @length, step: @step } }
+// The twin of `shape`. word.stet says why there are two.
+spec fn Request.spec_shape(self) -> Shape { Shape { setup: @setup, length: @length, step: @step } }
 
 spec fn Request.has_room(self, free: FreeTime, start: Int) -> Bool {
   @mask.fits(@length, @bounds(), start)
