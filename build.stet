@@ -55,7 +55,7 @@ inline fn last_in_group(second: Int) -> Int {
 
 pub fn from_apart(intervals: [Interval]) -> Pairs {
   proved require are_inside(era_seconds - 1, intervals), have_own_groups(intervals)
-  claim result.is_valid(), not result.has_eras
+  claim result.is_valid(), not result.has_eras()
   claim every second: Int {
     model.is_set(result.list(), second) == covers(intervals, second)
   }
@@ -86,7 +86,7 @@ simd fn write_apart(intervals: [Interval], edit runs: [u32], edit literals: [u32
 
 pub fn from_sorted(size: Size, intervals: [Interval]) -> Pairs {
   proved require are_inside(size, intervals), are_sorted(intervals)
-  claim result.is_valid(), result.has_eras == pairs.needs_eras(size)
+  claim result.is_valid(), result.has_eras() == pairs.needs_eras(size)
   claim every second: Int {
     model.is_set(result.list(), second) == covers(intervals, second)
   }
@@ -130,7 +130,7 @@ spec fn Builder.is_set(self, second: Int) -> Bool {
 
 inline fn Builder.finish(take self) -> Pairs {
   proved require word.spec_fill_after(@open) == all_clear
-  claim result.is_valid(), result.has_eras == @output.has_eras
+  claim result.is_valid(), result.has_eras() == @output.has_eras
   claim every second: Int { model.is_set(result.list(), second) == @is_set(second) }
 
   var output = take @output

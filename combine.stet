@@ -15,7 +15,7 @@ pub fn combine(operation: Operation, left: Pairs, right: Pairs) -> Pairs? {
   spec combined = result else left
 
   proved require pairs.are_alike(left, right)
-  claim combined.is_valid(), combined.has_eras == left.has_eras
+  claim combined.is_valid(), combined.has_eras() == left.has_eras()
   claim operation.gives(left.list(), right.list(), combined.list())
   claim every second: Int {
     model.is_set(combined.list(), second)
@@ -24,7 +24,7 @@ pub fn combine(operation: Operation, left: Pairs, right: Pairs) -> Pairs? {
 
   // Either way gives the same answer, so only this would notice if some masks went the slow one.
   claim if left.count + right.count >= 100
-      and (not left.has_eras or max(left.count, right.count) <= 1 << 29) {
+      and (not left.has_eras() or max(left.count, right.count) <= 1 << 29) {
     pair_by_pair never called
   }
 
@@ -39,11 +39,11 @@ pub fn combine(operation: Operation, left: Pairs, right: Pairs) -> Pairs? {
 
 fn pair_by_pair(operation: Operation, left: Pairs, right: Pairs) -> Pairs {
   proved require pairs.are_alike(left, right)
-  claim result.is_valid(), result.has_eras == left.has_eras
+  claim result.is_valid(), result.has_eras() == left.has_eras()
   claim operation.gives(left.list(), right.list(), result.list())
 
   // The result can only change in a group that has a literal on one side or the other.
-  var output = Writer.new(left.has_eras), i = 0, j = 0
+  var output = Writer.new(left.has_eras()), i = 0, j = 0
   proof walk.start(operation, left.list(), right.list())
   while i < left.count or j < right.count {
     invariant walk.has_reached(operation, left.list(), right.list(), output.list, i, j)

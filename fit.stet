@@ -54,11 +54,8 @@ pub fn first_long_window(
     }
   }
 
-  var cursor = Cursor {
-    second: period.start,
-    at: bookmark.move_to(mask, period.start / group_size),
-  }
-
+  bookmark.move_to(mask, period.start / group_size)
+  var cursor = Cursor { second: period.start, at: bookmark.at }
   loop {
     invariant cursor.is_in(mask), period.start <= cursor.second
     invariant every second in period.start..cursor.second {

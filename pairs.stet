@@ -14,17 +14,12 @@ pub const padding = 40
 const padding_run = word.run(all_clear, era_groups)
 const padding_era: u32 = 1 << 23
 
-pub type Pairs {
-  pub readonly count: Size,
-  pub readonly has_eras: Bool,  // false in a mask that ends within the first era
-  words: List<u32>,
-  pub readonly eras: List<u32>,  // the era of each pair's group, if the mask has them
-}
+// `eras` has the era of each pair's group, and is empty in a mask that ends within the first era.
+pub type Pairs { pub readonly count: Size, words: List<u32>, pub readonly eras: List<u32> }
   claim @words.size == 2 * (@count + padding)
   claim every at in @count..@count + padding { @words[at] == padding_run }
   claim every at in 2 * @count + padding..@words.size { @words[at] == all_clear }
-  claim @eras.size == if @has_eras { @count + 1 } else { 0 }
-  claim if @has_eras { @eras[@count] == padding_era }
+  claim if @spec_has_eras() { @eras.size == @count + 1 and @eras[@count] == padding_era }
 
 Pairs is Equal
 
@@ -61,7 +56,7 @@ pub spec fn Pairs.is_valid(self) -> Bool {
 
 // Whether two masks can be combined.
 pub spec fn are_alike(left: Pairs, right: Pairs) -> Bool {
-  left.is_valid() and right.is_valid() and left.has_eras == right.has_eras
+  left.is_valid() and right.is_valid() and left.spec_has_eras() == right.spec_has_eras()
 }
 
 // Whether a mask of this many seconds needs eras.
@@ -79,27 +74,35 @@ inline fn padded(count: Size, take words: List<u32>) -> Pairs {
   spec half = count + padding
 
   proved require words.size == 2 * half
-  claim result.count == count, not result.has_eras
+  claim result.count == count, not result.has_eras()
   claim every at in 0..count { result.runs()[at] == words[at] }
   claim every at in 0..count { result.literals()[at] == words[half + at] }
 
   words[count..][..padding].fill(padding_run)
   words[2 * count + padding..][..padding].fill(all_clear)
-  Pairs { count, has_eras: false, words, eras: [] }
+  Pairs { count, words, eras: [] }
 }
 
 pub fn Pairs.set_eras(edit self, eras: [u32]) {
   require eras.size == @count
-  proved require not @has_eras
-  claim @has_eras, @count == old @count
+  proved require not @spec_has_eras()
+  claim @has_eras(), @count == old @count
   claim @runs() == (old self).runs(), @literals() == (old self).literals()
   claim every at in 0..@count { @era(at) == eras[at] }
 
-  @has_eras = true
   @eras.reserve_exact(eras.size + 1)
   @eras.extend(eras)
   @eras.push(padding_era)
 }
+
+pub fn Pairs.has_eras(self) -> Bool {
+  claim result == @spec_has_eras()
+
+  not @eras.is_empty()
+}
+
+// The twin of `has_eras`. word.stet says why there are two.
+pub spec fn Pairs.spec_has_eras(self) -> Bool { @eras.size > 0 }
 
 // These two include the padding.
 pub inline fn Pairs.runs(self) -> [u32] { @words[..@words.size / 2] }
@@ -120,7 +123,7 @@ pub inline fn Pairs.group(self, at: Int) -> Int {
   claim model.group_before(@list(), at) < result <= @end_group()
   claim if at < @count { 0 <= result < @end_group() and result <= model.largest_group }
 
-  era = if @has_eras { Int(@eras[at]) } else { 0 }
+  era = if @has_eras() { Int(@eras[at]) } else { 0 }
   era * era_groups + Int(word.end_of(@words[at]))
 }
 
@@ -137,7 +140,7 @@ pub spec fn Pairs.stored_bytes(self) -> Int { 4 * (@words.size + @eras.size) }
 
 // The size without the padding, in words of eight bytes.
 pub fn Pairs.word_count(self) -> Size {
-  if @has_eras { @count + @count.ceil_div(2) } else { @count }
+  if @has_eras() { @count + @count.ceil_div(2) } else { @count }
 }
 
 // A mask's words, in the model's terms. They're the padding's from `count` on.

@@ -13,7 +13,7 @@ import ./skymask { Interval }
 import ./word { all_clear, all_set, era_groups, era_seconds, group_size }
 
 pub fn has(mask: Pairs, second: Size) -> Bool {
-  proved require mask.is_valid(), mask.has_eras or second < era_seconds
+  proved require mask.is_valid(), mask.spec_has_eras() or second < era_seconds
   claim result == model.is_set(mask.list(), second)
 
   group = second / group_size
@@ -46,13 +46,13 @@ pub fn count(mask: Pairs) -> Int {
   proved require mask.is_valid()
   claim result == counting.in_pairs(mask.list(), mask.count)
 
-  if mask.has_eras { count_with_eras(mask) } else { count_in_first_era(mask) }
+  if mask.has_eras() { count_with_eras(mask) } else { count_in_first_era(mask) }
 }
 
 // Each set run adds the second at which it ends, and takes away the one at which it starts. Lanes
 // sum those in any order, so their sums are meant to wrap. The claim shows that the total is exact.
 simd fn count_with_eras(mask: Pairs) -> Int {
-  proved require mask.is_valid(), mask.has_eras
+  proved require mask.is_valid(), mask.spec_has_eras()
   claim result == counting.in_pairs(mask.list(), mask.count)
 
   runs = mask.runs()[..mask.count]
@@ -74,7 +74,7 @@ simd fn count_with_eras(mask: Pairs) -> Int {
 // Like `count_with_eras`, but it sums the runs' groups and not their seconds. Those fit in 32 bits,
 // so a vector has room for twice as many.
 simd fn count_in_first_era(mask: Pairs) -> Int {
-  proved require mask.is_valid(), not mask.has_eras
+  proved require mask.is_valid(), not mask.spec_has_eras()
   claim result == counting.in_pairs(mask.list(), mask.count)
 
   runs = mask.runs()[..mask.count]
@@ -104,9 +104,9 @@ pub fn windows(mask: Pairs, min_length: Int) -> List<Interval> {
   proved require mask.is_valid()
   claim finding.has_all(mask.list(), min_length, result)
   claim if min_length <= 1 { mask.count <= 2 * result.size }
-  claim if not mask.has_eras and 60 <= min_length < era_seconds { windows_by_edges never called }
+  claim if not mask.has_eras() and 60 <= min_length < era_seconds { windows_by_edges never called }
 
-  if not mask.has_eras and group_size <= min_length < era_seconds {
+  if not mask.has_eras() and group_size <= min_length < era_seconds {
     windows_by_runs(mask, min_length)
   } else {
     windows_by_edges(mask, min_length)
@@ -175,7 +175,7 @@ fn windows_by_edges(mask: Pairs, min_length: Int) -> List<Interval> {
 // nearly long enough.
 simd fn windows_by_runs(mask: Pairs, min_length: Int) -> List<Interval> {
   require group_size <= min_length < era_seconds
-  proved require mask.is_valid(), not mask.has_eras
+  proved require mask.is_valid(), not mask.spec_has_eras()
   claim finding.has_all(mask.list(), min_length, result)
 
   spec list = mask.list()

@@ -49,7 +49,7 @@ pub simd fn combine(operation: Operation, left: Pairs, right: Pairs) -> Pairs? {
   spec combined = result else right
 
   proved require are_matched(left, right)
-  claim combined.is_valid(), combined.has_eras == left.has_eras
+  claim combined.is_valid(), combined.has_eras() == left.has_eras()
   claim operation.gives(left.list(), right.list(), combined.list())
 
   // This takes in some padding, whose first run is the one after the last literal.
@@ -84,7 +84,7 @@ pub simd fn combine(operation: Operation, left: Pairs, right: Pairs) -> Pairs? {
   resolved = Source {
     runs: scratch[2 * room..],
     literals: scratch[room..2 * room],
-    has_eras: left.has_eras,
+    has_eras: left.has_eras(),
     eras: left.eras,
     count: left.count,
     flip: 0,
@@ -94,7 +94,7 @@ pub simd fn combine(operation: Operation, left: Pairs, right: Pairs) -> Pairs? {
   stretches = Source {
     runs: right.runs(),
     literals: right.literals(),
-    has_eras: right.has_eras,
+    has_eras: right.has_eras(),
     eras: right.eras,
     count: right.count,
     flip,
@@ -107,12 +107,12 @@ pub simd fn combine(operation: Operation, left: Pairs, right: Pairs) -> Pairs? {
   if not is_changed { return none }
 
   var eras = List<u32>()
-  if left.has_eras { eras.reserve_exact(total) }
+  if left.has_eras() { eras.reserve_exact(total) }
   var spliced = Pairs.written(total, (edit runs, edit literals) => {
     splice(marks, places, resolved, stretches, edit runs, edit literals, edit eras)
   })
 
-  if left.has_eras { spliced.set_eras(eras) }
+  if left.has_eras() { spliced.set_eras(eras) }
   prove spliced.list() == plan.spliced(64 * marks.size)
   spliced
 }
@@ -151,7 +151,7 @@ inline fn locate(left: Pairs, count: Size, right: Pairs, edit places: [u32], edi
 
     // Runs of different eras can't be compared, so near the edge of one this takes a pair at a
     // time.
-    if left.has_eras and not are_in_one_era(left, i, right, j) {
+    if left.has_eras() and not are_in_one_era(left, i, right, j) {
       end = min(i + lanes, left.count)
       var bookmark = Bookmark { at: j }
       for at in i..end {
@@ -202,7 +202,7 @@ inline fn skip_pages(left: Pairs, i: Size, right: Pairs, from: Size) -> Size {
   claim left.end(i) <= right.end(result + page - 1)
 
   var j = from
-  if left.has_eras {
+  if left.has_eras() {
     group = left.group(min(i, left.count))
     while j + page <= right.count and right.group(j + page - 1) < group {
       decreases right.count - j
@@ -227,7 +227,7 @@ inline fn skip_pages(left: Pairs, i: Size, right: Pairs, from: Size) -> Size {
 
 // Whether the row at `i` and the page at `j` lie in one era. Padding comes last in any.
 inline fn are_in_one_era(left: Pairs, i: Size, right: Pairs, j: Size) -> Bool {
-  proved require are_matched(left, right), left.has_eras
+  proved require are_matched(left, right), left.spec_has_eras()
   claim if result { share_era(left, i, right, j) } else { i < left.count }
 
   if i >= left.count or j >= right.count { return true }
@@ -243,7 +243,8 @@ inline fn locate_one(group: Size, right: Pairs, edit bookmark: Bookmark) -> (u32
   proved require right.is_valid(), right.count <= most_pairs, group <= right.end_group()
   claim is_place(right, group, result.0, result.1)
 
-  at = bookmark.move_to(right, group)
+  bookmark.move_to(right, group)
+  at = bookmark.at
   is_literal = right.group(at) == group
   (place_of(u32(at), is_literal, right.runs()[at]), right.seconds(at, group))
 }

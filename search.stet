@@ -103,7 +103,7 @@ inline fn FreeTime.next_leg(self, from: Int, dead_ends: DeadEnds, edit bookmark:
   proved require 0 <= from <= @settled.size
 
   open = dead_ends.next_open(from, @settled.size)
-  _ = bookmark.move_to(@settled.pairs, open.start / group_size)
+  bookmark.move_to(@settled.pairs, open.start / group_size)
   ahead = bookmark.second_after(@settled.pairs, look_ahead) else open.end
   Leg { open, follows_dead_end: open.start > from, horizon: min(ahead, open.end) }
 }

@@ -48,7 +48,7 @@ pub spec fn covers(intervals: [Interval], second: Int) -> Bool {
 //
 // The pairs aren't shared through a Frozen, since a caller's `const` couldn't hold one.
 pub type Mask { pub readonly size: Size, pairs: Pairs }
-  claim @pairs.is_valid(), @pairs.has_eras == pairs.needs_eras(@size)
+  claim @pairs.is_valid(), @pairs.has_eras() == pairs.needs_eras(@size)
   // No second past the end is ever set.
   claim every second: Int {
     if second >= @size { not model.is_set(@pairs.list(), second) }

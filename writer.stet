@@ -43,7 +43,7 @@ pub inline fn Writer.add(edit self, group: Size, seconds: u32) {
 }
 
 pub fn Writer.finish(self) -> Pairs {
-  claim result.list() == @list, result.has_eras == @has_eras
+  claim result.list() == @list, result.has_eras() == @has_eras
   claim if model.carried_fill(@list, @list.size) == all_clear { result.is_valid() }
 
   count = @runs.size

@@ -23,7 +23,7 @@ pub spec fn are_marked(list: [Pair], min_length: Int, starts: [u64], count: Int)
 pub proof fn read_candidate(mask: Pairs, min_length: Int, at: Int) {
   spec next = mask.runs()[at + 1]
 
-  require mask.is_valid(), not mask.has_eras, 0 <= at < mask.count + 16, min_length >= group_size
+  require mask.is_valid(), not mask.has_eras(), 0 <= at < mask.count + 16, min_length >= group_size
 
   claim word.end_of(mask.runs()[at]) <= era_groups
   claim is_candidate(mask.list(), min_length, at)
