@@ -1,0 +1,192 @@
+// The first pass, which finds where each left literal falls in the right mask.
+
+part of rows
+
+// How many of a row's lanes a search settles. It's never none, so the search ends.
+type LaneCount = Int where 0 < it <= lanes
+
+// The number of right pairs that are searched at once. `search` reads up to 8 more, and the padding
+// has to cover them all.
+const page = 32
+
+// A position in a page.
+type Rank = u32 where it < page
+type Ranks = [Rank; lanes]
+
+// Writes the place of left pair i at `places[i + 1]`, and the right mask's seconds in its group at
+// `seconds[i]`.
+inline fn locate(left: Pairs, count: Size, right: Pairs, edit places: [u32], edit seconds: [u32]) {
+  proved require are_matched(left, right)
+  proved require count <= left.count + lanes,
+    places.size > count + lanes,
+    seconds.size >= count + lanes
+  proved require places[0] == 0
+  claim are_located(left, right, places, seconds, count)
+
+  left_runs = left.runs()
+  runs = right.runs()
+  literals = right.literals()
+  var i: Size = 0, j: Size = 0
+  while i < count {
+    // The pairs before `i` are done, and the rest come after the right pairs before `j`.
+    invariant are_located(left, right, places, seconds, i)
+    invariant j == 0 or right.end(j - 1) < left.end(i)
+    decreases count + lanes - i
+
+    row = left_runs[i..][..lanes]
+    j = skip_pages(left, i, right, j)
+
+    // Runs of different eras can't be compared, so near the edge of one this takes a pair at a
+    // time.
+    if left.has_eras() and not are_in_one_era(left, i, right, j) {
+      end = min(i + lanes, left.count)
+      var bookmark = Bookmark { at: j }
+      for at in i..end {
+        invariant are_located(left, right, places, seconds, at)
+
+        (places[at + 1], seconds[at]) = locate_one(left.group(at), right, edit bookmark)
+      }
+
+      i = end
+      continue
+    }
+
+    // Without its bit, a left run is greater than just those right runs that end before it.
+    var sought: Row = [0; lanes]
+    for k in 0..lanes { sought[k] = row[k] & ~1 }
+    page_runs = runs[j..][..page + 8]
+    ranks = search(page_runs, sought)
+    found_runs = look_up(page_runs[..page], ranks)
+    found_literals = look_up(literals[j..][..page], ranks)
+
+    first = u32(word.End(j))
+    var row_places: Row = [0; lanes], row_seconds: Row = [0; lanes]
+    for k in 0..lanes {
+      is_literal = found_runs[k] & ~1 == sought[k]
+      row_places[k] = place_of(first | ranks[k], is_literal, found_runs[k])
+      row_seconds[k] = if is_literal { found_literals[k] } else { word.fill_of(found_runs[k]) }
+    }
+
+    // The lanes that lie beyond this page are wrong, so the next row starts with them.
+    last = page_runs[page - 1] | 1
+    proof row_rises(left, i, right, j)
+    done = lanes_up_to(row, last)
+    proof row_is_placed(left, right, i, j, ranks, row_places, row_seconds, done)
+    places[i + 1..][..lanes].copy_from(row_places)
+    seconds[i..][..lanes].copy_from(row_seconds)
+    i += done
+    j += page * Int(row[lanes - 1] > last)
+  }
+}
+
+// The first page, from the one at `from` on, that doesn't end before left pair `i`.
+inline fn skip_pages(left: Pairs, i: Size, right: Pairs, from: Size) -> Size {
+  proved require are_matched(left, right), i <= left.count + lanes
+  proved require from <= right.count, from % page == 0
+  proved require from == 0 or right.end(from - 1) < left.end(i)
+  claim result <= right.count, result % page == 0
+  claim result == 0 or right.end(result - 1) < left.end(i)
+  claim left.end(i) <= right.end(result + page - 1)
+
+  var j = from
+  if left.has_eras() {
+    group = left.group(min(i, left.count))
+    while j + page <= right.count and right.group(j + page - 1) < group {
+      decreases right.count - j
+
+      j += page
+    }
+  } else {
+    sought = left.runs()[i] & ~1
+    runs = right.runs()
+    while runs[j + page - 1] < sought {
+      decreases right.count - j
+
+      proof compare_ends(left, i, right, j + page - 1)
+      j += page
+    }
+
+    proof compare_ends(left, i, right, j + page - 1)
+  }
+
+  j
+}
+
+// Whether the row at `i` and the page at `j` lie in one era. Padding comes last in any.
+inline fn are_in_one_era(left: Pairs, i: Size, right: Pairs, j: Size) -> Bool {
+  proved require are_matched(left, right), left.spec_has_eras()
+  claim if result { share_era(left, i, right, j) } else { i < left.count }
+
+  if i >= left.count or j >= right.count { return true }
+  row_end = min(i + lanes, left.count) - 1
+  page_end = min(j + page, right.count) - 1
+  proof eras_between(left, i, row_end)
+  proof eras_between(right, j, page_end)
+  left.eras[i] == right.eras[page_end] and left.eras[row_end] == right.eras[j]
+}
+
+// A group's place in the right mask, and that mask's seconds there.
+inline fn locate_one(group: Size, right: Pairs, edit bookmark: Bookmark) -> (u32, u32) {
+  proved require right.is_valid(), right.count <= most_pairs, group <= right.end_group()
+  claim is_place(right, group, result.0, result.1)
+
+  bookmark.move_to(right, group)
+  at = bookmark.at
+  is_literal = right.group(at) == group
+  (place_of(u32(at), is_literal, right.runs()[at]), right.seconds(at, group))
+}
+
+// The row is in order, so the lanes that this counts are its first.
+inline fn lanes_up_to(row: [u32], last: u32) -> LaneCount {
+  require row.size == lanes
+  proved require row[0] <= last
+  proved require every k in 1..lanes {
+    if row[k] <= last { row[k - 1] <= last }
+  }
+
+  claim every k in 0..lanes { (row[k] <= last) == (k < result) }
+
+  marked = masks.bitmask_x16(k => row[k] <= last)
+  marked.count_ones()
+}
+
+// A binary search in each lane, for how many of the page's first 31 runs are less than `sought`.
+inline fn search(runs: [u32], sought: Row) -> Ranks {
+  require runs.size == page + 8
+  claim every k in 0..lanes { is_within(runs, sought[k], result[k], 1) }
+
+  middle = runs[15]
+  var ranks: Ranks = [0; lanes]
+  for k in 0..lanes {
+    ranks[k] = if middle < sought[k] { 16 } else { 0 }
+  }
+
+  halve(runs, sought, 8, edit ranks)
+  halve(runs, sought, 4, edit ranks)
+  halve(runs, sought, 2, edit ranks)
+  halve(runs, sought, 1, edit ranks)
+  ranks
+}
+
+inline fn halve(runs: [u32], sought: Row, step: Rank, edit ranks: Ranks) {
+  proved require runs.size == page + 8, step is 1 | 2 | 4 | 8
+  proved require are_within(runs, sought, ranks, 2 * step)
+  claim are_within(runs, sought, ranks, step)
+
+  // Moving the table is cheaper than adding to each rank.
+  probed = look_up(runs[Int(step) - 1..][..page], ranks)
+  for k in 0..lanes {
+    ranks[k] = if probed[k] < sought[k] { ranks[k] | step } else { ranks[k] }
+  }
+}
+
+// Copying the page into a small array lets this compile to one shuffle.
+inline fn look_up(words: [u32], ranks: Ranks) -> Row {
+  require words.size == page
+  claim every k in 0..lanes { result[k] == words[Int(ranks[k])] }
+
+  var held = [u32(0); page], found: Row = [0; lanes]
+  for k in 0..page { held[k] = words[k] }
+  for k in 0..lanes { found[k] = held[Int(ranks[k])] }
+  found
+}
