@@ -23,60 +23,109 @@ inline fn locate(left: Pairs, count: Size, right: Pairs, edit places: [u32], edi
   proved require places[0] == 0
   claim are_located(left, right, places, seconds, count)
 
-  left_runs = left.runs()
-  runs = right.runs()
-  literals = right.literals()
   var i: Size = 0, j: Size = 0
   while i < count {
     // The pairs before `i` are done, and the rest come after the right pairs before `j`.
     invariant are_located(left, right, places, seconds, i)
     invariant j == 0 or right.end(j - 1) < left.end(i)
+    invariant j <= right.count, j % page == 0
     decreases count + lanes - i
 
-    row = left_runs[i..][..lanes]
     j = skip_pages(left, i, right, j)
-
-    // Runs of different eras can't be compared, so near the edge of one this takes a pair at a
-    // time.
-    if left.has_eras() and not are_in_one_era(left, i, right, j) {
-      end = min(i + lanes, left.count)
-      var bookmark = Bookmark { at: j }
-      for at in i..end {
-        invariant are_located(left, right, places, seconds, at)
-
-        (places[at + 1], seconds[at]) = locate_one(left.group(at), right, edit bookmark)
-      }
-
-      i = end
-      continue
+    if are_in_one_era(left, i, right, j) {
+      (i, j) = locate_row(left, i, right, j, edit places, edit seconds)
+    } else {
+      i = locate_across_eras(left, i, right, j, edit places, edit seconds)
     }
-
-    // Without its bit, a left run is greater than just those right runs that end before it.
-    var sought: Row = [0; lanes]
-    for k in 0..lanes { sought[k] = row[k] & ~1 }
-    page_runs = runs[j..][..page + 8]
-    ranks = search(page_runs, sought)
-    found_runs = look_up(page_runs[..page], ranks)
-    found_literals = look_up(literals[j..][..page], ranks)
-
-    first = u32(word.End(j))
-    var row_places: Row = [0; lanes], row_seconds: Row = [0; lanes]
-    for k in 0..lanes {
-      is_literal = found_runs[k] & ~1 == sought[k]
-      row_places[k] = place_of(first | ranks[k], is_literal, found_runs[k])
-      row_seconds[k] = if is_literal { found_literals[k] } else { word.fill_of(found_runs[k]) }
-    }
-
-    // The lanes that lie beyond this page are wrong, so the next row starts with them.
-    last = page_runs[page - 1] | 1
-    proof row_rises(left, i, right, j)
-    done = lanes_up_to(row, last)
-    proof row_is_placed(left, right, i, j, ranks, row_places, row_seconds, done)
-    places[i + 1..][..lanes].copy_from(row_places)
-    seconds[i..][..lanes].copy_from(row_seconds)
-    i += done
-    j += page * Int(row[lanes - 1] > last)
   }
+}
+
+// Searches the page at `j` for the row at `i`, all at once. Returns the first left pair that's
+// still to do, and the page to go on from.
+inline fn locate_row(
+  left: Pairs,
+  i: Size,
+  right: Pairs,
+  j: Size,
+  edit places: [u32],
+  edit seconds: [u32],
+) -> (Size, Size) {
+  proved require are_matched(left, right), share_era(left, i, right, j)
+  proved require i < left.count + lanes, i + lanes < places.size, i + lanes <= seconds.size
+  proved require j <= right.count, j % page == 0
+  proved require j == 0 or right.end(j - 1) < left.end(i), left.end(i) <= right.end(j + page - 1)
+  claim i < result.0 <= i + lanes, result.1 <= right.count, result.1 % page == 0
+  claim result.1 == 0 or right.end(result.1 - 1) < left.end(result.0)
+  claim if are_located(left, right, old places, old seconds, i) {
+    are_located(left, right, places, seconds, result.0)
+  }
+
+  // Without its bit, a left run is greater than just those right runs that end before it.
+  row = left.runs()[i..][..lanes]
+  var sought: Row = [0; lanes]
+  for k in 0..lanes { sought[k] = row[k] & ~1 }
+  page_runs = right.runs()[j..][..page + 8]
+  ranks = search(page_runs, sought)
+  found_runs = look_up(page_runs[..page], ranks)
+  found_literals = look_up(right.literals()[j..][..page], ranks)
+
+  first = u32(word.End(j))
+  var row_places: Row = [0; lanes], row_seconds: Row = [0; lanes]
+  for k in 0..lanes {
+    is_literal = found_runs[k] & ~1 == sought[k]
+    row_places[k] = place_of(first | ranks[k], is_literal, found_runs[k])
+    row_seconds[k] = if is_literal { found_literals[k] } else { word.fill_of(found_runs[k]) }
+  }
+
+  // The lanes that lie beyond this page are wrong, so the next row starts with them.
+  last = page_runs[page - 1] | 1
+  proof row_rises(left, i, right, j)
+  done = lanes_up_to(row, last)
+  proof row_is_placed(left, right, i, j, ranks, row_places, row_seconds, done)
+  places[i + 1..][..lanes].copy_from(row_places)
+  seconds[i..][..lanes].copy_from(row_seconds)
+  (i + done, j + page * Int(row[lanes - 1] > last))
+}
+
+// Runs of different eras can't be compared, so near the edge of one, this takes the row at `i` a
+// pair at a time. Returns the first left pair that's still to do.
+inline fn locate_across_eras(
+  left: Pairs,
+  i: Size,
+  right: Pairs,
+  j: Size,
+  edit places: [u32],
+  edit seconds: [u32],
+) -> Size {
+  proved require are_matched(left, right)
+  proved require i < left.count, i + lanes < places.size, i + lanes <= seconds.size
+  claim i < result <= left.count
+  claim if are_located(left, right, old places, old seconds, i) {
+    are_located(left, right, places, seconds, result)
+  }
+
+  end = min(i + lanes, left.count)
+  var bookmark = Bookmark { at: j }
+  for at in i..end {
+    invariant if are_located(left, right, old places, old seconds, i) {
+      are_located(left, right, places, seconds, at)
+    }
+
+    (places[at + 1], seconds[at]) = locate_one(left.group(at), right, edit bookmark)
+  }
+
+  end
+}
+
+// A group's place in the right mask, and that mask's seconds there.
+inline fn locate_one(group: Size, right: Pairs, edit bookmark: Bookmark) -> (u32, u32) {
+  proved require right.is_valid(), right.count <= most_pairs, group <= right.end_group()
+  claim is_place(right, group, result.0, result.1)
+
+  bookmark.move_to(right, group)
+  at = bookmark.at
+  is_literal = right.group(at) == group
+  (place_of(u32(at), is_literal, right.runs()[at]), right.seconds(at, group))
 }
 
 // The first page, from the one at `from` on, that doesn't end before left pair `i`.
@@ -114,26 +163,15 @@ inline fn skip_pages(left: Pairs, i: Size, right: Pairs, from: Size) -> Size {
 
 // Whether the row at `i` and the page at `j` lie in one era. Padding comes last in any.
 inline fn are_in_one_era(left: Pairs, i: Size, right: Pairs, j: Size) -> Bool {
-  proved require are_matched(left, right), left.spec_has_eras()
+  proved require are_matched(left, right)
   claim if result { share_era(left, i, right, j) } else { i < left.count }
 
-  if i >= left.count or j >= right.count { return true }
+  if not left.has_eras() or i >= left.count or j >= right.count { return true }
   row_end = min(i + lanes, left.count) - 1
   page_end = min(j + page, right.count) - 1
   proof eras_between(left, i, row_end)
   proof eras_between(right, j, page_end)
   left.eras[i] == right.eras[page_end] and left.eras[row_end] == right.eras[j]
-}
-
-// A group's place in the right mask, and that mask's seconds there.
-inline fn locate_one(group: Size, right: Pairs, edit bookmark: Bookmark) -> (u32, u32) {
-  proved require right.is_valid(), right.count <= most_pairs, group <= right.end_group()
-  claim is_place(right, group, result.0, result.1)
-
-  bookmark.move_to(right, group)
-  at = bookmark.at
-  is_literal = right.group(at) == group
-  (place_of(u32(at), is_literal, right.runs()[at]), right.seconds(at, group))
 }
 
 // The row is in order, so the lanes that this counts are its first.
