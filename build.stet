@@ -1,7 +1,7 @@
 // Turns intervals into pairs.
 
 import ./model { Pair }
-import ./pairs { Pairs }
+import ./pairs { Draft, Pairs }
 import ./skymask { Interval, covers }
 import ./word { all_clear, all_set, era_groups, era_seconds, group_bits, group_size }
 import ./writer { Writer }
@@ -61,10 +61,12 @@ pub fn from_apart(intervals: [Interval]) -> Pairs {
   }
 
   count = 2 * intervals.size
-  built = Pairs.written(count, (edit runs, edit literals) => {
+  var draft = Draft.new(count, has_eras: false)
+  draft.write((edit runs, edit literals) => {
     write_apart(intervals, edit runs[..count], edit literals[..count])
   })
 
+  built = draft.finish()
   prove every at in 0..count { word.end_of(built.runs()[at]) < era_groups }
 
   proof apart_pairs_cover(intervals, built.list())

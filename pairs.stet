@@ -62,39 +62,6 @@ pub spec fn are_alike(left: Pairs, right: Pairs) -> Bool {
 // Whether a mask of this many seconds needs eras.
 pub fn needs_eras(size: Size) -> Bool { size >= era_seconds }
 
-// Makes `count` pairs, which `write` fills in. It may scribble on the padding that follows them.
-pub inline fn Pairs.written(count: Size, write: fn(edit [u32], edit [u32])) -> Pairs {
-  half = count + padding
-  var words = List.filled(2 * half, all_clear)
-  write(edit words[..half], edit words[half..])
-  padded(count, words)
-}
-
-inline fn padded(count: Size, take words: List<u32>) -> Pairs {
-  spec half = count + padding
-
-  proved require words.size == 2 * half
-  claim result.count == count, not result.has_eras()
-  claim every at in 0..count { result.runs()[at] == words[at] }
-  claim every at in 0..count { result.literals()[at] == words[half + at] }
-
-  words[count..][..padding].fill(padding_run)
-  words[2 * count + padding..][..padding].fill(all_clear)
-  Pairs { count, words, eras: [] }
-}
-
-pub fn Pairs.set_eras(edit self, eras: [u32]) {
-  require eras.size == @count
-  proved require not @spec_has_eras()
-  claim @has_eras(), @count == old @count
-  claim @runs() == (old self).runs(), @literals() == (old self).literals()
-  claim every at in 0..@count { @era(at) == eras[at] }
-
-  @eras.reserve_exact(eras.size + 1)
-  @eras.extend(eras)
-  @eras.push(padding_era)
-}
-
 pub fn Pairs.has_eras(self) -> Bool {
   claim result == @spec_has_eras()
 
@@ -141,6 +108,46 @@ pub spec fn Pairs.stored_bytes(self) -> Int { 4 * (@words.size + @eras.size) }
 // The size without the padding, in words of eight bytes.
 pub fn Pairs.word_count(self) -> Size {
   if @has_eras() { @count + @count.ceil_div(2) } else { @count }
+}
+
+// `count` pairs that are still being written. Their padding may be scribbled on until they're
+// finished.
+pub type Draft {
+  pub readonly count: Size,
+  pub readonly has_eras: Bool,
+  words: List<u32>,
+  pub eras: List<u32>,  // of the pairs so far, if they have any
+}
+  claim @words.size == 2 * (@count + padding)
+
+pub spec fn Draft.runs(self) -> [u32] { @words[..@count + padding] }
+pub spec fn Draft.literals(self) -> [u32] { @words[@count + padding..] }
+
+pub inline fn Draft.new(count: Size, has_eras: Bool) -> Draft {
+  words = List.filled(2 * (count + padding), all_clear)
+  var eras = List<u32>()
+  if has_eras { eras.reserve_exact(count + 1) }
+  Draft { count, has_eras, words, eras }
+}
+
+// Gives `write` all of the runs and all of the literals.
+pub inline fn Draft.write(edit self, write: fn(edit [u32], edit [u32])) {
+  half = @count + padding
+  write(edit @words[..half], edit @words[half..])
+}
+
+pub inline fn Draft.finish(take self) -> Pairs {
+  proved require @eras.size == if @has_eras { @count } else { 0 }
+  claim result.count == @count, result.has_eras() == @has_eras
+  claim every at in 0..@count { result.runs()[at] == @runs()[at] }
+  claim every at in 0..@count { result.literals()[at] == @literals()[at] }
+  claim every at in 0..@count { result.era(at) == era_in(@eras, at) }
+
+  var words = take @words, eras = take @eras
+  words[@count..][..padding].fill(padding_run)
+  words[2 * @count + padding..][..padding].fill(all_clear)
+  if @has_eras { eras.push(padding_era) }
+  Pairs { count: @count, words, eras }
 }
 
 // A mask's words, in the model's terms. They're the padding's from `count` on.

@@ -15,7 +15,7 @@ import masks
 import ./bookmark { Bookmark }
 import ./model { Pair }
 import ./operation { Operation }
-import ./pairs { Pairs, era_in }
+import ./pairs { Draft, Pairs, era_in }
 import ./proofs/bits { one_more_bit, ones_below }
 import ./proofs/walk
 import ./word { all_clear }
@@ -97,13 +97,9 @@ pub simd fn combine(operation: Operation, left: Pairs, right: Pairs) -> Pairs? {
   // This is the usual case when many masks are merged into one, which soon covers the rest.
   if not is_changed { return none }
 
-  var eras = List<u32>()
-  if left.has_eras() { eras.reserve_exact(total) }
-  var spliced = Pairs.written(total, (edit runs, edit literals) => {
-    splice(marks, places, resolved, stretches, edit runs, edit literals, edit eras)
-  })
-
-  if left.has_eras() { spliced.set_eras(eras) }
+  var output = Draft.new(total, left.has_eras())
+  splice(marks, places, resolved, stretches, edit output)
+  spliced = output.finish()
   prove spliced.list() == plan.spliced(64 * marks.size)
   spliced
 }

@@ -1,7 +1,7 @@
 // Writes a mask's pairs one at a time, from the start.
 
 import ./model { Pair, largest_group }
-import ./pairs { Pairs }
+import ./pairs { Draft, Pairs }
 import ./word { all_clear, era_groups }
 
 pub type Writer {
@@ -48,11 +48,12 @@ pub fn Writer.finish(self) -> Pairs {
 
   count = @runs.size
   given_literals = @literals[..count]
-  var written = Pairs.written(count, (edit runs, edit literals) => {
+  var draft = Draft.new(count, @has_eras)
+  draft.write((edit runs, edit literals) => {
     runs[..count].copy_from(@runs)
     literals[..count].copy_from(given_literals)
   })
 
-  if @has_eras { written.set_eras(@eras) }
-  written
+  if @has_eras { draft.eras.extend(@eras) }
+  draft.finish()
 }

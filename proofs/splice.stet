@@ -11,16 +11,18 @@ spec fn pair_of(era: Int, run: u32, literal: u32) -> Pair {
   }
 }
 
-spec fn listed(runs: [u32], literals: [u32], eras: [u32], count: Int) -> [Pair] {
+// The first `count` pairs that have been written.
+spec fn listed(output: Draft, count: Int) -> [Pair] {
   opaque
 
-  require 0 <= count <= runs.size, count <= literals.size
+  require 0 <= count <= output.count
   claim result.size == count
   claim every at in 0..count {
-    result[at] == pair_of(era_in(eras, at), runs[at], literals[at])
+    result[at] == pair_of(era_in(output.eras, at), output.runs()[at], output.literals()[at])
   }
 
-  range_list(0, count).map(at => pair_of(era_in(eras, at), runs[at], literals[at]))
+  range_list(0, count)
+    .map(at => pair_of(era_in(output.eras, at), output.runs()[at], output.literals()[at]))
 }
 
 spec fn flipped(runs: [u32], literals: [u32], eras: [u32], flip: u32) -> [Pair] {
@@ -37,13 +39,15 @@ spec fn flipped(runs: [u32], literals: [u32], eras: [u32], flip: u32) -> [Pair] 
 
 spec fn Source.list(self) -> [Pair] { flipped(@runs, @literals, @eras, @flip) }
 
-// If the source has eras, there's one for each of its pairs, and for each pair that's been written.
-spec fn Source.has_written(self, eras: [u32], written: Int) -> Bool {
-  if @has_eras {
-    @count <= @eras.size and eras.size == written
-  } else {
-    @eras.size == 0 and eras.size == 0
-  }
+// Whether the source's pairs can follow the `written` ones. Either each pair of both has its era,
+// or neither has any.
+spec fn Source.can_follow(self, output: Draft, written: Int) -> Bool {
+  @has_eras == output.has_eras
+    and if @has_eras {
+      @count <= @eras.size and output.eras.size == written
+    } else {
+      @eras.size == 0 and output.eras.size == 0
+    }
 }
 
 spec fn is_kept(marks: [Marks], i: Int) -> Bool {

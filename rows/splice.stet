@@ -11,26 +11,22 @@ inline fn splice(
   places: [u32],
   resolved: Source,
   stretches: Source,
-  edit runs: [u32],
-  edit literals: [u32],
-  edit eras: List<u32>,
+  edit output: Draft,
 ) {
   spec plan = plan_of(marks, places, resolved, stretches)
   spec whole = plan.spliced(64 * marks.size)
 
-  require runs.size == literals.size
   require resolved.runs.size == resolved.literals.size
   require stretches.runs.size == stretches.literals.size
-  proved require plan.fits(), whole.size + lanes <= runs.size
-  proved require resolved.has_written(eras, 0), stretches.has_written(eras, 0)
-  proved require resolved.has_eras == stretches.has_eras
-  claim listed(runs, literals, eras, whole.size) == whole, resolved.has_written(eras, whole.size)
+  proved require plan.fits(), whole.size == output.count
+  proved require resolved.can_follow(output, 0), stretches.can_follow(output, 0)
+  claim output.count == old output.count, resolved.can_follow(output, whole.size)
+  claim listed(output, whole.size) == whole
 
   var written = 0
   for number, block in marks {
-    invariant 0 <= written <= whole.size,
-      listed(runs, literals, eras, written) == plan.spliced(64 * number)
-    invariant resolved.has_written(eras, written)
+    invariant 0 <= written <= whole.size, listed(output, written) == plan.spliced(64 * number)
+    invariant output.count == whole.size, resolved.can_follow(output, written)
 
     // Kept pairs that follow one another are copied together, when a gap or a stretch stops them.
     var kept = block.kept, stops = block.stretches | ((block.kept <<% 1) & ~block.kept)
@@ -38,9 +34,8 @@ inline fn splice(
     while stops != 0 {
       // The stops before bit `next` are done, with all the kept pairs before them.
       invariant are_left(block, kept, stops, next)
-      invariant 0 <= written <= whole.size,
-        listed(runs, literals, eras, written) == plan.written(number, next)
-      invariant resolved.has_written(eras, written)
+      invariant 0 <= written <= whole.size, listed(output, written) == plan.written(number, next)
+      invariant output.count == whole.size, resolved.can_follow(output, written)
       decreases 64 - next
 
       proof reach_stop(plan, number, kept, stops, next)
@@ -51,14 +46,7 @@ inline fn splice(
       due = kept & ~stops & (stops - 1)
       kept ^= due
       stops &= stops - 1
-      resolved.copy_to(
-        edit runs,
-        edit literals,
-        edit eras,
-        written,
-        stop - due.count_ones(),
-        due.count_ones(),
-      )
+      resolved.copy_to(edit output, written, stop - due.count_ones(), due.count_ones())
       written += due.count_ones()
 
       // Copying nothing takes less time than guessing whether there's something to copy.
@@ -68,7 +56,7 @@ inline fn splice(
         == if has_stretch(marks, stop) { pairs_before(places[stop + 1]) - start } else { 0 }
       prove 0 <= length, start + length + lanes <= stretches.runs.size
       prove plan.stretch(stop) == stretches.list()[start..start + length]
-      stretches.copy_to(edit runs, edit literals, edit eras, written, start, length)
+      stretches.copy_to(edit output, written, start, length)
       written += length
     }
 
@@ -76,35 +64,40 @@ inline fn splice(
     proof spliced_grows(plan, 64 * (number + 1), 64 * marks.size)
     rest = kept.count_ones()
     if rest > 0 {
-      resolved.copy_to(edit runs, edit literals, edit eras, written, 64 * (number + 1) - rest, rest)
+      resolved.copy_to(edit output, written, 64 * (number + 1) - rest, rest)
     }
 
     written += rest
   }
 }
 
-// Copies `count` pairs to `at`, in one or more whole rows. So it overwrites up to a row after them.
-inline fn Source.copy_to(
+// Copies `count` pairs, from the one at `start` on, to follow the first `at` of the output.
+inline fn Source.copy_to(self, edit output: Draft, at: Int, start: Int, count: Int) {
+  proved require @runs.size == @literals.size, 0 <= count
+  proved require 0 <= at, at + count <= output.count
+  proved require 0 <= start, start + count + lanes <= @runs.size
+  proved require @can_follow(output, at), count == 0 or start + count <= @count
+  claim output.count == old output.count, @can_follow(output, at + count)
+  claim listed(output, at + count) == listed(old output, at) + @list()[start..start + count]
+
+  // Eras have no padding to read a row from.
+  if @has_eras and count > 0 { output.eras.extend(@eras[start..start + count]) }
+  output.write((edit runs, edit literals) => @copy_rows(edit runs, edit literals, at, start, count))
+}
+
+// Copies their words in one or more whole rows, so it overwrites up to a row after them.
+inline fn Source.copy_rows(
   self,
   edit runs: [u32],
   edit literals: [u32],
-  edit eras: List<u32>,
   at: Int,
   start: Int,
   count: Int,
 ) {
   proved require runs.size == literals.size, @runs.size == @literals.size, 0 <= count
-  proved require 0 <= at,
-    at + count + lanes <= runs.size,
-    0 <= start,
-    start + count + lanes <= @runs.size
-  proved require @has_written(eras, at), count == 0 or start + count <= @count
-  claim @has_written(eras, at + count)
-  claim listed(runs, literals, eras, at + count)
-    == listed(old runs, old literals, old eras, at) + @list()[start..start + count]
+  proved require 0 <= at, at + count + lanes <= runs.size
+  proved require 0 <= start, start + count + lanes <= @runs.size
 
-  // Eras have no padding to read a row from.
-  if @has_eras and count > 0 { eras.extend(@eras[start..start + count]) }
   var done = 0
   loop {
     invariant every k in 0..at {
