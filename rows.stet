@@ -2,8 +2,8 @@
 // left one has fewer pairs.
 //
 // A walk that takes turns between the masks has to wait at each turn, and often guesses wrong which
-// is next. So this one makes three passes, none of which has a branch for each pair. Each
-// has its file in rows/:
+// is next. So this one makes three passes, none of which has a branch for each pair. Each has its
+// file in rows/:
 //
 // 1. `locate` finds where each left literal falls in the right mask.
 // 2. `resolve` works out the result in those groups. Under each left run lies a *stretch* of right
@@ -46,51 +46,58 @@ pub simd fn combine(operation: Operation, left: Pairs, right: Pairs) -> Pairs? {
   // This takes in some padding, whose first run is the one after the last literal.
   count = (left.count + 1).round_up(lanes)
 
-  // Each third of the scratch space has room to read or write a row at any pair.
+  // The passes share one allocation. Each part has room to read or write a row at any pair.
   room = count + lanes + 1
   var scratch = List.filled(3 * room, all_clear)
+  make_passes(
+    operation,
+    left,
+    count,
+    right,
+    places: edit scratch[..room],
+    literals: edit scratch[room..2 * room],
+    runs: edit scratch[2 * room..],
+  )
+}
+
+// For each left pair, `places` has its place, and `runs` and `literals` have the result's pair in
+// its group. The result starts out as the right mask, so `locate` fills in the literals from that,
+// and `resolve` applies the operation to them. Keeping both would make large masks 14% slower.
+inline fn make_passes(
+  operation: Operation,
+  left: Pairs,
+  count: Size,
+  right: Pairs,
+  edit places: [u32],
+  edit literals: [u32],
+  edit runs: [u32],
+) -> Pairs? {
+  spec combined = result else right
+
+  proved require are_matched(left, right)
+  proved require left.count < count <= left.count + lanes, count % lanes == 0
+  proved require places.size == count + lanes + 1, places[0] == 0
+  proved require literals.size == places.size, runs.size == places.size
+  claim combined.is_valid(), combined.has_eras() == left.has_eras()
+  claim operation.gives(left.list(), right.list(), combined.list())
+
   var marks = List.filled(count.ceil_div(64), Marks {})
-  locate(left, count, right, edit scratch[..room], edit scratch[room..2 * room])
+  locate(left, count, right, edit places, edit literals)
 
   spec located = Located {
     operation,
     runs: left.runs(),
     literals: left.literals(),
-    places: scratch[..room],
-    seconds: scratch[room..2 * room],
+    places,
+    seconds: literals,
   }
 
-  proof places_rise(left, right, located.places, located.seconds, count)
-  (total, is_changed) = resolve(
-    operation,
-    left,
-    count,
-    scratch[..room],
-    edit scratch[2 * room..],
-    edit scratch[room..2 * room],
-    edit marks[..],
-  )
-
-  places = scratch[..room]
-  resolved = Source {
-    runs: scratch[2 * room..],
-    literals: scratch[room..2 * room],
-    has_eras: left.has_eras(),
-    eras: left.eras,
-    count: left.count,
-    flip: 0,
-  }
-
+  proof places_rise(left, right, places, literals, count)
+  (total, is_changed) =
+    resolve(operation, left, count, places, edit runs, edit literals, edit marks[..])
+  resolved = Source.over(left, runs, literals, flip: 0)
   flip = operation.right_flip ^ operation.result_flip
-  stretches = Source {
-    runs: right.runs(),
-    literals: right.literals(),
-    has_eras: right.has_eras(),
-    eras: right.eras,
-    count: right.count,
-    flip,
-  }
-
+  stretches = Source.over(right, right.runs(), right.literals(), flip)
   spec plan = plan_of(marks, places, resolved, stretches)
   proof plan_is_right(left, right, located, plan)
 

@@ -2,9 +2,9 @@
 
 part of rows
 
-// Writes the result's pair for each left pair, and marks what `splice` has to copy. On entry,
-// `literals` has the right mask's seconds. Returns the number of pairs in the result, and whether
-// it differs from the right mask.
+// Applies each left literal to the result's literal in its group, which starts out as the right
+// mask's seconds. It also writes the result's runs, and marks what `splice` has to copy. Returns
+// the number of pairs in the result, and whether it differs from the right mask.
 inline fn resolve(
   operation: Operation,
   left: Pairs,

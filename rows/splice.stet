@@ -6,6 +6,11 @@ part of rows
 // inverted.
 type Source { runs: [u32], literals: [u32], has_eras: Bool, eras: [u32], count: Size, flip: u32 }
 
+// Pairs that have these words, and lie in the same eras as the mask's.
+inline fn Source.over(mask: Pairs, runs: [u32], literals: [u32], flip: u32) -> Source {
+  Source { runs, literals, has_eras: mask.has_eras(), eras: mask.eras, count: mask.count, flip }
+}
+
 inline fn splice(
   marks: [Marks],
   places: [u32],
