@@ -3,6 +3,8 @@
 
 import skymask { Interval, Mask }
 
+import ../tests/stopwatch
+
 const few = 1 << 13
 const many = 1 << 19
 
@@ -71,27 +73,21 @@ fn repeated(count: Size, spacing: Int, start: Int, end: Int) -> List<Interval> {
   List.filled_by(count, i => Interval { start: i * spacing + start, end: i * spacing + end })
 }
 
-// A busy machine only makes a run slower, so this goes by the best times so far, and tries again.
 fn compare(job: Job, base: Load, larger: Load, change: Str) {
-  var base_time = F64.infinity(), larger_time = F64.infinity()
-  for round in 0..20 {
-    base_time = min(base_time, time_per_window(job, base))
-    larger_time = min(larger_time, time_per_window(job, larger))
-    if round >= 2 and larger_time <= F64(most_slowdown) * base_time { return }
-  }
-
-  slowdown = (larger_time / base_time).to_fixed(1)
-  panic("{job.name}: with {change}, each window takes {slowdown} times as long")
+  stopwatch.expect_within(
+    "{job.name} of each window, with {change}",
+    most_slowdown,
+    () => repeat(job, base),
+    () => repeat(job, larger),
+    patience: :rounds(fewest: 3, most: 20),
+  )
 }
 
 // A smaller load is run more often, so that each is timed over the same number of windows.
-fn time_per_window(job: Job, load: Load) -> F64 {
-  start = Clock.monotonic()
+fn repeat(job: Job, load: Load) {
   for turn in 0..many / load.intervals.size {
     if run(job, load, turn) == 0 { panic("{job.name} gave nothing") }
   }
-
-  (Clock.monotonic() - start).float_seconds() / F64(many)
 }
 
 // `has` and `first_fit` ask about other seconds at each turn, or an optimizer could reuse their

@@ -4,19 +4,24 @@
 import skymask { Interval, Mask, Request, Schedule }
 
 import ../demo/sky
+import ../tests/stopwatch { expect_under }
 import ../tests/weather
 
 const time_limit = 20s
 
 fn main() {
-  timed("planning 5,000 targets", plan_targets)
-  timed("combining a million windows", combine_many_windows)
-  timed("booking 5,000 targets in bad weather", () => book_targets(step: 1))
-  timed("booking them on whole minutes", () => book_targets(step: 60))
-  timed("booking the longest series", book_longest_series)
-  timed("booking 100,000 requests", book_many_requests)
+  expect_under("planning 5,000 targets", time_limit, plan_targets)
+  expect_under("combining a million windows", time_limit, combine_many_windows)
+  expect_under("booking 5,000 targets in bad weather", time_limit, () => book_targets(step: 1))
+  expect_under("booking them on whole minutes", time_limit, () => book_targets(step: 60))
+  expect_under("booking the longest series", time_limit, book_longest_series)
+  expect_under("booking 100,000 requests", time_limit, book_many_requests)
   for step in [2, spacing, (window_count - 1) * spacing] {
-    timed("passing a million windows that miss step {step}", () => miss_many_windows(step))
+    expect_under(
+      "passing a million windows that miss step {step}",
+      time_limit,
+      () => miss_many_windows(step),
+    )
   }
 }
 
@@ -106,11 +111,4 @@ fn booked_time(schedule: Schedule) -> Mask {
   }
 
   Mask.from_intervals(schedule.free.size, booked)
-}
-
-fn timed<E>(name: Str, job: fn() fails E) fails E {
-  start = Clock.monotonic()
-  job()
-  elapsed = Clock.monotonic() - start
-  if elapsed > time_limit { panic("{name} took {elapsed}") }
 }
