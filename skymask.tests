@@ -1,11 +1,11 @@
 import random
 import sim
 
+import ./tests/intervals { largest_size, shifted, span }
 import ./tests/plain
-import ./tests/samples { Piece, Position, intervals_of, shifted, span, spells }
+import ./tests/samples { Piece, Position, intervals_of, spells }
 
 const year = 365 * 86_400
-const largest_size = 1 << 56
 
 // The runs and literals that the encoding gives these seconds, worked out a bit at a time.
 fn plain_words(bits: [Bool]) -> List<(u32, u32)> {

@@ -4,10 +4,11 @@ import skymask { Interval, Mask }
 import extra/timing
 
 import ../demo/sky { day }
+import ../tests/intervals { largest_size }
 
 fn main() {
   time_operations("A day with two intervals", day)
-  time_operations("The largest mask, with two intervals", 1 << 56)
+  time_operations("The largest mask, with two intervals", largest_size)
 }
 
 fn time_operations(title: Str, size: Size) {

@@ -4,12 +4,7 @@
 # Run this from the project's top. It takes about a minute.
 set -eu
 
-package=$PWD
-project=$(mktemp -d)
-trap 'rm -rf "$project"' EXIT
-cd "$project"
-stet new . tool empty
-stet add "$package" observatory/skymask
+. tests/importer.sh
 
 cat > src/main.stet <<'END'
 must not panic

@@ -5,9 +5,10 @@
 import random
 import skymask { Interval, Mask }
 
+import ../tests/intervals { largest_size }
 import ../tests/plain
 
-const sizes: List<Int> = [100_000, 365 * 86_400, (1 << 34) - 1, 1 << 34, 1 << 37, 1 << 56]
+const sizes: List<Int> = [100_000, 365 * 86_400, (1 << 34) - 1, 1 << 34, 1 << 37, largest_size]
 
 data Sample { mask: Mask, cells: List<Bool> }
 

@@ -4,12 +4,12 @@ import random
 import skymask { Interval, Mask }
 
 import ../demo/sky { day, year }
+import ../tests/intervals { largest_size, shifted }
 import ../tests/stopwatch
 import ../tests/weather
 
 const most_slowdown = 5
 const era = 1 << 34
-const largest_size = 1 << 56
 
 // Where the year lies, in a mask of this size.
 data Place { size: Size, offset: Int }
@@ -30,9 +30,7 @@ fn main() {
 }
 
 fn Place.mask(self, intervals: [Interval]) -> Mask {
-  moved =
-    intervals.map(given => Interval { start: given.start + @offset, end: given.end + @offset })
-  Mask.from_intervals(@size, moved)
+  Mask.from_intervals(@size, shifted(intervals, @offset))
 }
 
 fn compare_days(place: Place) {

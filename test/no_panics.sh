@@ -3,12 +3,7 @@
 # project of its own to show that, since a release treats a package's guards unlike its own.
 set -eu
 
-package=$PWD
-project=$(mktemp -d)
-trap 'rm -rf "$project"' EXIT
-cd "$project"
-stet new . tool empty
-stet add "$package" observatory/skymask
+. tests/importer.sh
 
 cat > src/main.stet <<'END'
 must not panic

@@ -2,8 +2,9 @@ import random
 import sim
 import skymask { BadRequest, Fault, Mask, Outcome, Request, SizeMismatch, Visit }
 
+import ./intervals { largest_size, span }
 import ./plain
-import ./samples { span, spells }
+import ./samples { spells }
 
 const always_free = Mask.full(1000)
 const huge = Int.max_value()
@@ -354,7 +355,7 @@ fn draw_request(edit rng: random.Rng, take mask: Mask) -> Request {
 // This adds up all that the call allocates, with the masks and lists that it outgrows.
 test "what booking allocates follows the visits, and not the seconds" {
   visits = 1000
-  spacing = each(200, 31_536, (1 << 56) / visits)
+  spacing = each(200, 31_536, largest_size / visits)
   mask = Mask.full(visits * spacing)
   requests = [Request { mask, length: spacing / 2, visits, gap: spacing / 2 }]
   allocated = sim.bytes_allocated(() => { expect mask.book(requests).outcomes[0] is :placed(_) })

@@ -1,10 +1,9 @@
 import random
 import skymask { BadFit, Interval, Mask }
 
+import ./intervals { largest_size, shifted, span }
 import ./plain
-import ./samples { Piece, Position, intervals_of, shifted, span, spells }
-
-const largest_size = 1 << 56
+import ./samples { Piece, Position, intervals_of, spells }
 
 fn three_windows() -> Mask {
   Mask.from_intervals(1000, [span(10, 40), span(60, 200), span(990, 1000)])

@@ -4,6 +4,7 @@
 import random
 
 import ../skymask { Interval }
+import ./intervals { span }
 
 type GroupIndex = Int where 0 <= it <= 15
 type Inside = Int where 0 <= it < 32
@@ -45,8 +46,6 @@ fn uncut_intervals(piece: Piece) -> List<Interval> {
   }
 }
 
-pub fn span(start: Int, end: Int) -> Interval { Interval { start, end } }
-
 // Sorted intervals in spells of different kinds, so that a mask has hundreds of words, which are
 // crowded in some places and far apart in others.
 pub fn spells(edit rng: random.Rng, size: Size) -> List<Interval> {
@@ -63,8 +62,4 @@ pub fn spells(edit rng: random.Rng, size: Size) -> List<Interval> {
   }
 
   intervals
-}
-
-pub fn shifted(intervals: [Interval], offset: Int) -> List<Interval> {
-  intervals.map(interval => span(interval.start + offset, interval.end + offset))
 }
