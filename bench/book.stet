@@ -5,6 +5,9 @@ import random
 import skymask { Interval, Mask, Request }
 
 import ../demo/sky { day, hour, year }
+import ../tests/intervals { span }
+import ../tests/targets
+import ../tests/weather
 
 // Books made-up targets in a year with passing clouds.
 data Options {
@@ -20,11 +23,18 @@ Options is cli.Cli
 fn main() -> u8 {
   options = cli.read<Options>("book") catch e { return cli.report(e) }
   free = Mask.from_intervals(year, bad_weather(options)).complement()
-  dark = sky.darkness()
-  requests = sky.made_up_targets(options.targets, seed: 1).map(target => {
-    mask = dark.intersect(sky.visibility(target))
-    Request { mask, length: options.seconds, setup: 30, visits: 4, gap: day, step: options.step }
-  })
+  masks = targets.masks(sky.darkness(), options.targets)
+  var requests = List<Request>()
+  for mask in take masks {
+    requests.push(Request {
+      mask,
+      length: options.seconds,
+      setup: 30,
+      visits: 4,
+      gap: day,
+      step: options.step,
+    })
+  }
 
   start = Clock.monotonic()
   schedule = free.book(requests)
@@ -35,14 +45,13 @@ fn main() -> u8 {
 }
 
 fn bad_weather(options: Options) -> List<Interval> {
-  var rng = random.new(1), clouds = List<Interval>()
-  for _ in 0..options.spells {
-    spell = rng.below(year - day)
-    for _ in 0..options.clouds / options.spells {
-      start = spell + rng.below(8 * hour)
-      clouds.push(Interval { start, end: start + 1 + rng.below(60) })
-    }
+  var rng = random.new(1)
+  spells = weather.Spells {
+    count: options.spells,
+    length: 8 * hour,
+    clouds: options.clouds,
+    cloud_lengths: span(1, 61),
   }
 
-  clouds
+  spells.in_turn(edit rng)
 }

@@ -6,6 +6,8 @@ import random
 import skymask { Interval, Mask }
 
 import ../demo/sky { day, hour, year }
+import ../tests/intervals { span }
+import ../tests/weather
 
 // Plans a year for a catalogue of targets, several times.
 data Options {
@@ -81,16 +83,21 @@ fn catalogue(count: Size) -> List<List<Interval>> {
 
 // 20,000 intervals of 5 seconds to 3 minutes, in no order, in 100 spells.
 fn bad_weather(edit rng: random.Rng, spell_length: Int) -> List<Interval> {
-  spells = List.filled_by(100, _ => rng.below(year - spell_length - 3 * minute))
-  List.filled_by(20_000, _ => {
-    start = spells[rng.below(spells.size)] + rng.below(spell_length + 1)
-    Interval { start, end: start + 5 + rng.below(3 * minute - 5) }
-  })
+  spells = weather.Spells {
+    count: 100,
+    length: spell_length + 1,
+    clouds: 20_000,
+    cloud_lengths: span(5, 3 * minute),
+  }
+
+  spells.mixed(edit rng)
 }
 
 fn scattered(edit rng: random.Rng, count: Size, shortest: Int, longest: Int) -> List<Interval> {
-  List.filled_by(count, _ => {
-    start = rng.below(year - longest)
-    Interval { start, end: start + shortest + rng.below(longest - shortest + 1) }
-  })
+  weather.scattered(
+    edit rng,
+    count,
+    starts: span(0, year - longest),
+    lengths: span(shortest, longest + 1),
+  )
 }

@@ -5,6 +5,7 @@ import skymask { Mask, Request }
 
 import ../demo/sky { day, year }
 import ../tests/stopwatch
+import ../tests/targets
 import ../tests/weather
 
 const most_slowdown = 3
@@ -12,7 +13,7 @@ const most_slowdown = 3
 fn main() {
   free = Mask.from_intervals(year, weather.clouds()).complement()
   dark = sky.darkness()
-  masks = sky.made_up_targets(5000, seed: 1).map(target => dark.intersect(sky.visibility(target)))
+  masks = targets.masks(dark)
   for (setup, placed, left) in [(300, 1786, 23_585_144), (600, 259, 25_473_224)] {
     requests = masks.map(mask => Request { mask, length: 60, setup, visits: 4, gap: day })
     schedule = free.book(requests)

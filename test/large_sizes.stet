@@ -6,6 +6,7 @@ import skymask { Interval, Mask }
 import ../demo/sky { day, year }
 import ../tests/intervals { largest_size, shifted }
 import ../tests/stopwatch
+import ../tests/targets
 import ../tests/weather
 
 const most_slowdown = 5
@@ -53,13 +54,11 @@ fn cut_days(place: Place, stripes: Mask) {
 }
 
 fn compare_targets(place: Place) {
-  dark = sky.darkness()
-  targets = sky.made_up_targets(5000, seed: 1)
-    .map(target => dark.intersect(sky.visibility(target)).windows())
+  observable = targets.masks(sky.darkness()).map(mask => mask.windows())
   clouds = weather.clouds()
   (base_clear, clear) = (usual.mask(clouds).complement(), place.mask(clouds).complement())
-  base_masks = targets.map(windows => usual.mask(windows))
-  masks = targets.map(windows => place.mask(windows))
+  base_masks = observable.map(windows => usual.mask(windows))
+  masks = observable.map(windows => place.mask(windows))
   expected = seconds_under(base_clear, base_masks)
   stopwatch.expect_within(
     "targets at {place}",

@@ -5,6 +5,7 @@ import skymask { Interval, Mask, Request, Schedule }
 
 import ../demo/sky
 import ../tests/stopwatch { expect_under }
+import ../tests/targets
 import ../tests/weather
 
 const time_limit = 20s
@@ -27,7 +28,7 @@ fn main() {
 
 fn plan_targets() {
   usable = sky.darkness().subtract(sky.moonlight())
-  masks = sky.made_up_targets(5000, seed: 1).map(target => usable.intersect(sky.visibility(target)))
+  masks = targets.masks(usable)
   if masks.sum(mask => mask.windows(sky.hour).size) < 400_000 { panic("windows are missing") }
 
   // Plain bitmaps would take 20 GB.
@@ -53,11 +54,8 @@ fn repeated(start: Int, end: Int) -> List<Interval> {
 
 fn book_targets(step: Int) {
   free = Mask.from_intervals(sky.year, weather.clouds()).complement()
-  dark = sky.darkness()
-  requests = sky.made_up_targets(5000, seed: 1).map(target => {
-    mask = dark.intersect(sky.visibility(target))
-    Request { mask, length: 120, setup: 30, visits: 4, gap: sky.day, step }
-  })
+  requests = targets.masks(sky.darkness())
+    .map(mask => Request { mask, length: 120, setup: 30, visits: 4, gap: sky.day, step })
 
   schedule = free.book(requests)
   placed = schedule.outcomes.count(outcome => outcome is :placed(_))

@@ -4,7 +4,9 @@ import random
 import skymask { Interval, Mask }
 
 import ../demo/sky { year }
+import ../tests/intervals { span }
 import ../tests/plain
+import ../tests/weather
 
 fn main() {
   // A night's masks are nearly all runs. Passing clouds make long stretches of literals too.
@@ -31,16 +33,15 @@ fn main() {
 
 // Short intervals in no order, crowded into 200 spells of bad weather, and the year's last second.
 fn passing_clouds() -> List<Interval> {
-  var rng = random.new(7), clouds: List<Interval> = [Interval { start: year - 1, end: year }]
-  for _ in 0..200 {
-    spell = rng.below(year - sky.day)
-    for _ in 0..1000 {
-      start = spell + rng.below(12 * sky.hour)
-      clouds.push(Interval { start, end: start + rng.below(50) })
-    }
+  var rng = random.new(7)
+  spells = weather.Spells {
+    count: 200,
+    length: 12 * sky.hour,
+    clouds: 200_000,
+    cloud_lengths: span(0, 50),
   }
 
-  clouds
+  [span(year - 1, year)] + spells.in_turn(edit rng)
 }
 
 fn expand(mask: Mask) -> List<Bool> { plain.from_intervals(year, mask.windows()) }
