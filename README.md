@@ -1,7 +1,14 @@
 # skymask
-Masks with a bit for each second, which stay compressed while they're combined. It's for schedulers that have to find when several conditions line up, such as darkness, no moon and a target that's high in the sky, and then book a telescope. A year of darkness takes 6 KB, where a plain bitmap takes 3.9 MB.
+skymask helps an observatory's scheduler find the times at which several conditions all hold, such as darkness, no moon and a target that's high in the sky, and then book a telescope for them.
 
-Add it to a program with `stet add PATH/TO/skymask observatory/skymask`, and then:
+Each condition is a *mask*, which says for every second whether it holds. An unbroken stretch of seconds in which it does is a *window*. Masks are stored compressed, and stay that way while you combine them, so the cost follows the number of windows and not the number of seconds. A year of darkness takes 6 KB, where a bit for each second would take 3.9 MB.
+
+To use it, run this in your program's folder. It takes up to a minute, since it proves some of the package's claims again.
+
+    stet add PATH/TO/skymask observatory/skymask
+
+## Combining masks
+This program finds the windows of an hour or more in which it's dark, the moon is down and a target is high:
 
 ```stet
 import observatory/skymask { Interval, Mask }
@@ -13,35 +20,35 @@ fn main() {
   high = Mask.from_intervals(year, [Interval { start: 80_000, end: 100_000 }])
 
   observable = dark.subtract(moonlit).intersect(high)
-  Console.print("{observable.count()} seconds")  // 17200 seconds
+  Console.print("{observable.count()} seconds")
   for window in observable.windows(min_length: 3600) {
-    Console.print("from {window.start} to {window.end}")  // from 80000 to 97200
+    Console.print("from {window.start} to {window.end}")
   }
 }
 ```
 
-Seconds are counted from 0, and an `Interval` includes its start but not its end. A mask's `size` can be up to 2^56 seconds.
+```text
+17200 seconds
+from 80000 to 97200
+```
+
+Seconds are counted from 0, and an `Interval` includes its start but not its end. A mask's `size` is the number of seconds that it covers, which can be up to 2^56.
 
 | Call | What it gives |
 |-|-|
-| `Mask.from_intervals(size, intervals)` | The seconds in any of the intervals, which may be in any order, overlap, touch or be empty. It fails with `BadInterval` if one ends before it starts, or reaches outside `0..size`. |
-| `Mask.empty(size)`, `Mask.full(size)` | No seconds, or all of them. |
-| `a.intersect(b)`, `a.merge(b)`, `a.subtract(b)` | The seconds in both, in either, or in `a` alone. They fail with `SizeMismatch` if the sizes differ. `merge` takes `a`. If you use `a` again, it's copied for you, and `stet check` points that out in a loop. |
-| `a.complement()` | The seconds that aren't set. |
-| `a.count()` | How many seconds are set. |
-| `a.windows(min_length)` | Each unbroken stretch of set seconds that's at least that long, in order. Leave out `min_length` to get them all. |
-| `a.first_fit(length, period, step)` | The earliest interval of exactly that length that lies within the period, starts on a multiple of the step and has every second set, or none. Leave out `step` to start on any second. It reads just the period's words, after a binary search. It fails with `BadFit` if the length or the step is below 1, or the period is backward or reaches outside `0..size`. |
-| `free.book(requests)` | A schedule for one telescope, as below. |
-| `a.has(second)` | Whether one second is set, by a binary search. |
-| `a.word_count()` | The compressed size, in words of 8 bytes. Each mask also has about 400 bytes that this leaves out. |
-| `a == b` | Whether they have the same size and the same seconds. |
+| `Mask.from_intervals(size, intervals)` | It sets the seconds in any of the intervals, which may be in any order, overlap, touch or be empty. It fails with `BadInterval` if one ends before it starts, or reaches outside `0..size`. |
+| `Mask.empty(size)`, `Mask.full(size)` | These set no seconds, or all of them. |
+| `a.intersect(b)`, `a.merge(b)`, `a.subtract(b)` | These give the seconds in both masks, in either, or in `a` alone. They fail with `SizeMismatch` if the sizes differ. |
+| `a.complement()` | It gives the seconds that aren't set. |
+| `a.count()` | It says how many seconds are set. |
+| `a.has(second)` | It says whether one second is set. A second outside the mask never is. |
+| `a.windows(min_length)` | It lists each window that's at least that long, in order. Leave out `min_length` to get them all. |
+| `a.first_fit(length, period, step)` | It finds the earliest interval of exactly that length that lies within the period, starts on a multiple of the step and has every second set, or else none. Leave out `step` to start on any second. It fails with `BadFit` if the length or the step is below 1, or the period is backward or reaches outside `0..size`. |
+| `a.word_count()` | It gives the compressed size, in units of 8 bytes. Each mask also has about 400 bytes that this leaves out. |
+| `a == b` | It says whether the masks have the same size and the same seconds. |
 
-`all = all.merge(b)` writes the whole of `all` again whenever `b` adds a second. So to gather many intervals, give them to one `from_intervals`, since merging them one by one takes quadratic time. If `b` adds nothing and has fewer words, a large `all` keeps its words.
-
-A program that says `must not panic` can be released with any of `Mask`'s methods. It's refused if it calls `Interval.length`, which does panic if the length doesn't fit in an Int. Write `window.end - window.start` instead, which the release proves safe for a window.
-
-## Booking
-A telescope points at one target at a time. Give `book` the time when it's free, and the requests, most important first:
+## Booking a telescope
+A telescope points at one target at a time. Call `book` on a mask of the time when it's free, and give it the requests, most important first:
 
 ```stet
 import observatory/skymask { Interval, Mask, Request }
@@ -66,10 +73,12 @@ fn main() {
 }
 ```
 
-    slew at 90, expose at 100
-    slew at 240, expose at 250
-    unplaced, since only 2 visits fit
-    880 seconds are still free
+```text
+slew at 90, expose at 100
+slew at 240, expose at 250
+unplaced, since only 2 visits fit
+880 seconds are still free
+```
 
 | A request's field | What it is | Unless given |
 |-|-|-|
@@ -86,68 +95,95 @@ fn main() {
 - Requests are taken in order, and each visit goes as early as it can, even before those already booked. Nothing booked is moved.
 - A request gets all its visits or none, and one that gets none uses no time.
 
-`schedule.free` is an ordinary mask that you can book from again. If a request has a field outside those limits, nothing is booked, and `book` fails with `BadRequest`. That has the first bad request's `position`, counted from 0, and its `fault`. A step below 1 is `:fit(:step(step))`, and is only named if the request has no other fault.
+`schedule.free` is an ordinary mask that you can book from again.
 
-### Round times
-A step of 60 starts exposures and first fits on whole minutes, and 900 on quarter hours. Multiples are counted from second 0 of the mask, whatever the period, and a start between two of them waits for the next. With `high` as above:
+If a request has a field outside its limits, nothing is booked, and `book` fails with `BadRequest`. That has the first bad request's `position`, counted from 0, and its `fault`. A step below 1 is `:fit(:step(step))`, and is only named if the request has no other fault.
+
+### Starting on round times
+A step of 60 starts exposures and first fits on whole minutes, and a step of 900 on quarter hours. Multiples are counted from second 0 of the mask, whatever the period.
 
 ```stet
-fit = high.first_fit(30, Interval { start: 130, end: 1000 }, step: 60)  // 180..210
-request = Request { mask: high, length: 50, setup: 15, step: 60 }  // slews at 105, exposes 120..170
+import observatory/skymask { Interval, Mask, Request }
+
+fn main() {
+  high = Mask.from_intervals(1000, [Interval { start: 100, end: 400 }])
+  if high.first_fit(30, Interval { start: 130, end: 1000 }, step: 60) is some(fit) {
+    Console.print("the first fit is from {fit.start} to {fit.end}")
+  }
+
+  schedule = Mask.full(1000).book([Request { mask: high, length: 50, setup: 15, step: 60 }])
+  if schedule.outcomes[0] is :placed([visit]) {
+    Console.print("slew at {visit.setup.start}")
+    Console.print("expose from {visit.exposure.start} to {visit.exposure.end}")
+  }
+}
+```
+
+```text
+the first fit is from 180 to 210
+slew at 105
+expose from 120 to 170
 ```
 
 Only the exposure's start is round. Its length stays as asked, and its setup still comes at once before it. The time spent waiting stays free for other requests.
 
+## What can panic
+- A size below 0 or above 2^56 panics in your own code, as you pass it. Check one that comes from input with `Size.of`.
+- `Interval.length` panics if the length doesn't fit in an Int, though no window of a mask is that long.
+
+A program that says `must not panic` can be released with any of `Mask`'s methods, but not with `Interval.length`. Write `window.end - window.start` in its place, which the release proves safe for a window.
+
+## What can be slow
+Planning or booking a year for a few thousand targets usually takes under a second, and [bench/README.md](bench/README.md) has the measurements. These things take longer:
+
+- **Merging intervals one by one.** `all = all.merge(one)` writes the whole of `all` again whenever `one` adds a second, so give the intervals to one `from_intervals`. `merge` also takes its first mask, which is copied for you if you use it again.
+- **Booking in many calls.** Each call of `book` writes the whole free mask and starts its searches afresh, so give it all of the requests at once.
+- **Long series of visits.** Booking takes time for each visit that it tries, even if the request ends up unplaced. On a free year, 5,000 targets that each ask for 100,000 visits of length 10, setup 2 and gap 60 take 20 seconds, and none is placed.
+- **Many kinds of request in bad weather.** At worst, booking reads the whole free mask once for each different combination of length, setup and step, on top of the visits that it tries and each request's own mask.
+
+For two mixes of requests, the time grows with the square of their number:
+
+- **Nearly every request has its own length, setup or step,** and the earlier ones leave scraps of free time, as they do on round times. Each request then has to pass over all of those scraps.
+- **The requests fill their masks' windows one after another.** Each request has to pass every window of its own that's already full, so the growth ends once they all are.
+
+## What's proved
+The compiler proves these for masks of every size. None of them says how long a call takes.
+
+- **Building.** A mask has exactly the seconds of its intervals. `from_intervals` refuses exactly the lists that have a backward or outside interval, and names the first such interval and its fault.
+- **Combining.** `intersect`, `merge`, `subtract` and `complement` give the second-by-second answer, in a mask of the same size. The first three refuse exactly the masks of different sizes, and name both sizes in order.
+- **Reading.** `has` says whether a second is set, and `count` gives the number that are. No second outside a mask is ever set. Two masks are `==` exactly when they have the same size and seconds.
+- **Windows.** `windows` gives each whole window that's long enough, once and in order, and nothing else. So no window has a second that isn't set, and with no minimum, every set second is in one.
+- **First fits.** `first_fit` gives the earliest interval that its row in the table describes, and none only if nothing fits. It refuses exactly the bad lengths, periods and steps, and names the first of those three that's bad.
+- **Booking.** No second is booked twice, or when the telescope isn't free, and what's left is exactly the free time less the visits. A request gets none of its visits, or all of them: in order, each with its whole setup and exposure, within its mask and period, on a multiple of its step, and at least its gap apart. Each visit is the earliest that these rules allow in the time that earlier requests have left. A request is only unplaced if too few visits fit in that time, and it says how many did.
+- **Bad requests.** `book` refuses exactly the lists that have a bad request, and names the first one and a fault that it has. It only names the step if that request has no other fault.
+- **Size.** A mask's seconds are stored in at most 16 bytes for each window, or 24 if its size is 2^34 seconds (544 years) or more, and at most 324 bytes of padding. `word_count` leaves out only that padding.
+- **Panics and ending.** Each of `Mask`'s methods ends, and none panics, unless memory runs out.
+
+The claims are in skymask.stet and booking.stet. Building, combining and finding windows each have fast code and slower, plainer code, and the claims hold for both. Three more, in skymask.stet, combine.stet and read.stet, say which inputs never go the slow way.
+
+## What's only tested
+- **Time.** Tests check that it follows the number of windows and not of seconds. They also check that it stays within a limit for thousands of targets, on round times, with clouds in the targets' masks as well as the telescope's, and in the largest masks. The limits are loose, so they wouldn't notice a small slowdown.
+- **The memory that a call works in.** Tests check that it follows the windows and the visits, and that `first_fit` needs none. No test limits what `book` remembers of its searches. `from_intervals` copies a list that isn't sorted, so its memory then follows the intervals, however few windows they make.
+- **The compiled code,** since the proofs are about the source. Generated masks, first fits and schedules, and the masks of a whole year, are compared with plain arrays. That's also done with the processor's vector instructions.
+- **Releasing a program that says `must not panic`.** The usual tests release one that counts a mask, and slow/no_panics.sh releases one that calls every method.
+- **Refusals.** Their wording is only tested, and so is which fault is named if a request has several besides its step.
+- **The demo,** its pretend sky, and the examples on this page.
+
 ## The demo
-demo/main.stet plans a year for 3,000 made-up targets under a pretend sky, lists the first few, and draws the nights of one. Then it books an exposure of `--minutes` for each, on a whole minute and with two minutes to slew, says how many were placed, and prints the timetable of the first one's night.
+The demo plans a year for 3,000 made-up targets under a pretend sky, lists the first few, and draws the nights of one. Then it books an exposure of `--minutes` for each, on a whole minute and with two minutes to slew. It says how many were placed, and prints the timetable of the first one's night.
 
     stet build demo/main.stet -o tmp/demo
     tmp/demo
     tmp/demo --targets 10000 --minutes 120 --seed 7
 
-## Size and speed
-Seconds are taken in groups of 32, and each 32-bit word holds either one group's literal seconds, or a run of groups that are all set or all clear (word.stet). Runs and literals take turns, and there's a literal for just those groups that have an edge. So a mask takes at most 16 bytes for each window, or 24 if its size is 2^34 seconds (544 years) or more. Masks are combined 16 literals at a time, with vector instructions, and all that lies under a run is copied or skipped as a whole (rows.stet). Tiny masks are walked one literal at a time. From 2^34 seconds on, each literal also has the number of its *era* of 544 years, so the same windows take about twice as long to combine and count, wherever they lie, and up to five times in masks of a dozen windows. Building them, and reading out long windows, take up to nine times as long. A mask of over 2^29 literals (6 GB) is walked one at a time.
+## Working on the package
+Start with word.stet, which explains how a mask is stored, and NOTES.md, which has the rules that a change has to keep. To check a change, run `stet prove --thorough` and then `stet test --thorough --scripts`.
 
-bench/plan.stet is a scheduler that plans a year for 5,000 targets, with bad weather and bookings. A plan takes 65 ms, or 13 µs for each target, and the program peaks at 90 MB, of which 30 MB is its own intervals. That's on one core with AVX-512, and with only AVX2 a plan takes 150 ms.
-
-These times are for year-long masks, from bench/main.stet. Intersecting two plain bitmaps took 500 µs there. The benchmarks are built like the demo.
-
-| Masks | Size | Build | Intersect | Count | All windows of 15 s or more |
-|-|-:|-:|-:|-:|-:|
-| The sky | 4 KB | 0.5 µs | 1.4 µs | 0.1 µs | 1.5 µs |
-| An edge every 150 seconds, at random | 1.6 MB | 1.5 ms | 1.2 ms | 0.07 ms | 0.8 ms |
-| An edge every 10 seconds, at random | 7.9 MB | 24 ms | 6 ms | 0.4 ms | 14 ms |
-
-So a mask that changes every few minutes, all year, is faster as a plain bitmap, and one that doesn't compress at all is twice as large as that bitmap. Masks of two intervals intersect in 80 ns (bench/tiny.stet). The demo plans and books 3,000 targets in 0.08 s and 14 MB, and 100,000 in 3 s and 450 MB.
-
-bench/book.stet books 5,000 targets for four visits each, of 1 to 30 minutes. That takes up to 0.3 s in a year with 20,000 or 200,000 passing clouds, with no step or with one of 7 seconds to a day (`--step`). Each request searches the free time around its own windows, and passes over the scraps that are too short for it or miss its step. One call of `book` is faster than many, since each call writes the whole free mask and starts its searches afresh.
-
-It takes about twice as long if the targets' masks have the clouds too. The ratio is larger where the telescope's mask alone rules out nearly everything in a few milliseconds, since each request still reads its own mask. That takes up to 0.4 s for these targets.
-
-Requests of one *shape*, meaning the same length, setup and step, skip the free time that earlier ones searched in vain. So on a free year, 100,000 requests on whole minutes take 0.1 s, and 5,000 series of 50 visits 0.25 s. At worst, each shape reads the whole free mask: under 200,000 clouds, 5,000 targets that each have their own take 0.6 s, or 2 s if they can be observed all night. **Two mixes still take time that grows with the square of the requests:**
-- **Nearly every request has its own shape,** and the earlier ones leave scraps, as they do on round times. Each new shape passes over those scraps once. 30,000 requests of 30,000 shapes take 6.5 s on whole minutes, where 50,000 of 100 shapes take 0.1 s.
-- **The requests fill their masks' windows one after another.** Each takes a step for each of its own windows that's full, so the growth ends once they all are. 50,000 requests that can be observed all night take 1 s on whole minutes, and 0.25 s with no step.
-
-## What's proved, and what's tested
-These are proved for masks of every size. None of them says how long a call takes. The claims are in skymask.stet and booking.stet, apart from two on which code is used, in combine.stet and read.stet.
-- **Building.** A mask has exactly the seconds of its intervals. `from_intervals` refuses exactly the lists that have a backward or outside interval, and names the first such interval and its fault.
-- **Combining.** `intersect`, `merge`, `subtract` and `complement` give the second-by-second answer, in a mask of the same size. The first three refuse exactly the masks of different sizes, and name both sizes in order.
-- **Reading.** `has` says whether a second is set, and `count` gives the number that are. No second outside a mask is ever set.
-- **Windows.** `windows` gives each whole stretch of set seconds that's long enough, once and in order, and nothing else. So no window has a second that isn't set, and with no minimum, every set second is in one.
-- **First fits.** `first_fit` gives an interval of exactly that length, within the period, starting on a multiple of the step and with every second set. It's the earliest such interval, and there's none only if nothing fits. It refuses exactly the bad lengths, periods and steps, and names the first of those three that's bad.
-- **Booking.** No second is booked twice, or when the telescope isn't free, and what's left is exactly the free time less the visits. A request gets none of its visits, or all of them: in order, each with its whole setup and exposure, within its mask and period, and at least its gap apart. Each exposure starts on a multiple of its request's step. Each visit is the earliest that these rules allow in the time that earlier requests have left. A request is only unplaced if too few visits fit in that time, and it says how many did.
-- **Bad requests.** `book` refuses exactly the lists that have a bad request, and names the first one and a fault that it has. It only names the step if that request has no other fault.
-- **Equality.** Two masks are `==` exactly when they have the same size and seconds.
-- **Size.** A mask's words take at most 16 bytes for each window, or 24 from 2^34 seconds on, and at most 324 more for padding. `word_count` leaves out only that padding.
-- **Which code is used.** Three jobs have both vector code and slower, plain code, and the rules above hold for both. The plain walk never combines masks of 150 words or more in all, unless one has over 2^29. In masks of under 2^34 seconds (544 years), that holds from 100 words, and the plain code is never used to find windows with a minimum from a minute to 544 years, or to build from sorted intervals whose starts and ends each fall in a later group of 32 seconds than the last.
-- **Panics and ending.** Each of `Mask`'s methods ends, and none panics, unless memory runs out. But a size below 0 or above 2^56 panics in your own code, as you pass it, so check one that comes from input with `Size.of`. `Interval.length` panics if the length doesn't fit in an Int, and no window of a mask is that long.
-
-They rest on a claim of `Mask` itself, that its words are valid: the groups are in order, each run carries on from the literal before it, each literal has an edge, and the padding is in place. model.stet says what those words mean, and the lemmas are in proofs/. About 70 indexes and sums that can't fail are still checked at run time. A program that adds the package proves some of these claims again, so `stet add` takes about 45 seconds, and the first proof 10 to 20.
-
-These are only tested:
-- **That time follows the compressed size.** test/growth.stet times building, combining, reading and one night's first fit on 64 times the windows and on up to 8,192 times the seconds, in masks that take the same ways as a year's. It fails if a window takes over 10 times as long, so it wouldn't notice a smaller slowdown, or one that's the same at every size, as when a loop is no longer vectorized. test/scale.stet allows 20 s each to plan 5,000 targets and to book them, with and without a step, and, in masks of 2^56 seconds, for a million windows, searches past a million that miss the step, 100,000 visits and 100,000 requests. test/clouds_in_both.stet fails if booking takes over three times as long when the targets' masks have the telescope's clouds too. test/round_times.stet fails if whole minutes make 100,000 requests or 5,000 series over 40 times as slow, or 50,000 at night over 5 times, or if a request in a mix of a few shapes takes over 5 times as long among 16 times as many. test/large_sizes.stet fails if the same windows take over five times as long to combine or count in a mask of 2^34 seconds or more. The times above were measured by hand.
-- **The memory that a call works in.** On masks of 1,000 windows, from two days to 2^56 seconds long, no call that builds, combines or reads them allocates over 100 KB in all, apart from the copy of a mask that's used again after `merge`. `first_fit` allocates nothing, and booking a series of 1,000 visits on a free telescope at most 400 KB. While it runs, `book` also keeps 16 bytes for each long stretch that a shape searched in vain, and no test limits that. `from_intervals` copies a list that isn't sorted, so its memory then follows the intervals, however few windows they make. The peaks above were measured by hand.
-- **That a program which forbids panics can be released.** test/no_panics.sh releases one that counts a full mask. slow/no_panics.sh, which is run by hand, releases one that calls every method of `Mask`.
-- **The wording of a refusal's message,** and which fault is named if a request has several besides its step.
-- **The compiled code,** since the proofs are about the source. Masks are compared with plain arrays (tests/plain.stet): generated ones of up to hundreds of words, chains of operations on those, the same seconds moved far into a long mask, masks with edges all through 2^56 seconds, and a whole year. So are first fits and schedules, on generated masks and steps. test/optimized.sh runs those tests again with the processor's vector instructions, and those on 2^56 seconds and the whole year also without AVX-512.
-- **The demo** and its pretend sky.
+| Where | What's there |
+|-|-|
+| skymask.stet, booking.stet | These have the calls above and their claims. |
+| model.stet, rules.stet, proofs/ | These have the definitions that the claims use, and the lemmas. They're kept apart from the code that they check. |
+| skymask.tests, tests/ | `stet test` runs the .tests files. The other files in tests/ are helpers, which the scripts and benchmarks use too. |
+| test/ | Each file is a script that only runs with `--scripts`. It's a program of its own, so it can work at full size, measure time or make a release. Its limits are in its file. |
+| slow/ | These scripts take too long for every change, so they're run by hand. |
+| bench/ | These programs measure speed, and are run by hand. |

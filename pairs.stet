@@ -105,7 +105,7 @@ pub inline fn Pairs.seconds(self, at: Int, group: Int) -> u32 {
 
 pub spec fn Pairs.stored_bytes(self) -> Int { 4 * (@words.size + @eras.size) }
 
-// The size without the padding, in words of eight bytes.
+// The size without the padding, in units of 8 bytes, which is what a pair takes without its era.
 pub fn Pairs.word_count(self) -> Size {
   if @has_eras() { @count + @count.ceil_div(2) } else { @count }
 }

@@ -279,7 +279,7 @@ pub fn Mask.windows(self, min_length: Int = 1) -> List<Interval> {
     }
   }
 
-  // A word is 8 bytes, so each window takes at most 16, or 24 in the longest masks.
+  // Each window takes at most 16 bytes, or 24 in the longest masks.
   claim if min_length <= 1 {
     @word_count() <= result.size * if @size < era_seconds { 2 } else { 3 }
   }
@@ -359,7 +359,7 @@ fn find_bad_fit(size: Size, length: Int, period: Interval, step: Int) -> BadFit?
   none
 }
 
-// The compressed size, in words of eight bytes.
+// The compressed size, in units of 8 bytes. Each is two of the words that word.stet describes.
 pub fn Mask.word_count(self) -> Size {
   claim never panics
   claim terminates

@@ -398,7 +398,7 @@ test "a mask can be a constant, and is still there after it's been merged" {
 // Size
 
 test "a mask's words follow its edges" (end: Position, left: List<Piece>, right: List<Piece>) {
-  // A word is 8 bytes, and README.md promises 16 for each window, or 24 in the longest masks.
+  // The unit is 8 bytes, and README.md promises 16 for each window, or 24 in the longest masks.
   (size, words_per_window) = each((end.second(), 2), (largest_size, 3))
   a = Mask.from_intervals(size, intervals_of(left, size))
   b = Mask.from_intervals(size, intervals_of(right, size))
