@@ -175,6 +175,4 @@ pub proof fn runs_rise(mask: Pairs, i: Int, j: Int) {
   claim if mask.era(i) == mask.era(j) {
     word.end_of(mask.runs()[j]) - word.end_of(mask.runs()[i]) == mask.end(j) - mask.end(i)
   }
-
-  if j < mask.count { model.groups_rise(mask.list(), i, j) }
 }

@@ -98,7 +98,6 @@ proof fn series_follows_rules(
   claim request.is_series(given, earlier, visits)
 
   prove every i, visit in visits { request.is_next(given, earlier, visits[..i], visit) } by {
-    may_start_in_room(request, given, earlier, free, visits, i, visit.exposure.start)
     prove every start: Int {
       if request.may_start(given, earlier, visits[..i], start) { visit.exposure.start <= start }
     } by {

@@ -107,10 +107,6 @@ inline fn locate_across_eras(
   end = min(i + lanes, left.count)
   var bookmark = Bookmark { at: j }
   for at in i..end {
-    invariant if are_located(left, right, old places, old seconds, i) {
-      are_located(left, right, places, seconds, at)
-    }
-
     (places[at + 1], seconds[at]) = locate_one(left.group(at), right, edit bookmark)
   }
 

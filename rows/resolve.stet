@@ -33,7 +33,6 @@ inline fn resolve(
   claim result.1 or every i in 0..count { located.is_unchanged(i) }
 
   var total = 0, sums: Row = [0; lanes], changes: Row = [0; lanes]
-  proof unfold located.total(0)
   proof no_marks(located, marks, count)
   for row in 0..count / lanes {
     invariant located.is_written(runs, literals, row * lanes), located.is_marked(marks, row * lanes)

@@ -31,7 +31,6 @@ inline fn splice(
   var written = 0
   for number, block in marks {
     invariant 0 <= written <= whole.size, listed(output, written) == plan.spliced(64 * number)
-    invariant output.count == whole.size, resolved.can_follow(output, written)
 
     // Kept pairs that follow one another are copied together, when a gap or a stretch stops them.
     var kept = block.kept, stops = block.stretches | ((block.kept <<% 1) & ~block.kept)
