@@ -1,21 +1,13 @@
 // Checks that the same windows are combined and counted about as quickly in a mask of any size.
 
-import random
 import skymask { Interval, Mask }
 
 import ../demo/sky { day, year }
-import ../tests/intervals { largest_size, shifted }
+import ../tests/intervals { largest_size }
+import ../tests/places { Place, draw_place, era, most_slowdown, usual }
 import ../tests/stopwatch
 import ../tests/targets
 import ../tests/weather
-
-const most_slowdown = 5
-const era = 1 << 34
-
-// Where the year lies, in a mask of this size.
-data Place { size: Size, offset: Int }
-
-const usual = Place { size: era - 1, offset: 0 }
 
 fn main() {
   for place in [
@@ -28,10 +20,6 @@ fn main() {
   }
 
   for seed in 0..3 { compare_all(draw_place(seed)) }
-}
-
-fn Place.mask(self, intervals: [Interval]) -> Mask {
-  Mask.from_intervals(@size, shifted(intervals, @offset))
 }
 
 fn compare_days(place: Place) {
@@ -74,14 +62,6 @@ fn compare_targets(place: Place) {
 
 fn seconds_under(clear: Mask, masks: [Mask]) -> Int {
   masks.sum(mask => mask.intersect(clear).count())
-}
-
-// Two times in three, the year lies across the edge of an era.
-fn draw_place(seed: Int) -> Place {
-  var rng = random.new(seed)
-  size = era << (1 + rng.below(22))
-  edge = era * (1 + rng.below(size / era - 1))
-  Place { size, offset: edge - rng.below(if seed % 3 == 2 { era } else { year }) }
 }
 
 type Job = intersect | merge | subtract | complement | count
