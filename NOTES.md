@@ -32,7 +32,9 @@ None.
   visits take about two seconds at most, also with a few shorter requests among them.
 - README.md has to name each mix of requests whose time grows with the square of their number.
 - Combining and counting the same windows takes at most about five times as long at any size,
-  wherever in the mask they lie.
+  wherever in the mask they lie and however the mask was made.
+- Combining a few windows with a large mask doesn't read through the rest of it, unless the result
+  is large too. So cutting out a day takes about as long however many other days the mask has.
 - Of a request's several faults, the first in this order is named: length, period, setup, gap,
   visits, size, step. So a period is judged by the request's own mask.
 - An interval or a period that's both backward and outside the mask is called backward.

@@ -1,9 +1,10 @@
 // Checks that the same windows are combined and counted about as quickly in a mask of any size.
 
+import random
 import skymask { Interval, Mask }
 
 import ../demo/sky { day, year }
-import ../tests/intervals { largest_size }
+import ../tests/intervals { largest_size, span }
 import ../tests/places { Place, draw_place, era, most_slowdown, usual }
 import ../tests/stopwatch
 import ../tests/targets
@@ -20,6 +21,7 @@ fn main() {
   }
 
   for seed in 0..3 { compare_all(draw_place(seed)) }
+  for seed in 0..12 { compare_spacings(draw_place(seed), seed) }
 }
 
 fn compare_days(place: Place) {
@@ -62,6 +64,26 @@ fn compare_targets(place: Place) {
 
 fn seconds_under(clear: Mask, masks: [Mask]) -> Int {
   masks.sum(mask => mask.intersect(clear).count())
+}
+
+// Short windows, from one in the year to several in an hour, under a drawn number of clouds. They
+// leave little to write, so the time goes on finding them.
+fn compare_spacings(place: Place, seed: Int) {
+  var rng = random.new(seed)
+  starts = span(0, year - 60)
+  clouds = weather.scattered(edit rng, 50_000 + rng.below(350_000), starts, lengths: span(0, 60))
+  (base_clear, clear) = (usual.mask(clouds).complement(), place.mask(clouds).complement())
+  for power in 0..=14 by 2 {
+    windows = weather.scattered(edit rng, 1 << power, starts, lengths: span(1, 60))
+    (base, large) = (usual.mask(windows), place.mask(windows))
+    turns = 2 + 20_000 / (windows.size + 20)
+    stopwatch.expect_within(
+      "{windows.size} windows under {clouds.size} clouds at {place}",
+      most_slowdown,
+      () => repeat(:intersect, base, base_clear, turns),
+      () => repeat(:intersect, large, clear, turns),
+    )
+  }
 }
 
 type Job = intersect | merge | subtract | complement | count

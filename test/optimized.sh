@@ -5,7 +5,7 @@ set -eu
 
 stet test --optimized
 
-for script in any_size whole_year large_sizes days; do
+for script in any_size whole_year large_sizes days few_windows; do
   for flag in "" --no-avx512; do
     stet build "test/$script.stet" $flag -o "tmp/$script$flag"
     "tmp/$script$flag"
