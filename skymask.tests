@@ -325,6 +325,20 @@ test "a change of one second, or of one whole group, is never lost" {
   }
 }
 
+// Each stripe is one pair, so the cuts lie around the edge of every page, near and far.
+test "a cut is found wherever it lies among thousands of words" {
+  (size, offset) = each((year, 0), (largest_size, 0), (largest_size, (1 << 34) - 64 * 5000))
+  stripes = List.filled_by(9000, i => span(offset + 64 * i + 10, offset + 64 * i + 20))
+  striped = Mask.from_intervals(size, stripes)
+  for page_start in 32..stripes.size - 2 by 32 {
+    for stripe in stripes[page_start - 1..page_start + 2] {
+      cut = Mask.from_intervals(size, [span(stripe.start + 5, stripe.end + 5)])
+      expect cut.intersect(striped).windows() == [span(stripe.start + 5, stripe.end)]
+      expect cut.subtract(striped).windows() == [span(stripe.end, stripe.end + 5)]
+    }
+  }
+}
+
 // The seconds are moved to lie across a power of two, where a narrow number would run out.
 test "far into a mask, the answers are the same as at its start" (seed: Int) {
   var rng = random.new(seed)

@@ -9,6 +9,9 @@ type LaneCount = Int where 0 < it <= lanes
 // has to cover them all.
 const page = 32
 
+// The most right pairs that are passed a page at a time. Leaping any sooner is slower.
+const longest_walk = 32 * page
+
 // A position in a page.
 type Rank = u32 where it < page
 type Ranks = [Rank; lanes]
@@ -134,27 +137,71 @@ inline fn skip_pages(left: Pairs, i: Size, right: Pairs, from: Size) -> Size {
   claim left.end(i) <= right.end(result + page - 1)
 
   var j = from
-  if left.has_eras() {
-    group = left.group(min(i, left.count))
-    while j + page <= right.count and right.group(j + page - 1) < group {
-      decreases right.count - j
-
-      j += page
-    }
-  } else {
+  if can_walk(left, i, right, from) {
     sought = left.runs()[i] & ~1
     runs = right.runs()
-    while runs[j + page - 1] < sought {
-      decreases right.count - j
-
+    while j < from + longest_walk {
       proof compare_ends(left, i, right, j + page - 1)
+      if runs[j + page - 1] >= sought { return j }
       j += page
     }
+  }
 
-    proof compare_ends(left, i, right, j + page - 1)
+  leap_pages(left, i, right, j)
+}
+
+// Whether left pair `i` shares its era with every pair of a walk from `from`. The walk then needn't
+// read their eras, which would compete with their runs for the cache.
+inline fn can_walk(left: Pairs, i: Size, right: Pairs, from: Size) -> Bool {
+  proved require are_matched(left, right)
+  claim if result {
+    every at in from..from + longest_walk { can_compare(left, i, right, at) }
+  }
+
+  if not left.has_eras() or i >= left.count or from >= right.count { return true }
+  last = min(from + longest_walk, right.count) - 1
+  proof eras_between(right, from, last)
+  right.eras[from] == left.eras[i] and right.eras[last] == left.eras[i]
+}
+
+// Like `skip_pages`, for a page that may be far away or in another era. Its leaps double until one
+// would go too far, and then halve until there's less than a walk left.
+inline fn leap_pages(left: Pairs, i: Size, right: Pairs, from: Size) -> Size {
+  proved require are_matched(left, right), i <= left.count + lanes
+  proved require from <= right.count, from % page == 0
+  proved require from == 0 or right.end(from - 1) < left.end(i)
+  claim result <= right.count, result % page == 0
+  claim result == 0 or right.end(result - 1) < left.end(i)
+  claim left.end(i) <= right.end(result + page - 1)
+
+  group = left.group(min(i, left.count))
+  var j = from, walks = 1
+  while are_before(right, j + walks * longest_walk, group) {
+    decreases right.count - j
+
+    j += walks * longest_walk
+    walks *= 2
+  }
+
+  while walks > 1 {
+    walks /= 2
+    if are_before(right, j + walks * longest_walk, group) { j += walks * longest_walk }
+  }
+
+  while are_before(right, j + page, group) {
+    decreases right.count - j
+
+    j += page
   }
 
   j
+}
+
+// Whether the mask has `count` pairs before this group.
+inline fn are_before(mask: Pairs, count: Int, group: Int) -> Bool {
+  proved require mask.is_valid(), count > 0
+
+  count <= mask.count and mask.group(count - 1) < group
 }
 
 // Whether the row at `i` and the page at `j` lie in one era. Padding comes last in any.
