@@ -7,7 +7,7 @@ import skymask { Interval, Mask }
 
 import ../demo/sky { year }
 import ../tests/intervals { shifted, span }
-import ../tests/places { Place, draw_place, usual }
+import ../tests/places { Place, draw_place, era, usual }
 import ../tests/stopwatch
 
 // The large mask has a stripe in each minute of the year, or of its first 64th.
@@ -31,7 +31,7 @@ fn main() {
     var rng = random.new(seed)
     clusters = List.filled_by(1 + rng.below(4), _ => draw_cluster(edit rng))
     for place in [usual, draw_place(seed)] {
-      var base = Load.new(place, most_minutes / growth, clusters)
+      var base = Load.new(shrunk(place), most_minutes / growth, clusters)
       var larger = Load.new(place, most_minutes, clusters)
       for job in Job.all {
         stopwatch.expect_within(
@@ -44,6 +44,12 @@ fn main() {
       }
     }
   }
+}
+
+// Windows across the edge of an era take longer, so that edge has to divide both masks alike.
+fn shrunk(place: Place) -> Place {
+  to_edge = era - place.offset % era
+  Place { ..place, offset: place.offset + to_edge - to_edge / growth }
 }
 
 // It's shorter than a thousandth of either mask.
