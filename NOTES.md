@@ -34,7 +34,7 @@ None.
 - Combining and counting the same windows takes at most about five times as long at any size,
   wherever in the mask they lie and however the mask was made.
 - Combining a few windows with a large mask doesn't read through the rest of it, unless the result
-  is large too. So cutting out a day takes about as long however many other days the mask has.
+  is large too. So the time to cut out a day hardly grows with the mask's other days.
 - Of a request's several faults, the first in this order is named: length, period, setup, gap,
   visits, size, step. So a period is judged by the request's own mask.
 - An interval or a period that's both backward and outside the mask is called backward.

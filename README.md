@@ -162,7 +162,7 @@ The compiler proves these for masks of every size. None of them says how long a 
 The claims are in skymask.stet and booking.stet. Building, combining and finding windows each have fast code and slower, plainer code, and the claims hold for both. Three more, in skymask.stet, combine.stet and read.stet, say which inputs never go the slow way.
 
 ## What's only tested
-- **Time.** Tests check that it follows the number of windows and not of seconds. They also check that it stays within a limit for thousands of targets, on round times, with clouds in the targets' masks as well as the telescope's, and in the largest masks. The limits are loose, so they wouldn't notice a small slowdown.
+- **Time.** Tests check that it follows the number of windows and not of seconds. They also check that it stays within a limit for thousands of targets, on round times, with clouds in the targets' masks as well as the telescope's, and in the largest masks. Others check that cutting a few windows, such as one day, out of a large mask doesn't read through the rest of it. The limits are loose, so they wouldn't notice a small slowdown.
 - **The memory that a call works in.** Tests check that it follows the windows and the visits, and that `first_fit` needs none. No test limits what `book` remembers of its searches. `from_intervals` copies a list that isn't sorted, so its memory then follows the intervals, however few windows they make.
 - **The compiled code,** since the proofs are about the source. Generated masks, first fits and schedules, and the masks of a whole year, are compared with plain arrays. That's also done with the processor's vector instructions.
 - **Releasing a program that says `must not panic`.** The usual tests release one that counts a mask, and slow/no_panics.sh releases one that calls every method.

@@ -20,6 +20,8 @@ These times are for year-long masks, from main.stet. Intersecting two plain bitm
 
 So a mask that changes every few minutes, all year, is faster as a plain bitmap, and one that doesn't compress at all is twice as large as that bitmap. Masks of two intervals intersect in 80 ns (tiny.stet).
 
+Cutting one day out of a year with 200,000 clouds, and counting it, takes 1 to 2 µs at any size. test/days.stet does that job.
+
 In a mask of 2^34 seconds (544 years) or more, the same windows take about twice as long to combine and count, wherever they lie, and up to five times if there are only a dozen. Building them, and reading out long windows, take up to nine times as long. A mask of over 6 GB is combined without vector instructions.
 
 ## Booking
